@@ -1,0 +1,2 @@
+# nmr
+A library for C programs that corrects a proton magnetic resonance spectrum and integrates it.
