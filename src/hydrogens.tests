@@ -1,0 +1,56 @@
+// An empty list stands for no proposal.
+fn with_total(areas: [F64], total: Int) -> List<Int> { propose(areas, total)?.counts else [] }
+fn without_total(areas: [F64]) -> List<Int> { propose(areas, none)?.counts else [] }
+
+test with_total {
+  [20.3, 29.8, 30.1], 8  => [2, 3, 3]
+  [20.3, 29.8, 30.1], 16 => [4, 6, 6]
+  [20.3, 29.8, 30.1], 7  => []
+  [5.0], 12              => [12]
+  [1.19, 1.81], 3        => [1, 2]
+  [1.21, 1.79], 3        => []
+  [1.5, 1.5], 3          => []
+  [3.0, 0.05, 2.0], 5    => [3, 0, 2]
+  [3.0, -1.0], 2         => []
+  [-1.0, -2.0], 3        => []
+  [1.0, 2.0], 0          => []
+  [1.0, 2.0], -3         => []
+  [], 3                  => []
+  [1.0], Int.max_value() => []
+}
+
+test without_total {
+  [20.3, 29.8, 30.1]     => [2, 3, 3]
+  [7.0]                  => [1]
+  [1.0, 1.05]            => [1, 1]
+  [3.0, 4.0]             => [3, 4]
+  [5.0, 6.0]             => [5, 6]
+  [0.97, 18.05, 2.0]     => [1, 18, 2]
+  [1.0, 60.0]            => [1, 60]
+  [0.05, 9.0, 0.05, 2.0] => [0, 9, 0, 2]
+  [1.0, 1.27, 1.62, 2.4] => []
+  [0.0, 0.0]             => []
+  [-1.0, -2.0]           => []
+  []                     => []
+}
+
+test "areas that each round well are refused if their counts miss the total" {
+  expect with_total(List.filled(7, 8.0 / 7.0), 8) == []
+  expect with_total(List.filled(7, 6.0 / 7.0), 6) == []
+}
+
+test "an area that isn't a number gets no counts" {
+  areas = [1.0, each(F64.nan(), F64.infinity(), -F64.infinity())]
+  expect with_total(areas, 2) == []
+  expect without_total(areas) == []
+}
+
+type Count = Int where 1 <= it <= 9
+type Permille = Int where -10 <= it <= 10
+type Molecule = List<(Count, Permille)> where 1 <= it.size <= 30
+
+test "areas that are right to 1% give the true counts" (molecule: Molecule) {
+  counts: List<Int> = molecule.map(((count, _)) => Int(count))
+  areas = molecule.map(((count, error)) => 37.0 * F64(count) * (1.0 + F64(error) / 1000.0))
+  expect with_total(areas, counts.sum()) == counts
+}
