@@ -1,0 +1,99 @@
+// The caller's spectrum, and the checked copy of it that every fit works from.
+
+// One point of a spectrum. It's laid out like C's `double complex`.
+pub data Point { real: F64, imaginary: F64 }
+
+// The points from `start` up to, but not including, `end`.
+pub data Region { start: Int, end: Int }
+
+// Why a call did nothing.
+pub type Problem =
+  // The spacing isn't a positive, finite number of hertz.
+  | bad_spacing
+  // The solvent region at this position in the list is backward, or isn't inside the spectrum.
+  | bad_region(Int)
+  // The point at this index is outside the solvent, and is NaN, infinite or beyond 1e200.
+  | bad_point(Int)
+
+// This leaves room for any rotated point, baseline or area to be finite.
+const max_intensity = 1e200
+
+pub fn Point.zero() -> Point { Point { real: 0.0, imaginary: 0.0 } }
+pub fn Region.size(self) -> Int { @end - @start }
+
+// A spectrum with its solvent blanked out. A fit is only ever given one of these, so it can't see
+// what the solvent regions held.
+pub type Masked {
+  // These are scaled so that the largest part is near 1, where squares and cubes are safe to take.
+  pub readonly points: List<Point>,
+  pub readonly is_solvent: List<Bool>,
+  // A scaled intensity times 2 to this power is in the caller's units.
+  pub readonly exponent: Int,
+  pub readonly hertz_per_point: F64,
+}
+
+pub fn Masked.new(points: [Point], solvent: [Region], hertz_per_point: F64) -> Masked
+    fails Problem {
+  if not (hertz_per_point.is_finite() and hertz_per_point > 0.0) { fail :bad_spacing }
+  if solvent.find_where(region => not 0 <= region.start <= region.end <= points.size) is some(at) {
+    fail :bad_region(at)
+  }
+
+  is_solvent = mark(solvent, points.size)
+  var visible = blank(points, is_solvent)
+  if visible.find_where(point => not point.is_in_range()) is some(at) { fail :bad_point(at) }
+
+  exponent = normalize(edit visible)
+  Masked { points: visible, is_solvent, exponent, hertz_per_point }
+}
+
+// Returns the runs of points between the solvent regions, in order.
+pub fn Masked.stretches(self) -> List<Region> { runs(@is_solvent, is_solvent => not is_solvent) }
+
+// Returns how many points span this many hertz, from one up to the whole spectrum.
+pub fn Masked.points_in(self, hertz: F64) -> Int {
+  (hertz / @hertz_per_point).round().to_int_clamped(1, max(@points.size, 1))
+}
+
+// Returns each longest run of items that pass the test, in order.
+pub fn runs<T>(items: [T], passes: fn(T) -> Bool) -> List<Region> {
+  var found = List<Region>(), start = 0
+  for at, item in items {
+    if passes(item) { continue }
+    if start < at { found.push(Region { start, end: at }) }
+    start = at + 1
+  }
+
+  if start < items.size { found.push(Region { start, end: items.size }) }
+  found
+}
+
+// Returns whether each of `size` points is in any of the regions.
+pub fn mark(regions: [Region], size: Size) -> List<Bool> {
+  var is_marked = List.filled(size, false)
+  for region in regions { is_marked[region.start..region.end].fill(true) }
+  is_marked
+}
+
+fn blank(points: [Point], is_solvent: [Bool]) -> List<Point> {
+  List.filled_by(points.size, at => if is_solvent[at] { Point.zero() } else { points[at] })
+}
+
+fn Point.is_in_range(self) -> Bool {
+  @real.abs() <= max_intensity and @imaginary.abs() <= max_intensity
+}
+
+// Divides the points by a power of two, which loses no digits, and returns that power.
+fn normalize(edit points: [Point]) -> Int {
+  var largest = 0.0
+  for point in points {
+    largest = max(largest, max(point.real.abs(), point.imaginary.abs()))
+  }
+
+  (_, exponent) = largest.frexp()
+  for edit point in points {
+    point = Point { real: point.real.ldexp(-exponent), imaginary: point.imaginary.ldexp(-exponent) }
+  }
+
+  exponent
+}
