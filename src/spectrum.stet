@@ -14,11 +14,15 @@ pub type Problem =
   | bad_region(Int)
   // The point at this index is outside the solvent, and is NaN, infinite or beyond 1e200.
   | bad_point(Int)
+  // Nothing outside the solvent stands clear of the noise, so there's no phase to find.
+  | no_peaks
 
 // This leaves room for any rotated point, baseline or area to be finite.
 const max_intensity = 1e200
 
 pub fn Point.zero() -> Point { Point { real: 0.0, imaginary: 0.0 } }
+pub fn Point.squared_magnitude(self) -> F64 { @real * @real + @imaginary * @imaginary }
+
 pub fn Region.size(self) -> Int { @end - @start }
 
 // A spectrum with its solvent blanked out. A fit is only ever given one of these, so it can't see
@@ -66,6 +70,21 @@ pub fn runs<T>(items: [T], passes: fn(T) -> Bool) -> List<Region> {
 
   if start < items.size { found.push(Region { start, end: items.size }) }
   found
+}
+
+// Joins each region to the one before it if fewer than `gap` points lie between them. The regions
+// have to be in order.
+pub fn join_close(regions: [Region], gap: Int) -> List<Region> {
+  var joined = List<Region>()
+  for region in regions {
+    if edit joined.last() is some(last) and region.start - last.end < gap {
+      last.end = max(last.end, region.end)
+    } else {
+      joined.push(region)
+    }
+  }
+
+  joined
 }
 
 // Returns whether each of `size` points is in any of the regions.

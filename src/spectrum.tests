@@ -36,3 +36,8 @@ test "a width in hertz is at least one point, and at most all of them" {
   masked = Masked.new(ramp(100), [], 0.5)
   expect [0.01, 20.0, 1e30].map(hertz => masked.points_in(hertz)) == [1, 40, 100]
 }
+
+test "regions are joined only across short gaps" {
+  regions = [region(0, 2), region(4, 5), region(8, 9)]
+  expect join_close(regions, 3) == [region(0, 5), region(8, 9)]
+}

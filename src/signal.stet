@@ -1,0 +1,37 @@
+// Smoothing and noise estimates for a row of real values.
+
+import sorted
+
+// How many standard deviations of noise something has to exceed to count as signal. Noise does that
+// about once in a billion points.
+pub const significance = 6.0
+
+// Returns the mean of each run of `width` values, so item i covers `values[i..i + width]`.
+pub fn moving_means(values: [F64], width: Int) -> List<F64> {
+  require 1 <= width <= values.size
+
+  var sums = List.filled(values.size + 1, 0.0)
+  for at, value in values { sums[at + 1] = sums[at] + value }
+  List.filled_by(values.size - width + 1, at => (sums[at + width] - sums[at]) / F64(width))
+}
+
+// Returns how far the mean of `width` values rises above the means on each side of it, which no
+// straight baseline can change. Item i covers `values[i..i + 3 * width]`.
+pub fn curvatures(values: [F64], width: Int) -> List<F64> {
+  require width >= 1
+
+  if values.size < 3 * width { return [] }
+  means = moving_means(values, width)
+  List.filled_by(means.size - 2 * width, at => {
+    means[at + width] - (means[at] + means[at + 2 * width]) / 2.0
+  })
+}
+
+// Returns the value that a quarter of the values lie below, or none if there are none. That still
+// measures the noise when over half of a spectrum is signal, which a median wouldn't.
+pub fn lower_quartile(take values: List<F64>) -> F64? {
+  if values.is_empty() { return none }
+  at = values.size / 4
+  sorted.select_nth(edit values, at, (a, b) => a < b)
+  values[at]
+}

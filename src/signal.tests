@@ -1,0 +1,14 @@
+expect moving_means([1.0, 3.0, 5.0, 1.0], 2) == [2.0, 4.0, 3.0]
+
+test "curvature ignores a straight baseline" {
+  expect curvatures([1.0, 2.0, 3.0, 4.0], 1) == [0.0, 0.0]
+  expect curvatures([1.0, 2.0, 8.0, 4.0, 5.0], 1) == [-2.5, 5.0, -2.5]
+}
+
+test "curvature needs three whole windows" {
+  expect curvatures([0.0, 0.0, 1.0, 3.0, 0.0, 0.0], 2) == [2.0]
+  expect curvatures([0.0, 0.0, 1.0, 3.0, 0.0], 2).is_empty()
+}
+
+expect lower_quartile([9.0, 2.0, 7.0, 1.0, 8.0]) == 2.0
+expect lower_quartile([]) is none
