@@ -1,6 +1,22 @@
 // Cleans up a proton magnetic resonance spectrum, and says how many hydrogens each peak group has.
 
 import ./src/hydrogens { Hydrogens }
+import ./src/phase { Phase }
+import ./src/rough_phase
+import ./src/sharp
+import ./src/spectrum { Masked, Point, Problem, Region }
+
+// Rotates the points so that the peaks stand upright in the real part, and returns the rotation.
+export fn correct_phase(edit points: [Point], solvent: [Region], hertz_per_point: F64) -> Phase
+    fails Problem {
+  masked = Masked.new(points, solvent, hertz_per_point)
+  lines = sharp.find(masked)
+  if lines.features.is_empty() { fail :no_peaks }
+
+  rotation = rough_phase.find(masked, lines).wrapped()
+  rotation.apply(edit points)
+  rotation
+}
 
 // Proposes a number of hydrogens for each area, or returns none if some area isn't near a whole
 // number. `total` is the molecule's number of hydrogens, if that's known. Without it, the counts

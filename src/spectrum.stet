@@ -17,10 +17,14 @@ pub type Problem =
   // Nothing outside the solvent stands clear of the noise, so there's no phase to find.
   | no_peaks
 
+// Lines that are further apart than this aren't split by an ordinary coupling between protons.
+pub const max_coupling_hertz = 20.0
+
 // This leaves room for any rotated point, baseline or area to be finite.
 const max_intensity = 1e200
 
 pub fn Point.zero() -> Point { Point { real: 0.0, imaginary: 0.0 } }
+pub fn Point.angle(self) -> F64 { @imaginary.atan2(@real) }
 pub fn Point.squared_magnitude(self) -> F64 { @real * @real + @imaginary * @imaginary }
 
 pub fn Region.size(self) -> Int { @end - @start }

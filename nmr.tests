@@ -1,0 +1,21 @@
+import ./src/synthetic { Sample, hertz_per_point }
+
+fn magnitude(point: Point) -> F64 { point.real.hypot(point.imaginary) }
+
+test "phasing stands the peaks up, and keeps every magnitude" {
+  raw = Sample { zero_order: 140.0, first_order: -70.0 }.points()
+  var points = copy raw
+  _ = correct_phase(edit points, [Region { start: 100, end: 200 }], hertz_per_point)
+
+  expect points[3200].real > 0.99 * magnitude(points[3200])
+  for at, point in points {
+    expect (magnitude(point) - magnitude(raw[at])).abs() <= 1e-15 * magnitude(raw[at])
+  }
+}
+
+test "a spectrum with no peaks is left as it was" {
+  raw = Sample { multiplets: [], wander: 0.1 }.points()[..each(0, 1, 30, 4096)]
+  var points = copy raw
+  expect correct_phase(edit points, [], hertz_per_point) fails :no_peaks
+  expect points == raw
+}

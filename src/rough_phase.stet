@@ -1,0 +1,107 @@
+// Finds the phase to within a few degrees, from the centers of the sharp lines. It searches the
+// whole range of angles, so it needs no starting point.
+
+import ./phase { Phase, rotate }
+import ./sharp { Feature, SharpLines }
+import ./spectrum { Masked, Point, max_coupling_hertz }
+
+// The search for the first-order angle covers this many degrees each way, a degree at a time.
+const max_first_order = 720
+
+// The usual size of the first-order angle, in degrees. A steeper slope has to fit better to be
+// chosen. Otherwise two groups would fit a whole series of slopes equally well.
+const usual_first_order = 100.0
+
+// How far a strong multiplet's own phase usually is from the true one.
+const usual_error = 5.0.to_radians()
+
+// How many times the zero-order angle is moved toward the votes that are nearest to it.
+const consensus_rounds = 6
+
+// A multiplet with this strength for each point of line width gets half of the full weight.
+const half_weight_strength = 30.0
+
+// What one multiplet says about the phase. The lines of a multiplet vote together, since each one
+// bends the others' angles in a way that would look like a steep first-order error.
+data Vote { position: F64, direction: Point, weight: F64 }
+
+// A vote's cost grows only with the logarithm of its miss, so that a spike or a folded peak, which
+// has a phase of its own, can be outvoted.
+pub fn find(masked: Masked, lines: SharpLines) -> Phase {
+  votes = multiplets(lines.features, masked.points_in(max_coupling_hertz))
+    .map(multiplet => Vote.new(multiplet, lines.width, masked.points.size))
+
+  var best = Phase { zero_order: 0.0, first_order: 0.0 }, best_cost = F64.infinity()
+  for degrees in -max_first_order..=max_first_order {
+    first_order = F64(degrees)
+    leveled = votes.map(vote => vote.without_slope(first_order))
+    direction = consensus(leveled)
+    cost = leveled.sum(vote => vote.weight * vote.squared_miss(direction).log1p())
+      + (first_order / usual_first_order).powi(2).log1p()
+    if cost < best_cost {
+      best = Phase { zero_order: direction.angle().to_degrees(), first_order }
+      best_cost = cost
+    }
+  }
+
+  best
+}
+
+// Adds up each series of features that are less than `gap` points apart.
+fn multiplets(features: [Feature], gap: Int) -> List<Feature> {
+  var merged = List<Feature>()
+  for feature in features {
+    if edit merged.last() is some(last) and feature.region.start - last.region.end < gap {
+      last.region.end = feature.region.end
+      last.direction.real += feature.direction.real
+      last.direction.imaginary += feature.direction.imaginary
+      last.strength += feature.strength
+    } else {
+      merged.push(feature)
+    }
+  }
+
+  merged
+}
+
+fn Vote.new(multiplet: Feature, line_width: Int, size: Int) -> Vote {
+  Vote {
+    position: F64(multiplet.region.start + multiplet.region.end) / 2.0 / F64(size),
+    direction: unit(-multiplet.direction.angle()),
+    weight: multiplet.strength / (multiplet.strength + half_weight_strength * F64(line_width)),
+  }
+}
+
+fn Vote.without_slope(self, first_order: F64) -> Vote {
+  Vote { ..self, direction: rotate(@direction, -first_order.to_radians() * @position) }
+}
+
+// Returns the squared distance between the vote and a direction, in usual errors.
+fn Vote.squared_miss(self, direction: Point) -> F64 {
+  real = @direction.real - direction.real
+  imaginary = @direction.imaginary - direction.imaginary
+  (real * real + imaginary * imaginary) / (usual_error * usual_error)
+}
+
+// Returns the direction that most of the votes agree on.
+fn consensus(votes: [Vote]) -> Point {
+  var direction = mean_direction(votes, vote => vote.weight)
+  for _ in 0..consensus_rounds {
+    direction = mean_direction(votes, vote => vote.weight / (1.0 + vote.squared_miss(direction)))
+  }
+
+  direction
+}
+
+fn mean_direction(votes: [Vote], weight_of: fn(Vote) -> F64) -> Point {
+  var sum = Point.zero()
+  for vote in votes {
+    weight = weight_of(vote)
+    sum.real += weight * vote.direction.real
+    sum.imaginary += weight * vote.direction.imaginary
+  }
+
+  unit(sum.angle())
+}
+
+fn unit(radians: F64) -> Point { Point { real: radians.cos(), imaginary: radians.sin() } }
