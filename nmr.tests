@@ -1,6 +1,6 @@
 import ./src/synthetic { Sample, hertz_per_point }
 
-fn magnitude(point: Point) -> F64 { point.real.hypot(point.imaginary) }
+fn magnitude(point: Point) -> F64 { point.real.hypot(point.imag) }
 
 test "phasing stands the peaks up, and keeps every magnitude" {
   raw = Sample { zero_order: 140.0, first_order: -70.0 }.points()

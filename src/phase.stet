@@ -25,8 +25,5 @@ pub fn Phase.apply(self, edit points: [Point]) {
 pub fn rotate(point: Point, radians: F64) -> Point {
   cos = radians.cos()
   sin = radians.sin()
-  Point {
-    real: point.real * cos - point.imaginary * sin,
-    imaginary: point.real * sin + point.imaginary * cos,
-  }
+  Point { real: point.real * cos - point.imag * sin, imag: point.real * sin + point.imag * cos }
 }

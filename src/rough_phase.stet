@@ -54,7 +54,7 @@ fn multiplets(features: [Feature], gap: Int) -> List<Feature> {
     if edit merged.last() is some(last) and feature.region.start - last.region.end < gap {
       last.region.end = feature.region.end
       last.direction.real += feature.direction.real
-      last.direction.imaginary += feature.direction.imaginary
+      last.direction.imag += feature.direction.imag
       last.strength += feature.strength
     } else {
       merged.push(feature)
@@ -79,8 +79,8 @@ fn Vote.without_slope(self, first_order: F64) -> Vote {
 // Returns the squared distance between the vote and a direction, in usual errors.
 fn Vote.squared_miss(self, direction: Point) -> F64 {
   real = @direction.real - direction.real
-  imaginary = @direction.imaginary - direction.imaginary
-  (real * real + imaginary * imaginary) / (usual_error * usual_error)
+  imag = @direction.imag - direction.imag
+  (real * real + imag * imag) / (usual_error * usual_error)
 }
 
 // Returns the direction that most of the votes agree on.
@@ -98,10 +98,10 @@ fn mean_direction(votes: [Vote], weight_of: fn(Vote) -> F64) -> Point {
   for vote in votes {
     weight = weight_of(vote)
     sum.real += weight * vote.direction.real
-    sum.imaginary += weight * vote.direction.imaginary
+    sum.imag += weight * vote.direction.imag
   }
 
   unit(sum.angle())
 }
 
-fn unit(radians: F64) -> Point { Point { real: radians.cos(), imaginary: radians.sin() } }
+fn unit(radians: F64) -> Point { Point { real: radians.cos(), imag: radians.sin() } }

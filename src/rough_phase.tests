@@ -32,6 +32,6 @@ test "a lone multiplet gets no slope" {
 test "a spike with a phase of its own is outvoted" {
   sample = Sample { zero_order: 40.0, first_order: 30.0 }
   var points = sample.points()
-  points[2048].imaginary += 0.5
+  points[2048].imag += 0.5
   expect worst_error(sample, rough(Masked.new(points, [], synthetic.hertz_per_point))) < 5.0
 }

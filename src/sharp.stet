@@ -39,13 +39,13 @@ const min_curvature = 1e-9
 // next. A wider one would blur a multiplet into a single line.
 pub fn find(masked: Masked) -> SharpLines {
   reals = masked.points.map(point => point.real)
-  imaginaries = masked.points.map(point => point.imaginary)
+  imags = masked.points.map(point => point.imag)
   stretches = masked.stretches()
 
   var width = masked.points_in(min_width_hertz)
   var best = SharpLines { width, features: [] }, best_response = 0.0
   while F64(width) <= F64(reals.size) * max_width_share {
-    curves = stretches.map(stretch => Curve.new(reals, imaginaries, stretch, width))
+    curves = stretches.map(stretch => Curve.new(reals, imags, stretch, width))
     threshold = squared_threshold(curves) else break
     features = curves.flat_map(curve => curve.features(threshold))
 
@@ -65,10 +65,10 @@ pub fn find(masked: Masked) -> SharpLines {
 // The curvature of one stretch, at one scale. Its first value belongs to the point `start`.
 type Curve { start: Int, width: Int, values: List<Point> }
 
-fn Curve.new(reals: [F64], imaginaries: [F64], stretch: Region, width: Int) -> Curve {
+fn Curve.new(reals: [F64], imags: [F64], stretch: Region, width: Int) -> Curve {
   real = signal.curvatures(reals[stretch.start..stretch.end], width)
-  imaginary = signal.curvatures(imaginaries[stretch.start..stretch.end], width)
-  values = List.filled_by(real.size, at => Point { real: real[at], imaginary: imaginary[at] })
+  imag = signal.curvatures(imags[stretch.start..stretch.end], width)
+  values = List.filled_by(real.size, at => Point { real: real[at], imag: imag[at] })
   Curve { start: stretch.start + 3 * width / 2, width, values }
 }
 
@@ -104,7 +104,7 @@ fn Curve.feature(self, run: Region, threshold: F64) -> Feature {
   for value in @values[run.start..run.end] {
     square = value.squared_magnitude()
     direction.real += value.real * square.sqrt()
-    direction.imaginary += value.imaginary * square.sqrt()
+    direction.imag += value.imag * square.sqrt()
     energy += square
   }
 

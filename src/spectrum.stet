@@ -1,7 +1,7 @@
 // The caller's spectrum, and the checked copy of it that every fit works from.
 
 // One point of a spectrum. It's laid out like C's `double complex`.
-pub data Point { real: F64, imaginary: F64 }
+pub data Point { real: F64, imag: F64 }
 
 // The points from `start` up to, but not including, `end`.
 pub data Region { start: Int, end: Int }
@@ -23,9 +23,9 @@ pub const max_coupling_hertz = 20.0
 // This leaves room for any rotated point, baseline or area to be finite.
 const max_intensity = 1e200
 
-pub fn Point.zero() -> Point { Point { real: 0.0, imaginary: 0.0 } }
-pub fn Point.angle(self) -> F64 { @imaginary.atan2(@real) }
-pub fn Point.squared_magnitude(self) -> F64 { @real * @real + @imaginary * @imaginary }
+pub fn Point.zero() -> Point { Point { real: 0.0, imag: 0.0 } }
+pub fn Point.angle(self) -> F64 { @imag.atan2(@real) }
+pub fn Point.squared_magnitude(self) -> F64 { @real * @real + @imag * @imag }
 
 pub fn Region.size(self) -> Int { @end - @start }
 
@@ -103,19 +103,19 @@ fn blank(points: [Point], is_solvent: [Bool]) -> List<Point> {
 }
 
 fn Point.is_in_range(self) -> Bool {
-  @real.abs() <= max_intensity and @imaginary.abs() <= max_intensity
+  @real.abs() <= max_intensity and @imag.abs() <= max_intensity
 }
 
 // Divides the points by a power of two, which loses no digits, and returns that power.
 fn normalize(edit points: [Point]) -> Int {
   var largest = 0.0
   for point in points {
-    largest = max(largest, max(point.real.abs(), point.imaginary.abs()))
+    largest = max(largest, max(point.real.abs(), point.imag.abs()))
   }
 
   (_, exponent) = largest.frexp()
   for edit point in points {
-    point = Point { real: point.real.ldexp(-exponent), imaginary: point.imaginary.ldexp(-exponent) }
+    point = Point { real: point.real.ldexp(-exponent), imag: point.imag.ldexp(-exponent) }
   }
 
   exponent

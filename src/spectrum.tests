@@ -1,5 +1,5 @@
 fn ramp(size: Size) -> List<Point> {
-  List.filled_by(size, at => Point { real: F64(at), imaginary: -1.0 })
+  List.filled_by(size, at => Point { real: F64(at), imag: -1.0 })
 }
 
 fn region(start: Int, end: Int) -> Region { Region { start, end } }
@@ -14,7 +14,7 @@ test "the solvent has no say in the scale, and may hold anything" {
   points[3].real = each(1e300, F64.nan(), F64.infinity())
   masked = Masked.new(points, [region(3, 4)], 1.0)
   expect masked.exponent == 2
-  expect masked.points[2..] == [Point { real: 0.5, imaginary: -0.25 }, Point.zero()]
+  expect masked.points[2..] == [Point { real: 0.5, imag: -0.25 }, Point.zero()]
 }
 
 test "a region that's backward or outside the spectrum is refused" {
@@ -24,7 +24,7 @@ test "a region that's backward or outside the spectrum is refused" {
 
 test "a point that can't be worked with is refused" {
   var points = ramp(4)
-  points[2].imaginary = each(-1e201, F64.nan(), F64.infinity())
+  points[2].imag = each(-1e201, F64.nan(), F64.infinity())
   expect Masked.new(points, [], 1.0) fails :bad_point(2)
 }
 

@@ -32,7 +32,7 @@ pub fn ethyl_acetate() -> List<Multiplet> {
 
 pub fn Sample.points(self) -> List<Point> {
   var points = List.filled_by(size, at => {
-    Point { real: @baseline(at), imaginary: @wander * (9.0 * F64(at) / F64(size)).cos() }
+    Point { real: @baseline(at), imag: @wander * (9.0 * F64(at) / F64(size)).cos() }
   })
 
   for multiplet in @multiplets { multiplet.add_to(edit points) }
@@ -42,8 +42,8 @@ pub fn Sample.points(self) -> List<Point> {
     angle = @angle(at).to_radians()
     point = points[at]
     Point {
-      real: point.real * angle.cos() + point.imaginary * angle.sin() + @noise * rng.normal(),
-      imaginary: point.imaginary * angle.cos() - point.real * angle.sin() + @noise * rng.normal(),
+      real: point.real * angle.cos() + point.imag * angle.sin() + @noise * rng.normal(),
+      imag: point.imag * angle.cos() - point.real * angle.sin() + @noise * rng.normal(),
     }
   })
 }
@@ -69,7 +69,7 @@ fn Multiplet.add_to(self, edit points: [Point]) {
       offset = F64(at) - center
       scale = area / pi / (half_width * half_width + offset * offset)
       points[at].real += scale * half_width
-      points[at].imaginary -= scale * offset
+      points[at].imag -= scale * offset
     }
 
     area *= F64(@lines - 1 - line) / F64(line + 1)
