@@ -1,0 +1,129 @@
+// Runs the library on many random molecules under each of several conditions, and fails if it's
+// less accurate than README.md says. An argument sets how many molecules are tried.
+#include <stdio.h>
+
+#include "instrument.h"
+#include "nmr.h"
+
+typedef struct {
+  const char *name;
+  size_t size;
+  int multiplets;  // The most that a molecule has.
+  double width;    // Of the narrowest line, in hertz.
+  double noise, wander, shoulder, water, broad_width;
+  int is_zero_filled, has_satellites;
+  double max_degrees;  // What nine in ten molecules have to meet, at their worst peak.
+} Condition;
+
+#define USUAL .size = 32768, .multiplets = 8, .width = 0.8, .noise = 1e-3, .wander = 0.03
+
+// Each row overrides some of the usual settings.
+#pragma GCC diagnostic ignored "-Woverride-init"
+static const Condition conditions[] = {
+  {"usual", USUAL, .max_degrees = 3},
+  {"no noise", USUAL, .noise = 0, .max_degrees = 3},
+  {"noisy", USUAL, .noise = 1e-2, .max_degrees = 5},
+  {"strong wander", USUAL, .wander = 0.5, .max_degrees = 3},
+  {"poor shim", USUAL, .shoulder = 0.3, .max_degrees = 20},
+  {"broad OH", USUAL, .broad_width = 15, .max_degrees = 12},
+  {"water", USUAL, .water = 100, .max_degrees = 3},
+  {"crowded", USUAL, .multiplets = 24, .max_degrees = 3},
+  {"few points", USUAL, .size = 4096, .width = 2, .max_degrees = 3},
+  {"satellites", USUAL, .noise = 1e-4, .is_zero_filled = 1, .has_satellites = 1, .max_degrees = 3},
+};
+
+enum { SWEEP = 4800, WATER_HERTZ = 2900, WATER_MARGIN = 80 };
+
+static double half_span(Multiplet m) { return (m.lines - 1) * m.coupling / 2 + 2 * m.width; }
+
+// Multiplets are kept far enough apart that the right grouping is beyond doubt.
+static int has_room(const Sample *s, Multiplet m) {
+  if (s->water_hydrogens && fabs(m.hertz - WATER_HERTZ) < WATER_MARGIN + 60) return 0;
+  for (int i = 0; i < s->count; i++) {
+    Multiplet other = s->multiplets[i];
+    if (fabs(m.hertz - other.hertz) < half_span(m) + half_span(other) + 30) return 0;
+  }
+  return 1;
+}
+
+static int by_hertz(const void *a, const void *b) {
+  return ((const Multiplet *)a)->hertz < ((const Multiplet *)b)->hertz ? -1 : 1;
+}
+
+static Sample random_sample(const Condition *c) {
+  static const int hydrogens[] = {1, 1, 1, 2, 2, 2, 3, 3, 6, 9};
+  Sample s = {.size = c->size, .sweep = SWEEP, .noise = c->noise, .wander = c->wander,
+              .shoulder = c->shoulder, .water_hertz = WATER_HERTZ, .water_hydrogens = c->water,
+              .is_zero_filled = c->is_zero_filled, .has_satellites = c->has_satellites};
+  s.zero_order = uniform(-180, 180);
+  s.first_order = uniform(-120, 120);
+
+  int wanted = uniform(c->multiplets / 3, c->multiplets + 1);
+  while (s.count < wanted) {
+    Multiplet m;
+    m.hertz = uniform(600, 4200);
+    m.width = c->width * uniform(1, 2);
+    m.coupling = uniform(2, 12);
+    m.lines = uniform(1, 6);
+    m.hydrogens = hydrogens[(int)uniform(0, 10)];
+    if (s.count == 0 && c->broad_width) m = (Multiplet){m.hertz, c->broad_width, 0, 1, 1};
+    if (has_room(&s, m)) s.multiplets[s.count++] = m;
+  }
+  qsort(s.multiplets, s.count, sizeof *s.multiplets, by_hertz);
+  return s;
+}
+
+// Returns the worst phase error at any multiplet, in degrees.
+static double phase_error(const Sample *s, nmr_Phase phase) {
+  double worst = 0;
+  for (int i = 0; i < s->count; i++) {
+    double position = s->multiplets[i].hertz / SWEEP;
+    double error = phase.zero_order - s->zero_order + (phase.first_order - s->first_order) * position;
+    worst = fmax(worst, fabs(remainder(error, 360)));
+  }
+  return worst;
+}
+
+static int by_value(const void *a, const void *b) {
+  return (*(const double *)a > *(const double *)b) - (*(const double *)a < *(const double *)b);
+}
+
+// Prints the median, the ninth decile and the worst of the values, and returns the ninth decile.
+static double summarize(double *values, int count) {
+  qsort(values, count, sizeof *values, by_value);
+  printf(" | %6.2f %6.2f %6.2f", values[count / 2], values[count * 9 / 10], values[count - 1]);
+  return values[count * 9 / 10];
+}
+
+static int survey(const Condition *c, int trials) {
+  double degrees[trials];
+  for (int trial = 0; trial < trials; trial++) {
+    random_state = 7919 * (uint64_t)trial + 1;
+    Sample s = random_sample(c);
+    double complex *points = record(&s);
+    double spacing = s.sweep / s.size;
+    nmr_Region water = {(WATER_HERTZ - WATER_MARGIN) / spacing, (WATER_HERTZ + WATER_MARGIN) / spacing};
+
+    nmr_PhaseOrProblem result = nmr_correct_phase((nmr_MutablePointSlice){(nmr_Point *)points, s.size},
+                                                  (nmr_RegionSlice){&water, c->water > 0}, spacing);
+    degrees[trial] = result.kind == nmr_PhaseOrProblem_ok ? phase_error(&s, result.ok) : 180;
+    free(points);
+  }
+
+  printf("%-14s", c->name);
+  int passed = summarize(degrees, trials) <= c->max_degrees;
+  puts(passed ? "" : "  FAILED");
+  return passed;
+}
+
+int main(int argc, char **argv) {
+  int trials = argc > 1 ? atoi(argv[1]) : 100, passed = 1;
+  if (trials < 1 || trials > 10000) return 2;
+
+  printf("%-14s | %-20s\n", "", "phase error, degrees");
+  printf("%-14s | %6s %6s %6s\n", "", "median", "90%", "worst");
+  for (size_t i = 0; i < sizeof conditions / sizeof *conditions; i++) {
+    passed &= survey(&conditions[i], trials);
+  }
+  return !passed;
+}
