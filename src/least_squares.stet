@@ -1,0 +1,72 @@
+// Linear least squares with penalties, for a few dozen unknowns.
+
+import math
+
+// The normal equations of a fit.
+pub type Equations {
+  // The lower triangle of the matrix, so row i has i + 1 items.
+  matrix: List<List<F64>>,
+  right: List<F64>,
+}
+
+pub data Solution {
+  coefficients: List<F64>,
+  // The natural logarithm of the matrix's determinant.
+  log_determinant: F64,
+}
+
+// Each diagonal item grows by this share, so that columns that repeat each other share their
+// coefficient and don't blow up.
+const ridge = 1e-12
+
+// Sets up the search for the mix of `columns` that's closest to `target`.
+pub fn Equations.new(columns: [List<F64>], target: [F64]) -> Equations {
+  Equations {
+    matrix: List.filled_by(columns.size, row => {
+      columns[..row + 1].map(column => math.dot(columns[row], column))
+    }),
+    right: columns.map(column => math.dot(column, target)),
+  }
+}
+
+// Adds a cost of `weight * x * x`, where x is the dot product of `stencil` with the coefficients
+// that begin at `first`.
+pub fn Equations.penalize(edit self, first: Int, stencil: [F64], weight: F64) {
+  for row, a in stencil {
+    for column, b in stencil[..row + 1] { @matrix[first + row][first + column] += weight * a * b }
+  }
+}
+
+// Solves by Cholesky's method. A column that adds nothing to the earlier ones gets a coefficient of
+// zero.
+pub fn Equations.solve(take self) -> Solution {
+  var factor = take @matrix, values = take @right, log_determinant = 0.0
+  for row in 0..factor.size {
+    for column in 0..row {
+      known = math.dot(factor[row][..column], factor[column][..column])
+      factor[row][column] = (factor[row][column] - known) / factor[column][column]
+    }
+
+    pivot = factor[row][row] * (1.0 + ridge) - math.dot(factor[row][..row], factor[row][..row])
+    factor[row][row] = if pivot > 0.0 { pivot.sqrt() } else { F64.infinity() }
+    if pivot > 0.0 { log_determinant += pivot.ln() }
+    values[row] = (values[row] - math.dot(factor[row][..row], values[..row])) / factor[row][row]
+  }
+
+  for row in reverse 0..factor.size {
+    values[row] /= factor[row][row]
+    for column in 0..row { values[column] -= factor[row][column] * values[row] }
+  }
+
+  Solution { coefficients: values, log_determinant }
+}
+
+// Returns the sum of the columns, each times its coefficient.
+pub fn mix(columns: [List<F64>], coefficients: [F64], size: Size) -> List<F64> {
+  var sums = List.filled(size, 0.0)
+  for index, column in columns {
+    for at, value in column { sums[at] += coefficients[index] * value }
+  }
+
+  sums
+}
