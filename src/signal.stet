@@ -6,6 +6,9 @@ import sorted
 // about once in a billion points.
 pub const significance = 6.0
 
+// The lower quartile of the size of normal noise, in standard deviations.
+const noise_quartile = 0.3186
+
 // Returns the mean of each run of `width` values, so item i covers `values[i..i + width]`.
 pub fn moving_means(values: [F64], width: Int) -> List<F64> {
   require 1 <= width <= values.size
@@ -34,4 +37,9 @@ pub fn lower_quartile(take values: List<F64>) -> F64? {
   at = values.size / 4
   sorted.select_nth(edit values, at, (a, b) => a < b)
   values[at]
+}
+
+// Estimates the standard deviation of the noise in values that are centered on zero.
+pub fn noise(values: [F64]) -> F64? {
+  (try lower_quartile(values.map(value => value.abs()))) / noise_quartile
 }

@@ -1,3 +1,5 @@
+import random
+
 expect moving_means([1.0, 3.0, 5.0, 1.0], 2) == [2.0, 4.0, 3.0]
 
 test "curvature ignores a straight baseline" {
@@ -12,3 +14,9 @@ test "curvature needs three whole windows" {
 
 expect lower_quartile([9.0, 2.0, 7.0, 1.0, 8.0]) == 2.0
 expect lower_quartile([]) is none
+
+test "the noise is measured, and peaks hardly add to it" {
+  var rng = random.new(1)
+  values = List.filled_by(4000, at => 3.0 * rng.normal() + if at < 200 { 1000.0 } else { 0.0 })
+  expect noise(values) is some(deviation) and 2.8 < deviation < 3.5
+}

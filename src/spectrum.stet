@@ -29,6 +29,11 @@ pub fn Point.squared_magnitude(self) -> F64 { @real * @real + @imag * @imag }
 
 pub fn Region.size(self) -> Int { @end - @start }
 
+// Adds a margin on each side, as far as a spectrum of `size` points allows.
+pub fn Region.widened(self, margin: Int, size: Int) -> Region {
+  Region { start: max(@start - margin, 0), end: min(@end + margin, size) }
+}
+
 // A spectrum with its solvent blanked out. A fit is only ever given one of these, so it can't see
 // what the solvent regions held.
 pub type Masked {
