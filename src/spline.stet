@@ -1,0 +1,83 @@
+// Fits a smooth curve through scattered values, and lets the values decide how stiff it is.
+
+import math
+import ./least_squares { Equations }
+
+// Another shape that's fitted along with the curve. Its coefficient's square, times `penalty`, is
+// added to the squared misfit.
+pub data Term { values: List<F64>, penalty: F64 = 0.0 }
+
+// Each list of values has an item for every position, whether or not it was used.
+pub data Fit {
+  curve: List<F64>,
+  // One for each term.
+  coefficients: List<F64>,
+  // What's left of the target without the curve and the terms. It's 0 where that wasn't used.
+  misfits: List<F64>,
+}
+
+// The penalty is on third differences, so a gap is bridged with the curvature that it has on each
+// side, and a parabola costs nothing.
+const roughness = [1.0, -3.0, 3.0, -1.0]
+
+// The stiffnesses that are tried, as powers of ten.
+const min_stiffness = -3
+const max_stiffness = 8
+
+// Fits a cubic spline, whose `pieces` evenly cover the positions from 0 to 1.
+pub fn fit(positions: [F64], target: [F64], is_used: [Bool], pieces: Int, terms: [Term]) -> Fit {
+  splines = List.filled_by(pieces + 3, index => {
+    positions.map(position => cubic_bump(position * F64(pieces) - F64(index - 1)))
+  })
+
+  var columns = splines.map(spline => only_used(spline, is_used))
+  for term in terms { columns.push(only_used(term.values, is_used)) }
+  used_target = only_used(target, is_used)
+
+  var equations = Equations.new(columns, used_target)
+  for index, term in terms {
+    equations.penalize(splines.size + index, [1.0], term.penalty)
+  }
+
+  // The score is minus twice the logarithm of how likely the values are at that stiffness.
+  var best = List.filled(columns.size, 0.0), best_score = F64.infinity()
+  for power in min_stiffness..=max_stiffness {
+    stiffness = 10.0.powi(power)
+    var stiffened = copy equations
+    for first in 0..pieces { stiffened.penalize(first, roughness, stiffness) }
+    solution = stiffened.solve()
+
+    misfits = misfits_of(columns, solution.coefficients, used_target)
+    var cost = math.dot(misfits, misfits)
+    for first in 0..pieces {
+      cost += stiffness * math.dot(roughness, solution.coefficients[first..first + 4]).powi(2)
+    }
+
+    score = F64(is_used.count(used => used)) * cost.ln()
+      + solution.log_determinant
+      - F64(pieces) * stiffness.ln()
+    if score < best_score { (best, best_score) = (solution.coefficients, score) }
+  }
+
+  Fit {
+    curve: least_squares.mix(splines, best, positions.size),
+    coefficients: copy best[splines.size..],
+    misfits: misfits_of(columns, best, used_target),
+  }
+}
+
+// The cubic B-spline with knots at the whole numbers, centered on 0.
+fn cubic_bump(x: F64) -> F64 {
+  outer = max(2.0 - x.abs(), 0.0)
+  inner = max(1.0 - x.abs(), 0.0)
+  (outer * outer * outer - 4.0 * inner * inner * inner) / 6.0
+}
+
+fn only_used(values: [F64], is_used: [Bool]) -> List<F64> {
+  List.filled_by(values.size, at => if is_used[at] { values[at] } else { 0.0 })
+}
+
+fn misfits_of(columns: [List<F64>], coefficients: [F64], target: [F64]) -> List<F64> {
+  fitted = least_squares.mix(columns, coefficients, target.size)
+  List.filled_by(target.size, at => target[at] - fitted[at])
+}
