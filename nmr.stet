@@ -1,5 +1,7 @@
 // Cleans up a proton magnetic resonance spectrum, and says how many hydrogens each peak group has.
 
+import ./src/baseline
+import ./src/bins
 import ./src/hydrogens { Hydrogens }
 import ./src/phase { Phase }
 import ./src/rough_phase
@@ -16,6 +18,13 @@ export fn correct_phase(edit points: [Point], solvent: [Region], hertz_per_point
   rotation = rough_phase.find(masked, lines).wrapped()
   rotation.apply(edit points)
   rotation
+}
+
+// Subtracts the baseline from the real part of a spectrum whose phase is right.
+export fn correct_baseline(edit points: [Point], solvent: [Region], hertz_per_point: F64)
+    fails Problem {
+  masked = Masked.new(points, solvent, hertz_per_point)
+  baseline.find(masked, bins.divide(masked, sharp.find(masked))).subtract_from(edit points)
 }
 
 // Proposes a number of hydrogens for each area, or returns none if some area isn't near a whole

@@ -19,3 +19,14 @@ test "a spectrum with no peaks is left as it was" {
   expect correct_phase(edit points, [], hertz_per_point) fails :no_peaks
   expect points == raw
 }
+
+test "the baseline is subtracted from the real part alone" {
+  raw = Sample { wander: 0.1 }.points()
+  var points = copy raw
+  correct_baseline(edit points, [], hertz_per_point)
+
+  for at, flat in Sample { wander: 0.0 }.points() {
+    expect (points[at].real - flat.real).abs() < 1e-4
+    expect points[at].imag == raw[at].imag
+  }
+}

@@ -16,6 +16,8 @@ pub type Problem =
   | bad_point(Int)
   // Nothing outside the solvent stands clear of the noise, so there's no phase to find.
   | no_peaks
+  // Peaks and solvent cover so much that there's nothing to draw a baseline through.
+  | no_quiet_parts
 
 // Lines that are further apart than this aren't split by an ordinary coupling between protons.
 pub const max_coupling_hertz = 20.0

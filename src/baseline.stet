@@ -1,0 +1,105 @@
+// Fits the baseline of the real part through the quiet bins.
+//
+// No part of a spectrum is free of peaks, whose tails fall only as the square of the distance. A
+// curve through those would arch up under each peak and take away area. So each peak's tails are
+// fitted along with the curve, and aren't subtracted.
+
+import ./bins { Bin }
+import ./spectrum { Masked, Point, Problem, Region }
+import ./spline { Fit, Term }
+
+// A curve through these corners, in the caller's units.
+pub type Baseline { positions: List<F64>, heights: List<F64> }
+
+// A piece of the curve is about this wide, so that it can't follow a broad peak.
+const piece_hertz = 100.0
+const min_pieces = 12
+const max_pieces = 32
+
+// How many times the curve is fitted again without the parts that it missed.
+const max_rounds = 8
+
+// A misfit under this share of the tallest peak would change no integral.
+const negligible_share = 1e-4
+
+// With fewer quiet bins than this, the curve would be a guess.
+const min_quiet_bins = 16
+
+// Bins under this share of their peak's height are tail themselves, and not a source of tails.
+const tail_share = 0.02
+
+pub fn find(masked: Masked, take binned: List<Bin>) -> Baseline fails Problem {
+  fit = fit_quiet_parts(masked, edit binned, [])
+  Baseline {
+    positions: binned.map(bin => bin.position),
+    heights: fit.curve.map(height => height.ldexp(masked.exponent)),
+  }
+}
+
+pub fn Baseline.subtract_from(self, edit points: [Point]) {
+  var corner = 0
+  for at in 0..points.size {
+    position = F64(at) / F64(points.size)
+    while corner + 2 < @positions.size and @positions[corner + 1] < position { corner += 1 }
+    share = (position - @positions[corner]) / (@positions[corner + 1] - @positions[corner])
+    points[at].real -= @heights[corner] + share * (@heights[corner + 1] - @heights[corner])
+  }
+}
+
+// Fits the curve, the tails and `terms`, whose coefficients come first. Bins that turn out not to
+// be quiet, as under a broad peak, are marked as peaks on the way.
+pub fn fit_quiet_parts(masked: Masked, edit binned: [Bin], terms: [Term]) -> Fit fails Problem {
+  pieces = (F64(masked.points.size) * masked.hertz_per_point / piece_hertz).to_int_clamped(
+    min_pieces, max_pieces,
+  )
+  positions = binned.map(bin => bin.position)
+  reals = binned.map(bin => bin.mean.real)
+
+  var rounds = 0
+  loop {
+    is_quiet = binned.map(bin => bin.kind is :quiet)
+    if is_quiet.count(quiet => quiet) < min_quiet_bins { fail :no_quiet_parts }
+
+    peaks = spectrum.runs(binned, bin => bin.kind is not :quiet).map(gap => Peak.new(binned, gap))
+    var all_terms = copy terms
+    for peak in peaks { all_terms.push(Term { values: peak.tails(binned) }) }
+    fit = spline.fit(positions, reals, is_quiet, pieces, all_terms)
+
+    rounds += 1
+    floor = negligible_share * (peaks.map(peak => peak.height).max() else 0.0)
+    if rounds == max_rounds or not bins.mark_misfits(edit binned, fit.misfits, floor) { return fit }
+  }
+}
+
+// What lies in one gap between quiet bins.
+type Peak { height: F64, sources: List<Source> }
+data Source { position: F64, height: F64 }
+
+// Heights are taken from the straight line across the gap, which is near enough for a tail's shape.
+fn Peak.new(binned: [Bin], gap: Region) -> Peak {
+  ends = gap.widened(1, binned.size)
+  left = binned[if gap.start > 0 { ends.start } else { ends.end - 1 }].mean.real
+  right = binned[if gap.end < binned.size { ends.end - 1 } else { ends.start }].mean.real
+
+  var sources = List<Source>(), tallest = 0.0
+  for at in gap.start..gap.end {
+    if binned[at].kind is :solvent { continue }
+    line = left + (right - left) * F64(at - ends.start) / F64(ends.size() - 1)
+    height = (binned[at].mean.real - line).abs()
+    sources.push(Source { position: binned[at].position, height })
+    tallest = max(tallest, height)
+  }
+
+  sources.retain(source => source.height > tail_share * tallest)
+  Peak { height: tallest, sources }
+}
+
+// Returns the shape of the peak's tails at each quiet bin.
+fn Peak.tails(self, binned: [Bin]) -> List<F64> {
+  binned.map(bin => {
+    if bin.kind is not :quiet { return 0.0 }
+    @sources.sum(source => {
+      (source.height / @height - tail_share) / (source.position - bin.position).powi(2)
+    })
+  })
+}
