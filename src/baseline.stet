@@ -2,9 +2,12 @@
 //
 // No part of a spectrum is free of peaks, whose tails fall only as the square of the distance. A
 // curve through those would arch up under each peak and take away area. So each peak's tails are
-// fitted along with the curve, and aren't subtracted.
+// fitted along with the curve, and aren't subtracted. The solvent's tails are fitted too, from the
+// points outside its regions, and those are subtracted.
 
 import ./bins { Bin }
+import ./signal
+import ./solvent_tails
 import ./spectrum { Masked, Point, Problem, Region }
 import ./spline { Fit, Term }
 
@@ -29,10 +32,12 @@ const min_quiet_bins = 16
 const tail_share = 0.02
 
 pub fn find(masked: Masked, take binned: List<Bin>) -> Baseline fails Problem {
-  fit = fit_quiet_parts(masked, edit binned, [])
+  terms = solvent_tails.terms(binned)
+  fit = fit_quiet_parts(masked, edit binned, terms)
+  tails = solvent_tails.heights(binned, terms, fit.coefficients)
   Baseline {
     positions: binned.map(bin => bin.position),
-    heights: fit.curve.map(height => height.ldexp(masked.exponent)),
+    heights: List.filled_by(binned.size, at => (fit.curve[at] + tails[at]).ldexp(masked.exponent)),
   }
 }
 
@@ -60,7 +65,8 @@ pub fn fit_quiet_parts(masked: Masked, edit binned: [Bin], terms: [Term]) -> Fit
     is_quiet = binned.map(bin => bin.kind is :quiet)
     if is_quiet.count(quiet => quiet) < min_quiet_bins { fail :no_quiet_parts }
 
-    peaks = spectrum.runs(binned, bin => bin.kind is not :quiet).map(gap => Peak.new(binned, gap))
+    peaks =
+      spectrum.runs(binned, bin => bin.kind is not :quiet).map(gap => Peak.new(binned, reals, gap))
     var all_terms = copy terms
     for peak in peaks { all_terms.push(Term { values: peak.tails(binned) }) }
     fit = spline.fit(positions, reals, is_quiet, pieces, all_terms)
@@ -76,16 +82,12 @@ type Peak { height: F64, sources: List<Source> }
 data Source { position: F64, height: F64 }
 
 // Heights are taken from the straight line across the gap, which is near enough for a tail's shape.
-fn Peak.new(binned: [Bin], gap: Region) -> Peak {
-  ends = gap.widened(1, binned.size)
-  left = binned[if gap.start > 0 { ends.start } else { ends.end - 1 }].mean.real
-  right = binned[if gap.end < binned.size { ends.end - 1 } else { ends.start }].mean.real
-
+fn Peak.new(binned: [Bin], reals: [F64], gap: Region) -> Peak {
+  line = signal.bridge(reals, gap)
   var sources = List<Source>(), tallest = 0.0
   for at in gap.start..gap.end {
     if binned[at].kind is :solvent { continue }
-    line = left + (right - left) * F64(at - ends.start) / F64(ends.size() - 1)
-    height = (binned[at].mean.real - line).abs()
+    height = (reals[at] - line[at - gap.start]).abs()
     sources.push(Source { position: binned[at].position, height })
     tallest = max(tallest, height)
   }

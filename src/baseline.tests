@@ -28,3 +28,19 @@ test "the baseline carries on through the solvent" {
 test "a spectrum that's nearly all solvent has no baseline" {
   expect worst_error(Sample {}, [Region { start: 20, end: 4096 }]) fails :no_quiet_parts
 }
+
+test "a strong solvent's tails are subtracted, whatever its phase" {
+  water = Sample {
+    multiplets: [Multiplet { center: 2100.0, hydrogens: 200.0 }],
+    zero_order: each(0.0, 70.0),
+    noise: 0.0,
+  }.points()
+
+  clean = Sample {}.points()
+  var points = copy clean
+  for at in 0..points.size { points[at].real += water[at].real }
+
+  masked = Masked.new(points, [Region { start: 2000, end: 2230 }], synthetic.hertz_per_point)
+  find(masked, bins.divide(masked, sharp.find(masked))).subtract_from(edit points)
+  for at in 2240..points.size { expect (points[at].real - clean[at].real).abs() < 1e-4 }
+}

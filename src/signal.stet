@@ -1,6 +1,7 @@
 // Smoothing and noise estimates for a row of real values.
 
 import sorted
+import ./spectrum { Region }
 
 // How many standard deviations of noise something has to exceed to count as signal. Noise does that
 // about once in a billion points.
@@ -28,6 +29,16 @@ pub fn curvatures(values: [F64], width: Int) -> List<F64> {
   List.filled_by(means.size - 2 * width, at => {
     means[at + width] - (means[at] + means[at + 2 * width]) / 2.0
   })
+}
+
+// Returns the straight line across a gap, between the values on each side. At an end of the row,
+// it's level with the one side that there is.
+pub fn bridge(values: [F64], gap: Region) -> List<F64> {
+  require gap.size() < values.size
+
+  left = values[if gap.start > 0 { gap.start - 1 } else { gap.end }]
+  right = if gap.end < values.size { values[gap.end] } else { left }
+  List.filled_by(gap.size(), at => left + (right - left) * F64(at + 1) / F64(gap.size() + 1))
 }
 
 // Returns the value that a quarter of the values lie below, or none if there are none. That still

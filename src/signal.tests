@@ -20,3 +20,10 @@ test "the noise is measured, and peaks hardly add to it" {
   values = List.filled_by(4000, at => 3.0 * rng.normal() + if at < 200 { 1000.0 } else { 0.0 })
   expect noise(values) is some(deviation) and 2.8 < deviation < 3.5
 }
+
+test "a gap is bridged from the values beside it" {
+  values = [1.0, 9.0, 9.0, 4.0]
+  expect bridge(values, Region { start: 1, end: 3 }) == [2.0, 3.0]
+  expect bridge(values, Region { start: 0, end: 3 }) == [4.0, 4.0, 4.0]
+  expect bridge(values, Region { start: 1, end: 4 }) == [1.0, 1.0, 1.0]
+}
