@@ -2,6 +2,7 @@
 
 import ./src/baseline
 import ./src/bins
+import ./src/fine_phase
 import ./src/hydrogens { Hydrogens }
 import ./src/phase { Phase }
 import ./src/rough_phase
@@ -15,7 +16,8 @@ export fn correct_phase(edit points: [Point], solvent: [Region], hertz_per_point
   lines = sharp.find(masked)
   if lines.features.is_empty() { fail :no_peaks }
 
-  rotation = rough_phase.find(masked, lines).wrapped()
+  rough = rough_phase.find(masked, lines)
+  rotation = fine_phase.refine(masked, bins.divide(masked, lines), rough).wrapped()
   rotation.apply(edit points)
   rotation
 }

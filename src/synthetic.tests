@@ -2,6 +2,7 @@
 
 import math { pi, tau }
 import random
+import ./phase { Phase }
 import ./spectrum { Masked, Point, Region }
 
 pub const size = 4096
@@ -76,5 +77,13 @@ fn Multiplet.add_to(self, edit points: [Point]) {
   }
 }
 
-// Returns the distance between two angles in degrees, the short way round.
-pub fn degrees_apart(a: F64, b: F64) -> F64 { ((a - b + 180.0).floor_mod(360.0) - 180.0).abs() }
+// Returns how far a phase is from the true one at the worst multiplet, in degrees.
+pub fn Sample.phase_error(self, phase: Phase) -> F64 {
+  errors = @multiplets.map(multiplet => {
+    position = multiplet.center / F64(size)
+    error = phase.radians_at(position).to_degrees() - @zero_order - @first_order * position
+    ((error + 180.0).floor_mod(360.0) - 180.0).abs()
+  })
+
+  errors.max() else panic("the sample has no peaks")
+}

@@ -20,16 +20,16 @@ typedef struct {
 // Each row overrides some of the usual settings.
 #pragma GCC diagnostic ignored "-Woverride-init"
 static const Condition conditions[] = {
-  {"usual", USUAL, .max_degrees = 3},
-  {"no noise", USUAL, .noise = 0, .max_degrees = 3},
-  {"noisy", USUAL, .noise = 1e-2, .max_degrees = 5},
-  {"strong wander", USUAL, .wander = 0.5, .max_degrees = 3},
-  {"poor shim", USUAL, .shoulder = 0.3, .max_degrees = 20},
-  {"broad OH", USUAL, .broad_width = 15, .max_degrees = 12},
-  {"water", USUAL, .water = 100, .max_degrees = 3},
-  {"crowded", USUAL, .multiplets = 24, .max_degrees = 3},
-  {"few points", USUAL, .size = 4096, .width = 2, .max_degrees = 3},
-  {"satellites", USUAL, .noise = 1e-4, .is_zero_filled = 1, .has_satellites = 1, .max_degrees = 3},
+  {"usual", USUAL, .max_degrees = 0.3},
+  {"no noise", USUAL, .noise = 0, .max_degrees = 0.3},
+  {"noisy", USUAL, .noise = 1e-2, .max_degrees = 2},
+  {"strong wander", USUAL, .wander = 0.5, .max_degrees = 0.3},
+  {"poor shim", USUAL, .shoulder = 0.3, .max_degrees = 0.3},
+  {"broad OH", USUAL, .broad_width = 15, .max_degrees = 3},
+  {"water", USUAL, .water = 100, .max_degrees = 0.3},
+  {"crowded", USUAL, .multiplets = 24, .max_degrees = 0.3},
+  {"few points", USUAL, .size = 4096, .width = 2, .max_degrees = 1},
+  {"satellites", USUAL, .noise = 1e-4, .is_zero_filled = 1, .has_satellites = 1, .max_degrees = 0.3},
 };
 
 enum { SWEEP = 4800, WATER_HERTZ = 2900, WATER_MARGIN = 80 };
