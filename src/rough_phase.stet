@@ -18,7 +18,7 @@ const usual_error = 5.0.to_radians()
 // How many times the zero-order angle is moved toward the votes that are nearest to it.
 const consensus_rounds = 6
 
-// A multiplet with this strength for each point of line width gets half of the full weight.
+// A multiplet with this strength gets half of the full weight.
 const half_weight_strength = 30.0
 
 // What one multiplet says about the phase. The lines of a multiplet vote together, since each one
@@ -29,7 +29,7 @@ data Vote { position: F64, direction: Point, weight: F64 }
 // has a phase of its own, can be outvoted.
 pub fn find(masked: Masked, lines: SharpLines) -> Phase {
   votes = multiplets(lines.features, masked.points_in(max_coupling_hertz))
-    .map(multiplet => Vote.new(multiplet, lines.width, masked.points.size))
+    .map(multiplet => Vote.new(multiplet, masked.points.size))
 
   var best = Phase { zero_order: 0.0, first_order: 0.0 }, best_cost = F64.infinity()
   for degrees in -max_first_order..=max_first_order {
@@ -55,6 +55,7 @@ fn multiplets(features: [Feature], gap: Int) -> List<Feature> {
       last.region.end = feature.region.end
       last.direction.real += feature.direction.real
       last.direction.imag += feature.direction.imag
+      last.energy += feature.energy
       last.strength += feature.strength
     } else {
       merged.push(feature)
@@ -64,11 +65,11 @@ fn multiplets(features: [Feature], gap: Int) -> List<Feature> {
   merged
 }
 
-fn Vote.new(multiplet: Feature, line_width: Int, size: Int) -> Vote {
+fn Vote.new(multiplet: Feature, size: Int) -> Vote {
   Vote {
     position: F64(multiplet.region.start + multiplet.region.end) / 2.0 / F64(size),
     direction: unit(-multiplet.direction.angle()),
-    weight: multiplet.strength / (multiplet.strength + half_weight_strength * F64(line_width)),
+    weight: multiplet.strength / (multiplet.strength + half_weight_strength),
   }
 }
 

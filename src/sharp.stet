@@ -10,18 +10,24 @@ pub data Feature {
   // The sum of each point's curvature times its size. A symmetric line's dispersion cancels out of
   // that, so its angle is the line's phase.
   direction: Point,
-  // The sum of the squared curvatures, in units of the threshold that they passed.
+  // The sum of the squared curvatures.
+  energy: F64,
+  // The same, in units of the threshold that they passed, and for each point of the scale.
   strength: F64,
 }
 
 pub data SharpLines {
   // Roughly the width of the main lines, in points.
   width: Int,
+  // These are in order, and don't overlap.
   features: List<Feature>,
 }
 
 // The search for the lines' width starts here, below which no instrument resolves anything.
 const min_width_hertz = 0.25
+
+// The search for broad lines among sharp ones ends here.
+const max_broad_hertz = 30.0
 
 // Anything that's wider than this share of the spectrum is taken for baseline.
 const max_width_share = 1.0 / 24.0
@@ -35,24 +41,22 @@ const min_share_of_tallest = 1e-3
 // Curvature that's smaller than this, in a spectrum scaled to 1, may only be rounding.
 const min_curvature = 1e-9
 
-// Looks at ever wider scales, and stops at the first where the lines stand out more than at the
-// next. A wider one would blur a multiplet into a single line.
+// Looks at ever wider scales. The main lines are those of the first scale where they stand out more
+// than at the next, since a wider one would blur a multiplet into a single line. Wider scales then
+// add the broad lines that lie clear of those.
 pub fn find(masked: Masked) -> SharpLines {
-  reals = masked.points.map(point => point.real)
-  imags = masked.points.map(point => point.imag)
-  stretches = masked.stretches()
-
   var width = masked.points_in(min_width_hertz)
-  var best = SharpLines { width, features: [] }, best_response = 0.0
-  while F64(width) <= F64(reals.size) * max_width_share {
-    curves = stretches.map(stretch => Curve.new(reals, imags, stretch, width))
-    threshold = squared_threshold(curves) else break
-    features = curves.flat_map(curve => curve.features(threshold))
+  var best = SharpLines { width, features: [] }, best_response = 0.0, has_peaked = false
+  while F64(width) <= F64(masked.points.size) * max_width_share {
+    if has_peaked and width > masked.points_in(max_broad_hertz) { break }
+    features = features_at(masked, width)
 
     // For a Lorentzian line, this is largest near its width at half height.
-    response = threshold * features.sum(feature => feature.strength) / F64(width).powi(2)
-    if response < best_response { break }
-    if response > 0.0 {
+    response = features.sum(feature => feature.energy) / F64(width).powi(2)
+    has_peaked = has_peaked or response < best_response
+    if has_peaked {
+      best.add_new(features)
+    } else if response > 0.0 {
       (best, best_response) = (SharpLines { width, features }, response)
     }
 
@@ -62,12 +66,29 @@ pub fn find(masked: Masked) -> SharpLines {
   best
 }
 
+fn SharpLines.add_new(edit self, features: [Feature]) {
+  new = features.filter(feature => {
+    next = @features.partition_point(known => known.region.end <= feature.region.start)
+    next == @features.size or feature.region.end <= @features[next].region.start
+  })
+
+  @features.append(new)
+  @features.sort_by(feature => feature.region.start)
+}
+
+fn features_at(masked: Masked, width: Int) -> List<Feature> {
+  curves = masked.stretches().map(stretch => Curve.new(masked, stretch, width))
+  threshold = squared_threshold(curves) else return []
+  curves.flat_map(curve => curve.features(threshold))
+}
+
 // The curvature of one stretch, at one scale. Its first value belongs to the point `start`.
 type Curve { start: Int, width: Int, values: List<Point> }
 
-fn Curve.new(reals: [F64], imags: [F64], stretch: Region, width: Int) -> Curve {
-  real = signal.curvatures(reals[stretch.start..stretch.end], width)
-  imag = signal.curvatures(imags[stretch.start..stretch.end], width)
+fn Curve.new(masked: Masked, stretch: Region, width: Int) -> Curve {
+  points = masked.points[stretch.start..stretch.end]
+  real = signal.curvatures(points.map(point => point.real), width)
+  imag = signal.curvatures(points.map(point => point.imag), width)
   values = List.filled_by(real.size, at => Point { real: real[at], imag: imag[at] })
   Curve { start: stretch.start + 3 * width / 2, width, values }
 }
@@ -90,13 +111,13 @@ fn Curve.features(self, threshold: F64) -> List<Feature> {
 }
 
 // A run that only climbs toward an edge is the tail of something that's out of sight, such as the
-// solvent, whose phase needn't be the sample's.
+// solvent, whose phase needn't be the sample's. So a summit has to be twice as high as the edge.
 fn Curve.has_summit(self, run: Region, threshold: F64) -> Bool {
-  offset =
-    @values[run.start..run.end].find_max_by(value => value.squared_magnitude()) else return false
-
-  at = run.start + offset
-  @values[at].squared_magnitude() > threshold and @width < at < @values.size - 1 - @width
+  squares = @values[run.start..run.end].map(value => value.squared_magnitude())
+  var needed = threshold
+  if run.start <= @width { needed = max(needed, 4.0 * squares[0]) }
+  if run.end >= @values.size - @width { needed = max(needed, 4.0 * squares[squares.size - 1]) }
+  squares.any(square => square > needed)
 }
 
 fn Curve.feature(self, run: Region, threshold: F64) -> Feature {
@@ -109,5 +130,5 @@ fn Curve.feature(self, run: Region, threshold: F64) -> Feature {
   }
 
   region = Region { start: @start + run.start, end: @start + run.end }
-  Feature { region, direction, strength: energy / threshold }
+  Feature { region, direction, energy, strength: energy / threshold / F64(@width) }
 }

@@ -25,3 +25,9 @@ test "a solvent's tails aren't lines" {
   sample = Sample { multiplets: [Multiplet { center: 2000.0, hydrogens: 500.0 }] }
   expect find(sample.masked([Region { start: 1980, end: 2020 }])).features.is_empty()
 }
+
+test "a broad line is found among sharp ones" {
+  broad = Multiplet { center: 1700.0, hydrogens: 1.0, width: 40.0 }
+  lines = find(Sample { multiplets: synthetic.ethyl_acetate() + [broad], noise: 1e-3 }.masked())
+  expect lines.width <= 4 and covers(lines, 1700) and not covers(lines, 2100)
+}

@@ -25,7 +25,7 @@ static const Condition conditions[] = {
   {"noisy", USUAL, .noise = 1e-2, .max_degrees = 2},
   {"strong wander", USUAL, .wander = 0.5, .max_degrees = 0.3},
   {"poor shim", USUAL, .shoulder = 0.3, .max_degrees = 0.3},
-  {"broad OH", USUAL, .broad_width = 15, .max_degrees = 3},
+  {"broad OH", USUAL, .broad_width = 15, .max_degrees = 1.5},
   {"water", USUAL, .water = 100, .max_degrees = 0.3},
   {"crowded", USUAL, .multiplets = 24, .max_degrees = 0.3},
   {"few points", USUAL, .size = 4096, .width = 2, .max_degrees = 1},
