@@ -3,6 +3,7 @@
 import ./src/baseline
 import ./src/bins
 import ./src/fine_phase
+import ./src/groups { Group }
 import ./src/hydrogens { Hydrogens }
 import ./src/phase { Phase }
 import ./src/rough_phase
@@ -27,6 +28,13 @@ export fn correct_baseline(edit points: [Point], solvent: [Region], hertz_per_po
     fails Problem {
   masked = Masked.new(points, solvent, hertz_per_point)
   baseline.find(masked, bins.divide(masked, sharp.find(masked))).subtract_from(edit points)
+}
+
+// Finds and integrates the peak groups of a corrected spectrum, in order from its first point.
+export fn integrate(points: [Point], solvent: [Region], hertz_per_point: F64) -> List<Group>
+    fails Problem {
+  masked = Masked.new(points, solvent, hertz_per_point)
+  groups.find(masked, sharp.find(masked).width)
 }
 
 // Proposes a number of hydrogens for each area, or returns none if some area isn't near a whole

@@ -30,3 +30,13 @@ test "the baseline is subtracted from the real part alone" {
     expect points[at].imag == raw[at].imag
   }
 }
+
+test "an area is the sum of the real parts in its range" {
+  points = Sample {}.points()
+  found = integrate(points, [], hertz_per_point)
+  expect found.size == 3
+  for group in found {
+    sum = points[group.range.start..group.range.end].sum(point => point.real)
+    expect group.area.is_near(sum, 1e-12)
+  }
+}

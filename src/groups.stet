@@ -1,0 +1,134 @@
+// Gathers peaks into groups, and integrates each group over a range of its own.
+
+import math
+import ./peaks { Peak }
+import ./spectrum { Masked, Region, max_coupling_hertz }
+
+// A multiplet, or several that overlap.
+pub data Group {
+  // The points that were integrated.
+  range: Region,
+  // The group's center of mass, as a fractional index of a point.
+  center: F64,
+  // The sum of the real parts in the range.
+  area: F64,
+  // Whether the range stops at a solvent region. If so, part of the area may be hidden there.
+  touches_solvent: Bool,
+}
+
+// A range reaches this many line widths beyond its outer peaks, which takes in 98% of a Lorentzian
+// line. Since it follows the width, sharp and less sharp lines lose the same share.
+const margin_widths = 16
+
+// Beyond this reach, errors in the baseline cost more than the tails add, so a broad peak's range
+// stops here, or at `min_margin_widths` if that's further.
+const long_margin_hertz = 60.0
+const min_margin_widths = 8
+
+// A peak that's under this share of the peaks on both sides of it, as a satellite is, doesn't join
+// those into one group.
+const min_link_share = 0.02
+
+// The peaks of one group, and how far beyond them it would like to be integrated.
+data Cluster { span: Region, margin: Int }
+
+pub fn find(masked: Masked, line_width: Int) -> List<Group> {
+  reals = masked.points.map(point => point.real)
+  all_peaks = peaks.find(masked, line_width)
+
+  var found = List<Group>()
+  for stretch in masked.stretches() {
+    first = all_peaks.partition_point(peak => peak.summit < stretch.start)
+    end = all_peaks.partition_point(peak => peak.summit < stretch.end)
+    clusters = gather(masked, all_peaks[first..end])
+    for index, range in share_stretch(reals, stretch, clusters) {
+      found.push(Group {
+        range,
+        center: center_of(reals, clusters[index].span),
+        area: math.sum(reals[range.start..range.end]).ldexp(masked.exponent),
+        touches_solvent: (range.start == stretch.start and stretch.start > 0)
+          or (range.end == stretch.end and stretch.end < reals.size),
+      })
+    }
+  }
+
+  found
+}
+
+fn gather(masked: Masked, found: [Peak]) -> List<Cluster> {
+  reach = masked.points_in(max_coupling_hertz)
+  strong = chains(found, reach).flat_map(chain => without_weak_links(chain))
+  chains(strong, reach).map(chain => Cluster.new(chain, masked.points_in(long_margin_hertz)))
+}
+
+// Splits the peaks wherever two summits are out of reach, and the valley between them is under half
+// height.
+fn chains(found: [Peak], reach: Int) -> List<List<Peak>> {
+  var result = List<List<Peak>>(), chain = List<Peak>(), chain_end = 0
+  for index, peak in found {
+    is_far = index > 0 and peak.summit - found[index - 1].summit > reach
+    if is_far and chain_end <= peak.core.start { result.push(replace(edit chain, [])) }
+    chain.push(peak)
+    chain_end = max(chain_end, peak.core.end)
+  }
+
+  if not chain.is_empty() { result.push(chain) }
+  result
+}
+
+fn without_weak_links(chain: [Peak]) -> List<Peak> {
+  var tallest_after = List.filled(chain.size, 0.0)
+  for at in reverse 1..chain.size {
+    tallest_after[at - 1] = max(tallest_after[at], chain[at].height)
+  }
+
+  var kept = List<Peak>(), tallest_before = 0.0
+  for at, peak in chain {
+    if peak.height >= min_link_share * min(tallest_before, tallest_after[at]) { kept.push(peak) }
+    tallest_before = max(tallest_before, peak.height)
+  }
+
+  kept
+}
+
+// The line width is that of the peak with the most area.
+fn Cluster.new(chain: [Peak], long_margin: Int) -> Cluster {
+  main = chain.max_by(peak => peak.height * F64(peak.core.size())) else panic("a chain has a peak")
+  width = main.core.size()
+  Cluster {
+    span: Region { start: chain[0].summit, end: chain[chain.size - 1].summit + 1 },
+    margin: min(margin_widths * width, max(long_margin, min_margin_widths * width)),
+  }
+}
+
+// Gives each cluster its span and its margins. Where two margins meet, the cut is at the lowest
+// point that both want.
+fn share_stretch(reals: [F64], stretch: Region, clusters: [Cluster]) -> List<Region> {
+  var ranges = List<Region>(), taken = stretch.start
+  for index, cluster in clusters {
+    start = max(cluster.span.start - cluster.margin, taken)
+    var end = min(cluster.span.end + cluster.margin, stretch.end)
+    if clusters.get(index + 1) is some(next) {
+      contested = max(next.span.start - next.margin, cluster.span.end)
+      end = min(end, next.span.start)
+      if contested < end and reals[contested..end].find_min_by(real => real) is some(lowest) {
+        end = contested + lowest
+      }
+    }
+
+    ranges.push(Region { start, end })
+    taken = end
+  }
+
+  ranges
+}
+
+fn center_of(reals: [F64], span: Region) -> F64 {
+  var mass = 0.0, moment = 0.0
+  for at, real in reals[span.start..span.end] {
+    mass += real.abs()
+    moment += real.abs() * F64(at)
+  }
+
+  F64(span.start) + moment / mass
+}

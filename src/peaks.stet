@@ -1,0 +1,114 @@
+// Picks the peaks of a corrected spectrum.
+
+import ./signal { significance }
+import ./spectrum { Masked, Region }
+
+pub data Peak {
+  summit: Int,
+  height: F64,
+  // The points above half height, as far as the valley on each side.
+  core: Region,
+}
+
+// A peak has to rise this many standard deviations above the valley on each side. That's more than
+// `significance`, since the valley's own noise adds to the rise.
+const min_prominence = 8.0
+
+// With little or no noise, a ripple under this share of the tallest peak still isn't a peak.
+const min_share_of_tallest = 2e-4
+
+// The spectrum is smoothed over these numbers of half line widths, to bring out weak, broad peaks.
+const smoothings = [1, 4, 16]
+
+// Noise is measured over this many smoothing widths, since zero filling and line broadening make
+// neighboring points move together.
+const noise_lag = 4
+
+// Returns the peaks outside the solvent, in order of their summits.
+pub fn find(masked: Masked, line_width: Int) -> List<Peak> {
+  reals = masked.points.map(point => point.real)
+  var found = List<Peak>()
+  for smoothing in smoothings {
+    width = smoothing * max(line_width / 2, 1)
+    added =
+      find_smoothed(reals, masked.stretches(), width).filter(peak => peak.adds_to(found, width))
+    found.append(added)
+    found.sort_by(peak => peak.summit)
+  }
+
+  found
+}
+
+// A smoothed peak is usually just sharper ones blurred. It's kept if none lie under it, or if it's
+// truly broad and those are only the noise on its top.
+fn Peak.adds_to(self, sharper: [Peak], width: Int) -> Bool {
+  first = sharper.partition_point(peak => peak.summit < @core.start - width)
+  end = sharper.partition_point(peak => peak.summit < @core.end + width)
+  is_broad = @core.size() >= 3 * width
+  sharper[first..end].all(peak => is_broad and peak.height < 2.0 * @height)
+}
+
+fn find_smoothed(reals: [F64], stretches: [Region], width: Int) -> List<Peak> {
+  wide_enough = stretches.filter(stretch => stretch.size() >= width)
+  rows = wide_enough.map(stretch => signal.moving_means(reals[stretch.start..stretch.end], width))
+  noise = signal.noise(rows.flat_map(row => jitter(row, noise_lag * width))) else return []
+  tallest = rows.filter_map(row => row.max()).max() else return []
+  floor = min_share_of_tallest * tallest
+
+  var found = List<Peak>()
+  for index, row in rows {
+    offset = wide_enough[index].start + width / 2
+    for summit in summits(row, max(min_prominence * noise, floor)) {
+      if row[summit] <= max(significance * noise, floor) { continue }
+      found.push(Peak { summit, height: row[summit], core: core(row, summit, noise) }.moved(offset))
+    }
+  }
+
+  found
+}
+
+// Returns each value's distance from the line between two others, scaled to have the same noise as
+// the values have.
+fn jitter(row: [F64], lag: Int) -> List<F64> {
+  List.filled_by(max(row.size - 2 * lag, 0), at => {
+    (row[at + lag] - (row[at] + row[at + 2 * lag]) / 2.0) / 1.5.sqrt()
+  })
+}
+
+// Returns the top of each rise that's followed by a fall, where both are more than `prominence`.
+fn summits(row: [F64], prominence: F64) -> List<Int> {
+  var found = List<Int>(), extreme = 0, is_climbing = false
+  for at, value in row {
+    gain = if is_climbing { value - row[extreme] } else { row[extreme] - value }
+    if gain > 0.0 {
+      extreme = at
+    } else if -gain > prominence {
+      if is_climbing { found.push(extreme) }
+      (extreme, is_climbing) = (at, not is_climbing)
+    }
+  }
+
+  found
+}
+
+fn core(row: [F64], summit: Int, noise: F64) -> Region {
+  Region { start: foot(row, summit, -1, noise), end: foot(row, summit, 1, noise) + 1 }
+}
+
+// Walks from a summit by `step`, and returns the lowest point before it drops under half height or
+// begins to climb another peak.
+fn foot(row: [F64], summit: Int, step: Int, noise: F64) -> Int {
+  var lowest = summit, at = summit + step
+  while row.get(at) is some(value) and value > row[summit] / 2.0 {
+    if value > row[lowest] + min_prominence * noise { break }
+    if value <= row[lowest] { lowest = at }
+    at += step
+  }
+
+  lowest
+}
+
+fn Peak.moved(self, offset: Int) -> Peak {
+  core = Region { start: @core.start + offset, end: @core.end + offset }
+  Peak { summit: @summit + offset, height: @height, core }
+}
