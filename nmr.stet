@@ -10,6 +10,35 @@ import ./src/rough_phase
 import ./src/sharp
 import ./src/spectrum { Masked, Point, Problem, Region }
 
+pub data Analysis {
+  // The rotation that was applied.
+  phase: Phase,
+  groups: List<Group>,
+  // A count for each group, or none if some area isn't near a whole number.
+  hydrogens: Hydrogens?,
+}
+
+// Corrects the phase and the baseline in place, integrates the peak groups and proposes hydrogen
+// counts. `total` is the molecule's number of hydrogens outside the solvent, if that's known.
+export fn analyze(
+  edit points: [Point],
+  solvent: [Region],
+  hertz_per_point: F64,
+  total: Int?,
+) -> Analysis fails Problem {
+  if total is some(supplied) and supplied < 1 { fail :bad_total }
+
+  // The work is done on a draft, so that a late failure leaves the caller's points alone.
+  var draft = copy points
+  rotation = correct_phase(edit draft, solvent, hertz_per_point)
+  correct_baseline(edit draft, solvent, hertz_per_point)
+  found = integrate(draft, solvent, hertz_per_point)
+  points.copy_from(draft)
+
+  proposal = propose_hydrogens(found.map(group => group.area), total)
+  Analysis { phase: rotation, groups: found, hydrogens: proposal }
+}
+
 // Rotates the points so that the peaks stand upright in the real part, and returns the rotation.
 export fn correct_phase(edit points: [Point], solvent: [Region], hertz_per_point: F64) -> Phase
     fails Problem {

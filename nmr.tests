@@ -1,4 +1,4 @@
-import ./src/synthetic { Sample, hertz_per_point }
+import ./src/synthetic { Multiplet, Sample, hertz_per_point }
 
 fn magnitude(point: Point) -> F64 { point.real.hypot(point.imag) }
 
@@ -39,4 +39,105 @@ test "an area is the sum of the real parts in its range" {
     sum = points[group.range.start..group.range.end].sum(point => point.real)
     expect group.area.is_near(sum, 1e-12)
   }
+}
+
+fn lopsided() -> Sample {
+  Sample { zero_order: -115.0, first_order: 65.0, wander: 0.1 }
+}
+
+test "a raw spectrum is corrected, integrated and counted" {
+  var points = lopsided().points()
+  analysis = analyze(edit points, [], hertz_per_point, each(none, 8))
+  expect analysis.hydrogens?.counts == [2, 3, 3]
+  expect lopsided().phase_error(analysis.phase) < 0.2
+  for at, ideal in Sample { noise: 0.0 }.points() {
+    expect (points[at].real - ideal.real).abs() < 1e-3
+  }
+}
+
+test "the axis may run either way, and the units may be of any size" {
+  scale = each(1e-300, 1e199)
+  var points = lopsided().points().reversed()
+  for edit point in points {
+    point = Point { real: point.real * scale, imag: point.imag * scale }
+  }
+
+  expect analyze(edit points, [], hertz_per_point, none).hydrogens?.counts == [3, 3, 2]
+}
+
+test "a total that doesn't fit gets the groups, but no counts" {
+  var points = lopsided().points()
+  analysis = analyze(edit points, [], hertz_per_point, 7)
+  expect analysis.groups.size == 3 and analysis.hydrogens is none
+}
+
+test "a total under 1 is refused" {
+  var points = lopsided().points()
+  expect analyze(edit points, [], hertz_per_point, each(0, -8)) fails :bad_total
+  expect points == lopsided().points()
+}
+
+test "nothing in the solvent changes anything outside it" {
+  solvent = [Region { start: 2530, end: 2600 }]
+  var plain = lopsided().points(), spoiled = lopsided().points()
+  junk = each(0.0, 1e6, F64.max_value(), F64.nan())
+  for at in 2530..2600 { spoiled[at] = Point { real: junk, imag: -junk / F64(at) } }
+
+  expected = analyze(edit plain, solvent, hertz_per_point, 8)
+  expect analyze(edit spoiled, solvent, hertz_per_point, 8) == expected
+  expect spoiled[..2530] == plain[..2530] and spoiled[2600..] == plain[2600..]
+}
+
+type Scrap = List<(u8, i8, u8)> where it.size <= 6
+type Blanks = List<(u8, u8)> where it.size <= 3
+
+table Spacing | hertz: F64 {
+  tiny        | 1e-300
+  fine        | 0.1
+  usual       | 1.0
+  coarse      | 30.0
+  huge        | 1e300
+}
+
+// Each line is a place, a signed height and a width.
+fn odd_spectrum(size: Size, lines: Scrap) -> List<Point> {
+  List.filled_by(size, at => {
+    var point = Point.zero()
+    for (place, height, width) in lines {
+      offset = (F64(at) - F64(place)) / (0.1 + F64(width) / 16.0)
+      point.real += F64(height) / (1.0 + offset * offset)
+      point.imag += F64(height) * offset / (1.0 + offset * offset)
+    }
+
+    point
+  })
+}
+
+test "an odd spectrum gives finite answers, or is left alone" (
+  missing: u8,
+  lines: Scrap,
+  blanks: Blanks,
+  spacing: Spacing,
+) {
+  size = 255 - Int(missing)
+  raw = odd_spectrum(size, lines)
+  solvent = blanks.map(((start, length)) => {
+    Region { start: min(Int(start), size), end: min(Int(start) + Int(length) / 4, size) }
+  })
+
+  var points = copy raw
+  analysis = analyze(edit points, solvent, spacing.hertz, none) catch problem {
+    expect problem is :no_peaks | :no_quiet_parts
+    expect points == raw
+    return
+  }
+
+  expect points.all(point => point.real.is_finite() and point.imag.is_finite())
+  var uses = spectrum.mark(solvent, size).map(is_solvent => Int(is_solvent))
+  for group in analysis.groups {
+    expect group.area.is_finite() and F64(group.range.start) <= group.center <= F64(group.range.end)
+    for at in group.range.start..group.range.end { uses[at] += 1 }
+  }
+
+  expect uses.all(count => count <= 1)
 }

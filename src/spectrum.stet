@@ -14,6 +14,8 @@ pub type Problem =
   | bad_region(Int)
   // The point at this index is outside the solvent, and is NaN, infinite or beyond 1e200.
   | bad_point(Int)
+  // The supplied number of hydrogens is less than 1.
+  | bad_total
   // Nothing outside the solvent stands clear of the noise, so there's no phase to find.
   | no_peaks
   // Peaks and solvent cover so much that there's nothing to draw a baseline through.

@@ -12,24 +12,26 @@ typedef struct {
   double width;    // Of the narrowest line, in hertz.
   double noise, wander, shoulder, water, broad_width;
   int is_zero_filled, has_satellites;
-  double max_degrees;  // What nine in ten molecules have to meet, at their worst peak.
+  double max_degrees, max_hydrogens;  // What nine in ten molecules meet, at their worst multiplet.
+  double min_right;                   // The share that get the true counts, given their total.
 } Condition;
 
-#define USUAL .size = 32768, .multiplets = 8, .width = 0.8, .noise = 1e-3, .wander = 0.03
+#define USUAL .size = 32768, .multiplets = 8, .width = 0.8, .noise = 1e-3, .wander = 0.03, \
+  .max_degrees = 0.3, .max_hydrogens = 0.1, .min_right = 0.95
 
 // Each row overrides some of the usual settings.
 #pragma GCC diagnostic ignored "-Woverride-init"
 static const Condition conditions[] = {
-  {"usual", USUAL, .max_degrees = 0.3},
-  {"no noise", USUAL, .noise = 0, .max_degrees = 0.3},
+  {"usual", USUAL},
+  {"no noise", USUAL, .noise = 0},
   {"noisy", USUAL, .noise = 1e-2, .max_degrees = 2},
-  {"strong wander", USUAL, .wander = 0.5, .max_degrees = 0.3},
-  {"poor shim", USUAL, .shoulder = 0.3, .max_degrees = 0.3},
+  {"strong wander", USUAL, .wander = 0.5},
+  {"poor shim", USUAL, .shoulder = 0.3},
   {"broad OH", USUAL, .broad_width = 15, .max_degrees = 1.5},
-  {"water", USUAL, .water = 100, .max_degrees = 0.3},
-  {"crowded", USUAL, .multiplets = 24, .max_degrees = 0.3},
+  {"water", USUAL, .water = 100},
+  {"crowded", USUAL, .multiplets = 24},
   {"few points", USUAL, .size = 4096, .width = 2, .max_degrees = 1},
-  {"satellites", USUAL, .noise = 1e-4, .is_zero_filled = 1, .has_satellites = 1, .max_degrees = 0.3},
+  {"satellites", USUAL, .noise = 1e-4, .is_zero_filled = 1, .has_satellites = 1},
 };
 
 enum { SWEEP = 4800, WATER_HERTZ = 2900, WATER_MARGIN = 80 };
@@ -84,6 +86,45 @@ static double phase_error(const Sample *s, nmr_Phase phase) {
   return worst;
 }
 
+// Returns the multiplet that's the only one in a group's range, or else -1 for none and -2 for many.
+static int multiplet_of(const Sample *s, nmr_Group group) {
+  int found = -1;
+  for (int i = 0; i < s->count; i++) {
+    double at = s->multiplets[i].hertz / SWEEP * s->size;
+    if (group.range.start <= at && at < group.range.end) found = found == -1 ? i : -2;
+  }
+  return found;
+}
+
+static int total_hydrogens(const Sample *s) {
+  int total = 0;
+  for (int i = 0; i < s->count; i++) total += s->multiplets[i].hydrogens;
+  return total;
+}
+
+// Returns the worst error in any multiplet's share of the area, in hydrogens.
+static double area_error(const Sample *s, nmr_GroupList groups) {
+  double areas[MAX_MULTIPLETS] = {0}, sum = 0, worst = 0;
+  for (size_t g = 0; g < groups.size; g++) {
+    int i = multiplet_of(s, groups.data[g]);
+    if (i >= 0) sum += areas[i] = groups.data[g].area;
+  }
+  for (int i = 0; i < s->count; i++) {
+    double share = sum ? areas[i] / sum : 0;
+    worst = fmax(worst, fabs(share * total_hydrogens(s) - s->multiplets[i].hydrogens));
+  }
+  return worst;
+}
+
+static int has_true_counts(const Sample *s, const nmr_Analysis *a) {
+  for (size_t g = 0; g < a->groups.size; g++) {
+    int i = multiplet_of(s, a->groups.data[g]);
+    if (i == -2) return 0;
+    if (a->hydrogens.value.counts.data[g] != (i < 0 ? 0 : s->multiplets[i].hydrogens)) return 0;
+  }
+  return 1;
+}
+
 static int by_value(const void *a, const void *b) {
   return (*(const double *)a > *(const double *)b) - (*(const double *)a < *(const double *)b);
 }
@@ -96,7 +137,8 @@ static double summarize(double *values, int count) {
 }
 
 static int survey(const Condition *c, int trials) {
-  double degrees[trials];
+  double degrees[trials], hydrogens[trials];
+  int right = 0, wrong = 0;
   for (int trial = 0; trial < trials; trial++) {
     random_state = 7919 * (uint64_t)trial + 1;
     Sample s = random_sample(c);
@@ -104,14 +146,26 @@ static int survey(const Condition *c, int trials) {
     double spacing = s.sweep / s.size;
     nmr_Region water = {(WATER_HERTZ - WATER_MARGIN) / spacing, (WATER_HERTZ + WATER_MARGIN) / spacing};
 
-    nmr_PhaseOrProblem result = nmr_correct_phase((nmr_MutablePointSlice){(nmr_Point *)points, s.size},
-                                                  (nmr_RegionSlice){&water, c->water > 0}, spacing);
-    degrees[trial] = result.kind == nmr_PhaseOrProblem_ok ? phase_error(&s, result.ok) : 180;
+    nmr_AnalysisOrProblem result = nmr_analyze(
+        (nmr_MutablePointSlice){(nmr_Point *)points, s.size}, (nmr_RegionSlice){&water, c->water > 0},
+        spacing, (nmr_IntOrNone){true, total_hydrogens(&s)});
     free(points);
+    if (result.kind != nmr_AnalysisOrProblem_ok) {
+      printf("%s: molecule %d FAILED with problem %d\n", c->name, trial, result.failed.kind);
+      return 0;
+    }
+
+    degrees[trial] = phase_error(&s, result.ok.phase);
+    hydrogens[trial] = area_error(&s, result.ok.groups);
+    if (result.ok.hydrogens.is_some) ++*(has_true_counts(&s, &result.ok) ? &right : &wrong);
+    nmr_drop_Analysis(&result.ok);
   }
 
   printf("%-14s", c->name);
   int passed = summarize(degrees, trials) <= c->max_degrees;
+  passed &= summarize(hydrogens, trials) <= c->max_hydrogens;
+  passed &= right >= c->min_right * trials && wrong == 0;
+  printf(" | %5d %5d %5d", right, trials - right - wrong, wrong);
   puts(passed ? "" : "  FAILED");
   return passed;
 }
@@ -120,8 +174,8 @@ int main(int argc, char **argv) {
   int trials = argc > 1 ? atoi(argv[1]) : 100, passed = 1;
   if (trials < 1 || trials > 10000) return 2;
 
-  printf("%-14s | %-20s\n", "", "phase error, degrees");
-  printf("%-14s | %6s %6s %6s\n", "", "median", "90%", "worst");
+  printf("%-14s | %-20s | %-20s | counts\n", "", "phase error, degrees", "area error, H");
+  printf("%-14s | median    90%%  worst | median    90%%  worst | right  none wrong\n", "");
   for (size_t i = 0; i < sizeof conditions / sizeof *conditions; i++) {
     passed &= survey(&conditions[i], trials);
   }
