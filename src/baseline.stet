@@ -25,6 +25,9 @@ const max_rounds = 8
 // A misfit under this share of the tallest peak would change no integral.
 const negligible_share = 1e-4
 
+// The curve can miss a true baseline by this share of its swing, and that's no sign of a peak.
+const curve_error = 1e-3
+
 // With fewer quiet bins than this, the curve would be a guess.
 const min_quiet_bins = 16
 
@@ -72,7 +75,10 @@ pub fn fit_quiet_parts(masked: Masked, edit binned: [Bin], terms: [Term]) -> Fit
     fit = spline.fit(positions, reals, is_quiet, pieces, all_terms)
 
     rounds += 1
-    floor = negligible_share * (peaks.map(peak => peak.height).max() else 0.0)
+    floor = max(
+      negligible_share * (peaks.map(peak => peak.height).max() else 0.0),
+      curve_error * ((fit.curve.max() else 0.0) - (fit.curve.min() else 0.0)),
+    )
     if rounds == max_rounds or not bins.mark_misfits(edit binned, fit.misfits, floor) { return fit }
   }
 }

@@ -21,7 +21,7 @@ pub data Fit {
 const roughness = [1.0, -3.0, 3.0, -1.0]
 
 // The stiffnesses that are tried, as powers of ten.
-const min_stiffness = -3
+const min_stiffness = -5
 const max_stiffness = 8
 
 // Fits a cubic spline, whose `pieces` evenly cover the positions from 0 to 1.

@@ -26,6 +26,7 @@ static const Condition conditions[] = {
   {"no noise", USUAL, .noise = 0},
   {"noisy", USUAL, .noise = 1e-2, .max_degrees = 2},
   {"strong wander", USUAL, .wander = 0.5},
+  {"only wander", USUAL, .wander = 2, .noise = 0},
   {"poor shim", USUAL, .shoulder = 0.3},
   {"broad OH", USUAL, .broad_width = 15, .max_degrees = 1.5},
   {"water", USUAL, .water = 100},
