@@ -54,8 +54,8 @@ pub fn Baseline.subtract_from(self, edit points: [Point]) {
   }
 }
 
-// Fits the curve, the tails and `terms`, whose coefficients come first. Bins that turn out not to
-// be quiet, as under a broad peak, are marked as peaks on the way.
+// Fits the curve, the tails and `terms`, and returns just the terms' coefficients. Bins that turn
+// out not to be quiet, as under a broad peak, are marked as peaks on the way.
 pub fn fit_quiet_parts(masked: Masked, edit binned: [Bin], terms: [Term]) -> Fit fails Problem {
   pieces = (F64(masked.points.size) * masked.hertz_per_point / piece_hertz).to_int_clamped(
     min_pieces, max_pieces,
@@ -70,9 +70,10 @@ pub fn fit_quiet_parts(masked: Masked, edit binned: [Bin], terms: [Term]) -> Fit
 
     peaks =
       spectrum.runs(binned, bin => bin.kind is not :quiet).map(gap => Peak.new(binned, reals, gap))
-    var all_terms = copy terms
-    for peak in peaks { all_terms.push(Term { values: peak.tails(binned) }) }
-    fit = spline.fit(positions, reals, is_quiet, pieces, all_terms)
+    tails = peaks.map(peak => Term { values: peak.tails(binned) })
+    var fit = spline.fit(positions, reals, is_quiet, pieces, tails + terms)
+    fit.coefficients.remove_range(0, tails.size)
+    fit.gains.remove_range(0, tails.size)
 
     rounds += 1
     floor = max(

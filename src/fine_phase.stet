@@ -4,6 +4,7 @@
 // the quiet bins on one side of a peak and lower them on the other. The size of that leak doesn't
 // depend on the shape of the lines, so it's right even when a poor shim makes their centers lean.
 
+import math
 import ./baseline
 import ./bins { Bin }
 import ./phase { Phase }
@@ -18,6 +19,10 @@ const rounds = 3
 // when there's a second multiplet.
 const slope_penalty = 1e-7
 
+// Noise alone lets the two angles gain this many of its variances about one time in twenty. Only
+// what they gain beyond that is believed, so the rough phase stands when the tails are too weak.
+const chance_gain = 6.0
+
 pub fn refine(masked: Masked, binned: [Bin], rough: Phase) -> Phase fails Problem {
   var current = rough
   for _ in 0..rounds {
@@ -25,17 +30,23 @@ pub fn refine(masked: Masked, binned: [Bin], rough: Phase) -> Phase fails Proble
       Bin { ..bin, mean: phase.rotate(bin.mean, current.radians_at(bin.position)) }
     })
 
-    terms: List<Term> = [
-      Term { values: turned.map(bin => bin.mean.imag) },
-      Term { values: turned.map(bin => bin.mean.imag * bin.position), penalty: slope_penalty },
-    ]
-    leaks = baseline.fit_quiet_parts(
-      masked,
-      edit turned,
-      terms + solvent_tails.terms(binned),
-    ).coefficients
-    current.zero_order += leaks[0].to_degrees()
-    current.first_order += leaks[1].to_degrees()
+    var terms = solvent_tails.terms(binned)
+    first = terms.size
+    terms.push(Term { values: turned.map(bin => bin.mean.imag) })
+    terms.push(Term {
+      values: turned.map(bin => bin.mean.imag * bin.position),
+      penalty: slope_penalty,
+    })
+
+    fit = baseline.fit_quiet_parts(masked, edit turned, terms)
+
+    variance = math.dot(fit.misfits, fit.misfits) / F64(turned.count(bin => bin.kind is :quiet))
+    gain = fit.gains[first] + fit.gains[first + 1]
+    if gain <= chance_gain * variance { break }
+
+    trust = 1.0 - chance_gain * variance / gain
+    current.zero_order += trust * fit.coefficients[first].to_degrees()
+    current.first_order += trust * fit.coefficients[first + 1].to_degrees()
   }
 
   current

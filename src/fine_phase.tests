@@ -33,3 +33,8 @@ test "a strong solvent that's out of phase doesn't pull the phase its way" {
   masked = Masked.new(points, [Region { start: 1600, end: 1830 }], synthetic.hertz_per_point)
   expect sample.phase_error(refined(masked, Phase { zero_order: 3.0, first_order: 0.0 })) < 0.2
 }
+
+test "tails that are lost in the noise leave the rough phase as it is" {
+  rough = Phase { zero_order: 0.1, first_order: 0.0 }
+  expect refined(Sample { noise: 1e-2 }.masked(), rough) == rough
+}

@@ -11,6 +11,8 @@ pub type Equations {
 
 pub data Solution {
   coefficients: List<F64>,
+  // How much each column lowers the squared misfit, beyond what the columns before it can.
+  gains: List<F64>,
   // The natural logarithm of the matrix's determinant.
   log_determinant: F64,
 }
@@ -53,12 +55,13 @@ pub fn Equations.solve(take self) -> Solution {
     values[row] = (values[row] - math.dot(factor[row][..row], values[..row])) / factor[row][row]
   }
 
+  gains = values.map(value => value * value)
   for row in reverse 0..factor.size {
     values[row] /= factor[row][row]
     for column in 0..row { values[column] -= factor[row][column] * values[row] }
   }
 
-  Solution { coefficients: values, log_determinant }
+  Solution { coefficients: values, gains, log_determinant }
 }
 
 // Returns the sum of the columns, each times its coefficient.

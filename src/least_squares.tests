@@ -6,6 +6,7 @@ test "a straight line is fitted through scattered points" {
   columns: List<List<F64>> = [[1.0, 1.0, 1.0], [0.0, 1.0, 2.0]]
   solution = Equations.new(columns, [6.0, 0.0, 0.0]).solve()
   expect is_near(solution.coefficients, [5.0, -3.0])
+  expect is_near(solution.gains, [12.0, 18.0])
   expect solution.log_determinant.is_near(6.0.ln(), 1e-9)
   expect is_near(mix(columns, solution.coefficients, 3), [5.0, 2.0, -1.0])
 }

@@ -10,8 +10,9 @@ pub data Term { values: List<F64>, penalty: F64 = 0.0 }
 // Each list of values has an item for every position, whether or not it was used.
 pub data Fit {
   curve: List<F64>,
-  // One for each term.
+  // Each term's coefficient, and how much it lowers the squared misfit beyond those before it.
   coefficients: List<F64>,
+  gains: List<F64>,
   // What's left of the target without the curve and the terms. It's 0 where that wasn't used.
   misfits: List<F64>,
 }
@@ -40,7 +41,7 @@ pub fn fit(positions: [F64], target: [F64], is_used: [Bool], pieces: Int, terms:
   }
 
   // The score is minus twice the logarithm of how likely the values are at that stiffness.
-  var best = List.filled(columns.size, 0.0), best_score = F64.infinity()
+  var best = (copy equations).solve(), best_score = F64.infinity()
   for power in min_stiffness..=max_stiffness {
     stiffness = 10.0.powi(power)
     var stiffened = copy equations
@@ -56,13 +57,14 @@ pub fn fit(positions: [F64], target: [F64], is_used: [Bool], pieces: Int, terms:
     score = F64(is_used.count(used => used)) * cost.ln()
       + solution.log_determinant
       - F64(pieces) * stiffness.ln()
-    if score < best_score { (best, best_score) = (solution.coefficients, score) }
+    if score < best_score { (best, best_score) = (solution, score) }
   }
 
   Fit {
-    curve: least_squares.mix(splines, best, positions.size),
-    coefficients: copy best[splines.size..],
-    misfits: misfits_of(columns, best, used_target),
+    curve: least_squares.mix(splines, best.coefficients, positions.size),
+    coefficients: copy best.coefficients[splines.size..],
+    gains: copy best.gains[splines.size..],
+    misfits: misfits_of(columns, best.coefficients, used_target),
   }
 }
 
