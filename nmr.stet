@@ -56,7 +56,8 @@ export fn correct_phase(edit points: [Point], solvent: [Region], hertz_per_point
 export fn correct_baseline(edit points: [Point], solvent: [Region], hertz_per_point: F64)
     fails Problem {
   masked = Masked.new(points, solvent, hertz_per_point)
-  baseline.find(masked, bins.divide(masked, sharp.find(masked))).subtract_from(edit points)
+  heights = baseline.find(masked, bins.divide(masked, sharp.find(masked)))
+  for at, height in heights { points[at].real -= height }
 }
 
 // Finds and integrates the peak groups of a corrected spectrum, in order from its first point.

@@ -11,9 +11,6 @@ import ./solvent_tails
 import ./spectrum { Masked, Point, Problem, Region }
 import ./spline { Fit, Term }
 
-// A curve through these corners, in the caller's units.
-pub type Baseline { positions: List<F64>, heights: List<F64> }
-
 // A piece of the curve is about this wide, so that it can't follow a broad peak.
 const piece_hertz = 100.0
 const min_pieces = 12
@@ -34,24 +31,21 @@ const min_quiet_bins = 16
 // Bins under this share of their peak's height are tail themselves, and not a source of tails.
 const tail_share = 0.02
 
-pub fn find(masked: Masked, take binned: List<Bin>) -> Baseline fails Problem {
-  terms = solvent_tails.terms(binned)
-  fit = fit_quiet_parts(masked, edit binned, terms)
-  tails = solvent_tails.heights(binned, terms, fit.coefficients)
-  Baseline {
-    positions: binned.map(bin => bin.position),
-    heights: List.filled_by(binned.size, at => (fit.curve[at] + tails[at]).ldexp(masked.exponent)),
-  }
-}
+// Returns the baseline's height at each point, in the caller's units.
+pub fn find(masked: Masked, take binned: List<Bin>) -> List<F64> fails Problem {
+  tails = solvent_tails.find(masked)
+  fit = fit_quiet_parts(masked, edit binned, tails.map(tail => tail.term(binned)))
 
-pub fn Baseline.subtract_from(self, edit points: [Point]) {
-  var corner = 0
-  for at in 0..points.size {
-    position = F64(at) / F64(points.size)
-    while corner + 2 < @positions.size and @positions[corner + 1] < position { corner += 1 }
-    share = (position - @positions[corner]) / (@positions[corner + 1] - @positions[corner])
-    points[at].real -= @heights[corner] + share * (@heights[corner + 1] - @heights[corner])
+  var heights = solvent_tails.heights(masked, binned, tails, fit.coefficients), left = 0
+  for at in 0..heights.size {
+    position = F64(at) / F64(heights.size)
+    while left + 2 < binned.size and binned[left + 1].position < position { left += 1 }
+    share = (position - binned[left].position) / (binned[left + 1].position - binned[left].position)
+    curve = fit.curve[left] + share * (fit.curve[left + 1] - fit.curve[left])
+    heights[at] = (heights[at] + curve).ldexp(masked.exponent)
   }
+
+  heights
 }
 
 // Fits the curve, the tails and `terms`, and returns just the terms' coefficients. Bins that turn

@@ -1,14 +1,15 @@
 import ./sharp
 import ./synthetic { Multiplet, Sample, ethyl_acetate }
 
+fn heights(masked: Masked) -> List<F64> { find(masked, bins.divide(masked, sharp.find(masked))) }
+
 // Returns the largest distance between the fitted baseline and the true one.
 fn worst_error(sample: Sample, solvent: [Region] = []) -> F64 {
-  masked = sample.masked(solvent)
-  var points = List.filled(synthetic.size, Point.zero())
-  find(masked, bins.divide(masked, sharp.find(masked))).subtract_from(edit points)
-
   var worst = 0.0
-  for at, point in points { worst = max(worst, (point.real + sample.baseline(at)).abs()) }
+  for at, height in heights(sample.masked(solvent)) {
+    worst = max(worst, (height - sample.baseline(at)).abs())
+  }
+
   worst
 }
 
@@ -29,18 +30,19 @@ test "a spectrum that's nearly all solvent has no baseline" {
   expect worst_error(Sample {}, [Region { start: 20, end: 4096 }]) fails :no_quiet_parts
 }
 
-test "a strong solvent's tails are subtracted, whatever its phase" {
+test "a strong solvent's tails are found right up to its region, whatever its phase" {
   water = Sample {
     multiplets: [Multiplet { center: 2100.0, hydrogens: 200.0 }],
     zero_order: each(0.0, 70.0),
     noise: 0.0,
   }.points()
 
-  clean = Sample {}.points()
-  var points = copy clean
+  var points = Sample {}.points()
   for at in 0..points.size { points[at].real += water[at].real }
 
-  masked = Masked.new(points, [Region { start: 2000, end: 2230 }], synthetic.hertz_per_point)
-  find(masked, bins.divide(masked, sharp.find(masked))).subtract_from(edit points)
-  for at in 2240..points.size { expect (points[at].real - clean[at].real).abs() < 1e-4 }
+  region = Region { start: 2001, end: 2231 }
+  fitted = heights(Masked.new(points, [region], synthetic.hertz_per_point))
+  for at in 0..points.size {
+    if not region.start <= at < region.end { expect (fitted[at] - water[at].real).abs() < 1e-4 }
+  }
 }

@@ -30,7 +30,7 @@ pub fn refine(masked: Masked, binned: [Bin], rough: Phase) -> Phase fails Proble
       Bin { ..bin, mean: phase.rotate(bin.mean, current.radians_at(bin.position)) }
     })
 
-    var terms = solvent_tails.terms(binned)
+    var terms = solvent_tails.find(masked).map(tail => tail.term(binned))
     first = terms.size
     terms.push(Term { values: turned.map(bin => bin.mean.imag) })
     terms.push(Term {

@@ -3,10 +3,12 @@
 // no look at the region itself.
 
 import ./bins { Bin }
-import ./least_squares
 import ./signal
-import ./spectrum { Region }
+import ./spectrum { Masked }
 import ./spline { Term }
+
+// One power of 1 / distance, from the position of the middle of a solvent region.
+pub data Tail { center: F64, power: Int }
 
 const max_power = 4
 
@@ -14,27 +16,52 @@ const max_power = 4
 // baseline's curve follows the others as well as it can.
 const max_regions = 8
 
-pub fn terms(binned: [Bin]) -> List<Term> {
-  regions = spectrum.runs(binned, bin => bin.kind is :solvent).sorted_by(run => -run.size())
+// Between the solvent and the nearest quiet bin, nothing holds a tail in check. So it's followed
+// until it has grown this many times over, and is level from there on.
+const max_growth = 10.0
+
+pub fn find(masked: Masked) -> List<Tail> {
+  regions = masked.solvent_runs().sorted_by(run => -run.size())
   regions.first_items(max_regions).flat_map(region => {
-    List.filled_by(max_power, index => Term { values: tail(binned, region, index + 1) })
+    center = F64(region.start + region.end - 1) / 2.0 / F64(masked.points.size)
+    List.filled_by(max_power, index => Tail { center, power: index + 1 })
   })
 }
 
-fn tail(binned: [Bin], region: Region, power: Int) -> List<F64> {
-  center = (binned[region.start].position + binned[region.end - 1].position) / 2.0
-  binned.map(bin => if bin.kind is :solvent { 0.0 } else { (bin.position - center).powi(-power) })
+pub fn Tail.term(self, binned: [Bin]) -> Term {
+  Term {
+    values: binned.map(bin => {
+      if bin.kind is :solvent { 0.0 } else { (bin.position - @center).powi(-@power) }
+    }),
+  }
 }
 
-// Returns the fitted tails at each bin. Between the solvent and the nearest quiet bins, nothing
-// holds the powers in check, so a straight line takes their place.
-pub fn heights(binned: [Bin], fitted: [Term], coefficients: [F64]) -> List<F64> {
-  var sums = least_squares.mix(fitted.map(term => term.values), coefficients, binned.size)
-  for gap in spectrum.runs(binned, bin => bin.kind is not :quiet) {
-    if binned[gap.start..gap.end].any(bin => bin.kind is :solvent) {
-      sums[gap.start..gap.end].copy_from(signal.bridge(sums, gap))
+// Returns the sum of the fitted tails at each point, with a straight line across the solvent.
+pub fn heights(masked: Masked, binned: [Bin], tails: [Tail], coefficients: [F64]) -> List<F64> {
+  var sums = List.filled(masked.points.size, 0.0)
+  for index, tail in tails {
+    left = tail.trusted_distance(binned, -1.0)
+    right = tail.trusted_distance(binned, 1.0)
+    for at in 0..sums.size {
+      if masked.is_solvent[at] { continue }
+      offset = F64(at) / F64(sums.size) - tail.center
+      held = if offset < 0.0 { min(offset, -left) } else { max(offset, right) }
+      sums[at] += coefficients[index] * held.powi(-tail.power)
     }
   }
 
+  for run in masked.solvent_runs() { sums[run.start..run.end].copy_from(signal.bridge(sums, run)) }
   sums
+}
+
+// Returns how near to its center the tail is followed, on the side that `sign` points to. With
+// no quiet bin on that side, that's infinitely far, so the tail is zero there.
+fn Tail.trusted_distance(self, binned: [Bin], sign: F64) -> F64 {
+  var nearest = F64.infinity()
+  for bin in binned {
+    distance = sign * (bin.position - @center)
+    if bin.kind is :quiet and distance > 0.0 { nearest = min(nearest, distance) }
+  }
+
+  nearest / max_growth.pow(1.0 / F64(@power))
 }

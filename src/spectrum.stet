@@ -67,6 +67,9 @@ pub fn Masked.new(points: [Point], solvent: [Region], hertz_per_point: F64) -> M
 // Returns the runs of points between the solvent regions, in order.
 pub fn Masked.stretches(self) -> List<Region> { runs(@is_solvent, is_solvent => not is_solvent) }
 
+// Returns the solvent regions in order, with any that touch or overlap joined into one.
+pub fn Masked.solvent_runs(self) -> List<Region> { runs(@is_solvent, is_solvent => is_solvent) }
+
 // Returns how many points span this many hertz, from one up to the whole spectrum.
 pub fn Masked.points_in(self, hertz: F64) -> Int {
   (hertz / @hertz_per_point).round().to_int_clamped(1, max(@points.size, 1))

@@ -10,7 +10,8 @@ typedef struct {
   size_t size;
   int multiplets;  // The most that a molecule has.
   double width;    // Of the narrowest line, in hertz.
-  double noise, wander, shoulder, water, broad_width;
+  double noise, wander, shoulder, broad_width;
+  double water, water_margin;  // Its hydrogens, and how far its region reaches in hertz.
   int is_zero_filled, has_satellites;
   double max_degrees, max_hydrogens;  // What nine in ten molecules meet, at their worst multiplet.
   double min_right;                   // The share that get the true counts, given their total.
@@ -29,19 +30,21 @@ static const Condition conditions[] = {
   {"only wander", USUAL, .wander = 2, .noise = 0},
   {"poor shim", USUAL, .shoulder = 0.3},
   {"broad OH", USUAL, .broad_width = 15, .max_degrees = 1.5},
-  {"water", USUAL, .water = 100},
+  {"water", USUAL, .water = 100, .water_margin = 80},
+  {"tight region", USUAL, .water = 100, .water_margin = 20},
+  {"strong water", USUAL, .water = 1e4, .water_margin = 80, .max_degrees = 1},
   {"crowded", USUAL, .multiplets = 24},
   {"few points", USUAL, .size = 4096, .width = 2, .max_degrees = 1},
   {"satellites", USUAL, .noise = 1e-4, .is_zero_filled = 1, .has_satellites = 1},
 };
 
-enum { SWEEP = 4800, WATER_HERTZ = 2900, WATER_MARGIN = 80 };
+enum { SWEEP = 4800, WATER_HERTZ = 2900 };
 
 static double half_span(Multiplet m) { return (m.lines - 1) * m.coupling / 2 + 2 * m.width; }
 
 // Multiplets are kept far enough apart that the right grouping is beyond doubt.
-static int has_room(const Sample *s, Multiplet m) {
-  if (s->water_hydrogens && fabs(m.hertz - WATER_HERTZ) < WATER_MARGIN + 60) return 0;
+static int has_room(const Condition *c, const Sample *s, Multiplet m) {
+  if (c->water && fabs(m.hertz - WATER_HERTZ) < c->water_margin + 60) return 0;
   for (int i = 0; i < s->count; i++) {
     Multiplet other = s->multiplets[i];
     if (fabs(m.hertz - other.hertz) < half_span(m) + half_span(other) + 30) return 0;
@@ -70,7 +73,7 @@ static Sample random_sample(const Condition *c) {
     m.lines = uniform(1, 6);
     m.hydrogens = hydrogens[(int)uniform(0, 10)];
     if (s.count == 0 && c->broad_width) m = (Multiplet){m.hertz, c->broad_width, 0, 1, 1};
-    if (has_room(&s, m)) s.multiplets[s.count++] = m;
+    if (has_room(c, &s, m)) s.multiplets[s.count++] = m;
   }
   qsort(s.multiplets, s.count, sizeof *s.multiplets, by_hertz);
   return s;
@@ -145,7 +148,8 @@ static int survey(const Condition *c, int trials) {
     Sample s = random_sample(c);
     double complex *points = record(&s);
     double spacing = s.sweep / s.size;
-    nmr_Region water = {(WATER_HERTZ - WATER_MARGIN) / spacing, (WATER_HERTZ + WATER_MARGIN) / spacing};
+    nmr_Region water = {(WATER_HERTZ - c->water_margin) / spacing,
+                        (WATER_HERTZ + c->water_margin) / spacing};
 
     nmr_AnalysisOrProblem result = nmr_analyze(
         (nmr_MutablePointSlice){(nmr_Point *)points, s.size}, (nmr_RegionSlice){&water, c->water > 0},
