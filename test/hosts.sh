@@ -5,5 +5,39 @@ set -e
 stet build --lib c nmr.stet -o dist/c
 compile() { cc -O2 -Wall -Wextra -Werror -Idist/c "$1" dist/c/libnmr.a -pthread -lm -o "$2"; }
 
+compile demo/report.c dist/report
+compile demo/ethyl_acetate.c dist/ethyl_acetate
+dist/ethyl_acetate > dist/raw.txt
+
+dist/report -f 400 -s 7.2:7.3 -s 1.5:1.62 -t 8 -o dist/corrected.txt < dist/raw.txt > dist/printed.txt
+diff - dist/printed.txt <<'END'
+phase: 70 degrees at the first point, and -45 more across the spectrum
+    ppm    from      to       area  hydrogens
+   4.12    4.19    4.05   3.25e+04  2 (2.01)
+   2.05    2.09    2.01   4.82e+04  3 (2.98)
+   1.26    1.32    1.20   4.86e+04  3 (3.01)
+END
+
+# The spectrum that it wrote needs no more phasing, and a wrong total gets no counts.
+dist/report -f 400 -s 7.2:7.3 -s 1.5:1.62 -t 7 < dist/corrected.txt > dist/printed.txt
+grep -Eq '^phase: -?0 degrees at the first point, and -?0 more' dist/printed.txt
+grep -q "^The areas aren't near whole numbers" dist/printed.txt
+
+# Takes the input, the start of the complaint, and the options.
+refuses() {
+  input=$1 complaint=$2
+  shift 2
+  status=0
+  printf "$input" | dist/report "$@" 2> dist/printed.txt || status=$?
+  [ $status = 1 ]
+  grep -q "^report: $complaint" dist/printed.txt
+}
+refuses '2 0 0\n1 0 0\n' 'usage'
+refuses '2 0 0\n1 0 0\n' 'usage' -f 400 -s 7.2
+refuses '2 0 0\n1 0\n' 'each line' -f 400
+refuses '2 0 0\n1 nan 0\n' 'a point outside the solvent' -f 400
+refuses '2 0 0\n1 0 0\n' 'the total' -f 400 -t 0
+refuses '2 0 0\n1 0 0\n' 'no peak' -f 400
+
 compile test/survey.c dist/survey
 dist/survey

@@ -1,0 +1,137 @@
+// A small caller of the library. It reads a raw spectrum from standard input, as evenly spaced lines
+// of "ppm real imaginary", and prints its peak groups.
+#include <inttypes.h>
+#include <math.h>
+#include <stdio.h>
+#include <stdlib.h>
+#include <unistd.h>
+
+#include "nmr.h"
+
+static const char usage[] =
+    "usage: report -f MEGAHERTZ [-t TOTAL_HYDROGENS] [-s PPM:PPM]... [-o CORRECTED] < SPECTRUM";
+
+typedef struct {
+  nmr_Point *points;
+  size_t size;
+  double first_ppm, ppm_per_point;
+} Spectrum;
+
+static _Noreturn void quit(const char *message) {
+  fprintf(stderr, "report: %s\n", message);
+  exit(1);
+}
+
+static void *resize(void *items, size_t count, size_t item_size) {
+  items = realloc(items, count * item_size);
+  if (!items) quit("out of memory");
+  return items;
+}
+
+static Spectrum read_spectrum(FILE *file) {
+  Spectrum s = {0};
+  size_t capacity = 0;
+  double ppm, last_ppm = 0;
+  nmr_Point point;
+  int fields;
+  while ((fields = fscanf(file, "%lf %lf %lf", &ppm, &point.real, &point.imag)) == 3) {
+    if (s.size == capacity) s.points = resize(s.points, capacity += capacity + 1024, sizeof point);
+    if (s.size == 0) s.first_ppm = ppm;
+    s.points[s.size++] = point;
+    last_ppm = ppm;
+  }
+  if (fields != EOF || ferror(file)) quit("each line has to be \"ppm real imaginary\"");
+  if (s.size < 2) quit("the spectrum needs at least two points");
+
+  s.ppm_per_point = (last_ppm - s.first_ppm) / (s.size - 1);
+  return s;
+}
+
+static double ppm_at(const Spectrum *s, double index) {
+  return s->first_ppm + index * s->ppm_per_point;
+}
+
+// Returns the points that lie between two shifts, which are written as "7.2:7.3" in either order.
+static nmr_Region parse_region(const Spectrum *s, const char *text) {
+  double a, b;
+  char extra;
+  if (sscanf(text, "%lf:%lf%c", &a, &b, &extra) != 2 || !isfinite(a - b)) quit(usage);
+
+  a = (a - s->first_ppm) / s->ppm_per_point;
+  b = (b - s->first_ppm) / s->ppm_per_point;
+  return (nmr_Region){.start = fmin(fmax(ceil(fmin(a, b)), 0), s->size),
+                      .end = fmin(fmax(floor(fmax(a, b)) + 1, 0), s->size)};
+}
+
+static const char *describe(nmr_Problem problem) {
+  switch (problem.kind) {
+    case nmr_Problem_bad_spacing: return "the shifts and the frequency give no spacing in hertz";
+    case nmr_Problem_bad_region: return "a solvent region isn't inside the spectrum";
+    case nmr_Problem_bad_point: return "a point outside the solvent is huge, or isn't a number";
+    case nmr_Problem_bad_total: return "the total has to be at least 1";
+    case nmr_Problem_no_peaks: return "no peak stands clear of the noise";
+    case nmr_Problem_no_quiet_parts: return "no part is quiet enough to draw a baseline through";
+  }
+  abort();
+}
+
+static void print_analysis(const Spectrum *s, const nmr_Analysis *analysis) {
+  const nmr_Hydrogens *hydrogens = analysis->hydrogens.is_some ? &analysis->hydrogens.value : NULL;
+  printf("phase: %.0f degrees at the first point, and %.0f more across the spectrum\n",
+         analysis->phase.zero_order, analysis->phase.first_order);
+  printf("%7s %7s %7s %10s%s\n", "ppm", "from", "to", "area", hydrogens ? "  hydrogens" : "");
+
+  for (size_t i = 0; i < analysis->groups.size; i++) {
+    nmr_Group group = analysis->groups.data[i];
+    printf("%7.2f %7.2f %7.2f %10.3g", ppm_at(s, group.center), ppm_at(s, group.range.start),
+           ppm_at(s, group.range.end - 1), group.area);
+    if (hydrogens) {
+      printf("  %" PRId64 " (%.2f)", hydrogens->counts.data[i],
+             group.area / hydrogens->area_per_hydrogen);
+    }
+    puts(group.touches_solvent ? "  touches the solvent" : "");
+  }
+  if (!hydrogens) puts("The areas aren't near whole numbers of hydrogens.");
+}
+
+static void write_spectrum(const Spectrum *s, const char *path) {
+  FILE *file = fopen(path, "w");
+  if (!file) quit("can't create the file for the corrected spectrum");
+  for (size_t i = 0; i < s->size; i++) {
+    fprintf(file, "%.7f %.17g %.17g\n", ppm_at(s, i), s->points[i].real, s->points[i].imag);
+  }
+  if (ferror(file) | fclose(file)) quit("can't write the corrected spectrum");
+}
+
+int main(int argc, char **argv) {
+  double megahertz = 0;
+  nmr_IntOrNone total = {0};
+  const char *output = NULL, *shifts[argc];
+  size_t regions = 0;
+  for (int option; (option = getopt(argc, argv, ":f:t:s:o:")) != -1;) {
+    char *rest = "";
+    switch (option) {
+      case 'f': megahertz = strtod(optarg, &rest); break;
+      case 't': total = (nmr_IntOrNone){.is_some = true, .value = strtoll(optarg, &rest, 10)}; break;
+      case 's': shifts[regions++] = optarg; break;
+      case 'o': output = optarg; break;
+      default: quit(usage);
+    }
+    if (*rest) quit(usage);
+  }
+  if (!(megahertz > 0) || optind != argc) quit(usage);
+
+  Spectrum s = read_spectrum(stdin);
+  nmr_Region solvent[argc];
+  for (size_t i = 0; i < regions; i++) solvent[i] = parse_region(&s, shifts[i]);
+
+  nmr_AnalysisOrProblem result =
+      nmr_analyze((nmr_MutablePointSlice){s.points, s.size}, (nmr_RegionSlice){solvent, regions},
+                  fabs(s.ppm_per_point) * megahertz, total);
+  if (result.kind != nmr_AnalysisOrProblem_ok) quit(describe(result.failed));
+
+  print_analysis(&s, &result.ok);
+  if (output) write_spectrum(&s, output);
+  nmr_drop_Analysis(&result.ok);
+  free(s.points);
+}
