@@ -31,10 +31,22 @@ const min_quiet_bins = 16
 // Bins under this share of their peak's height are tail themselves, and not a source of tails.
 const tail_share = 0.02
 
+// A solvent's tail is believed if it takes this many variances of the noise off the squared misfit.
+const min_gain = 16.0
+
 // Returns the baseline's height at each point, in the caller's units.
 pub fn find(masked: Masked, take binned: List<Bin>) -> List<F64> fails Problem {
-  tails = solvent_tails.find(masked)
-  fit = fit_quiet_parts(masked, edit binned, tails.map(tail => tail.term(binned)))
+  var tails = solvent_tails.find(masked)
+  var fit = fit_quiet_parts(masked, edit binned, tails.map(tail => tail.term(binned)))
+
+  // A tail that only fits the noise would magnify it on the way in to the solvent.
+  if not tails.is_empty() {
+    for index, gain in reverse fit.gains {
+      if gain <= min_gain * fit.variance { _ = tails.remove(index) }
+    }
+
+    fit = fit_quiet_parts(masked, edit binned, tails.map(tail => tail.term(binned)))
+  }
 
   var heights = solvent_tails.heights(masked, binned, tails, fit.coefficients), left = 0
   for at in 0..heights.size {

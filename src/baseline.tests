@@ -46,3 +46,8 @@ test "a strong solvent's tails are found right up to its region, whatever its ph
     if not region.start <= at < region.end { expect (fitted[at] - water[at].real).abs() < 1e-4 }
   }
 }
+
+test "regions that hold nothing don't bend the baseline beside them" {
+  solvent = List.filled_by(8, index => Region { start: 1501 + 2 * index, end: 1502 + 2 * index })
+  expect worst_error(Sample { noise: 1e-3, seed: each(1, 2, 3) }, solvent) < 5e-4
+}

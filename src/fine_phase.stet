@@ -4,7 +4,6 @@
 // the quiet bins on one side of a peak and lower them on the other. The size of that leak doesn't
 // depend on the shape of the lines, so it's right even when a poor shim makes their centers lean.
 
-import math
 import ./baseline
 import ./bins { Bin }
 import ./phase { Phase }
@@ -39,12 +38,10 @@ pub fn refine(masked: Masked, binned: [Bin], rough: Phase) -> Phase fails Proble
     })
 
     fit = baseline.fit_quiet_parts(masked, edit turned, terms)
-
-    variance = math.dot(fit.misfits, fit.misfits) / F64(turned.count(bin => bin.kind is :quiet))
     gain = fit.gains[first] + fit.gains[first + 1]
-    if gain <= chance_gain * variance { break }
+    if gain <= chance_gain * fit.variance { break }
 
-    trust = 1.0 - chance_gain * variance / gain
+    trust = 1.0 - chance_gain * fit.variance / gain
     current.zero_order += trust * fit.coefficients[first].to_degrees()
     current.first_order += trust * fit.coefficients[first + 1].to_degrees()
   }

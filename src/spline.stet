@@ -15,6 +15,8 @@ pub data Fit {
   gains: List<F64>,
   // What's left of the target without the curve and the terms. It's 0 where that wasn't used.
   misfits: List<F64>,
+  // The mean square of the misfits that were used.
+  variance: F64,
 }
 
 // The penalty is on third differences, so a gap is bridged with the curvature that it has on each
@@ -34,6 +36,7 @@ pub fn fit(positions: [F64], target: [F64], is_used: [Bool], pieces: Int, terms:
   var columns = splines.map(spline => only_used(spline, is_used))
   for term in terms { columns.push(only_used(term.values, is_used)) }
   used_target = only_used(target, is_used)
+  used_count = F64(is_used.count(used => used))
 
   var equations = Equations.new(columns, used_target)
   for index, term in terms {
@@ -54,17 +57,17 @@ pub fn fit(positions: [F64], target: [F64], is_used: [Bool], pieces: Int, terms:
       cost += stiffness * math.dot(roughness, solution.coefficients[first..first + 4]).powi(2)
     }
 
-    score = F64(is_used.count(used => used)) * cost.ln()
-      + solution.log_determinant
-      - F64(pieces) * stiffness.ln()
+    score = used_count * cost.ln() + solution.log_determinant - F64(pieces) * stiffness.ln()
     if score < best_score { (best, best_score) = (solution, score) }
   }
 
+  misfits = misfits_of(columns, best.coefficients, used_target)
   Fit {
     curve: least_squares.mix(splines, best.coefficients, positions.size),
     coefficients: copy best.coefficients[splines.size..],
     gains: copy best.gains[splines.size..],
-    misfits: misfits_of(columns, best.coefficients, used_target),
+    misfits,
+    variance: math.dot(misfits, misfits) / used_count,
   }
 }
 
