@@ -40,4 +40,7 @@ refuses '2 0 0\n1 0 0\n' 'the total' -f 400 -t 0
 refuses '2 0 0\n1 0 0\n' 'no peak' -f 400
 
 compile test/survey.c dist/survey
-dist/survey
+dist/survey 50
+
+compile test/large.c dist/large
+dist/large

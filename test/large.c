@@ -1,0 +1,55 @@
+// Runs the library on a million points, which is more than an instrument records, and on the
+// layouts that give it the most to do. It prints how long each took.
+#include <assert.h>
+#include <stdio.h>
+#include <time.h>
+
+#include "instrument.h"
+#include "nmr.h"
+
+enum { SIZE = 1 << 20, MANY = 20000 };
+
+// Analyzes the points, and frees them.
+static nmr_Analysis timed(const char *name, double complex *points, nmr_RegionSlice solvent,
+                          double hertz_per_point) {
+  clock_t start = clock();
+  nmr_AnalysisOrProblem result = nmr_analyze((nmr_MutablePointSlice){(nmr_Point *)points, SIZE},
+                                             solvent, hertz_per_point, (nmr_IntOrNone){0});
+  printf("%-22s %5.1f s\n", name, (double)(clock() - start) / CLOCKS_PER_SEC);
+  assert(result.kind == nmr_AnalysisOrProblem_ok);
+  free(points);
+  return result.ok;
+}
+
+static void expect_counts(nmr_Analysis analysis, size_t size, int64_t first, int64_t others) {
+  assert(analysis.groups.size == size && analysis.hydrogens.is_some);
+  for (size_t i = 0; i < size; i++) {
+    assert(analysis.hydrogens.value.counts.data[i] == (i == 0 ? first : others));
+  }
+  nmr_drop_Analysis(&analysis);
+}
+
+int main(void) {
+  Sample s = {.size = SIZE, .sweep = 4800, .count = 3, .zero_order = 70, .first_order = -45,
+              .noise = 1e-3, .wander = 0.1,
+              .multiplets = {{1000, 1, 7, 4, 2}, {2000, 1, 0, 1, 3}, {2500, 1, 7, 3, 3}}};
+  expect_counts(timed("a molecule", record(&s), (nmr_RegionSlice){0}, s.sweep / SIZE), 3, 2, 3);
+
+  static nmr_Region regions[MANY];
+  for (int i = 0; i < MANY; i++) regions[i] = (nmr_Region){SIZE - 10 * i - 5, SIZE - 10 * i};
+  nmr_RegionSlice solvent = {regions, MANY};
+  expect_counts(timed("many solvent regions", record(&s), solvent, s.sweep / SIZE), 3, 2, 3);
+
+  for (int i = 0; i < MANY; i++) regions[i] = (nmr_Region){SIZE * 3 / 4 + i, SIZE};
+  expect_counts(timed("overlapping regions", record(&s), solvent, s.sweep / SIZE), 3, 2, 3);
+
+  // Lines that are 25 Hz apart fill half of a very wide spectrum.
+  s.count = 0;
+  double complex *comb = record(&s);
+  for (int line = 0; line < MANY; line++) {
+    for (int offset = -12; offset <= 12; offset++) {
+      comb[SIZE / 4 + 25 * line + offset] += 1e4 * exp(-offset * offset / 4.0);
+    }
+  }
+  expect_counts(timed("many groups", comb, (nmr_RegionSlice){0}, 1), MANY, 1, 1);
+}
