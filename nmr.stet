@@ -26,6 +26,11 @@ export fn analyze(
   hertz_per_point: F64,
   total: Int?,
 ) -> Analysis fails Problem {
+  claim if succeeds and result.hydrogens is some(proposal) {
+    proposal.fits(result.groups.map(group => group.area), 0.2)
+      and if total is some(supplied) { proposal.counts.sum() == supplied }
+  }
+
   if total is some(supplied) and supplied < 1 { fail :bad_total }
 
   // The work is done on a draft, so that a late failure leaves the caller's points alone.
@@ -71,5 +76,9 @@ export fn integrate(points: [Point], solvent: [Region], hertz_per_point: F64) ->
 // number. `total` is the molecule's number of hydrogens, if that's known. Without it, the counts
 // are the smallest that fit well, and the true ones may be a multiple of them.
 export fn propose_hydrogens(areas: [F64], total: Int?) -> Hydrogens? {
+  claim if result is some(proposal) {
+    proposal.fits(areas, 0.2) and if total is some(supplied) { proposal.counts.sum() == supplied }
+  }
+
   hydrogens.propose(areas, total)
 }

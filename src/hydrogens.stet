@@ -23,8 +23,23 @@ const max_smallest_count = 6.0
 // No integral is known better than this, in hydrogens, so a closer fit is only luck.
 const best_precision = 0.01
 
+// Whether each area has a count, and is within `tolerance` hydrogens of it.
+pub spec fn Hydrogens.fits(self, areas: [F64], tolerance: F64) -> Bool {
+  @area_per_hydrogen > 0.0 and @counts.size == areas.size and every at, count in @counts {
+    count >= 0 and (areas[at] / @area_per_hydrogen - F64(count)).abs() <= tolerance
+  }
+}
+
 // Proposes a count for each area, or returns none if the areas aren't near whole numbers.
 pub fn propose(areas: [F64], total: Int?) -> Hydrogens? {
+  claim if result is some(proposal) {
+    if total is some(supplied) {
+      proposal.fits(areas, 0.2) and proposal.counts.sum() == supplied
+    } else {
+      proposal.fits(areas, 0.1)
+    }
+  }
+
   if total is some(supplied) { share_out(areas, supplied) } else { guess(areas) }
 }
 
@@ -69,6 +84,8 @@ fn guess(areas: [F64]) -> Hydrogens? {
 }
 
 fn round_areas(areas: [F64], area_per_hydrogen: F64, tolerance: F64) -> Hydrogens? {
+  claim if result is some(proposal) { proposal.fits(areas, tolerance) }
+
   if not area_per_hydrogen > 0.0 { return none }
 
   var counts = List<Int>()
