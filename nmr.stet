@@ -26,6 +26,7 @@ export fn analyze(
   hertz_per_point: F64,
   total: Int?,
 ) -> Analysis fails Problem {
+  claim if succeeds { have_clean_ranges(result.groups, points.size, solvent) }
   claim if succeeds and result.hydrogens is some(proposal) {
     proposal.fits(result.groups.map(group => group.area), 0.2)
       and if total is some(supplied) { proposal.counts.sum() == supplied }
@@ -68,8 +69,19 @@ export fn correct_baseline(edit points: [Point], solvent: [Region], hertz_per_po
 // Finds and integrates the peak groups of a corrected spectrum, in order from its first point.
 export fn integrate(points: [Point], solvent: [Region], hertz_per_point: F64) -> List<Group>
     fails Problem {
+  claim if succeeds { have_clean_ranges(result, points.size, solvent) }
+
   masked = Masked.new(points, solvent, hertz_per_point)
   groups.find(masked, sharp.find(masked).width)
+}
+
+// Whether the ranges are in order and don't overlap, and hold only points outside the solvent.
+spec fn have_clean_ranges(found: [Group], size: Int, solvent: [Region]) -> Bool {
+  groups.are_apart(found) and every group in found {
+    every at in group.range.start..group.range.end {
+      0 <= at < size and not spectrum.covers(solvent, at)
+    }
+  }
 }
 
 // Proposes a number of hydrogens for each area, or returns none if some area isn't near a whole

@@ -32,16 +32,40 @@ const min_link_share = 0.02
 // The peaks of one group, and how far beyond them it would like to be integrated.
 data Cluster { span: Region, margin: Int }
 
+// Whether each group's range ends before any later one starts.
+pub spec fn are_apart(groups: [Group]) -> Bool {
+  every index, group in groups {
+    every earlier in 0..index { groups[earlier].range.end <= group.range.start }
+  }
+}
+
 pub fn find(masked: Masked, line_width: Int) -> List<Group> {
+  claim are_apart(result)
+  claim every group in result { masked.is_clear(group.range) }
+
   reals = masked.points.map(point => point.real)
   all_peaks = peaks.find(masked, line_width)
 
   var found = List<Group>()
-  for stretch in masked.stretches() {
+  stretches = masked.stretches()
+  for number, stretch in stretches {
+    invariant are_apart(found)
+    invariant every group in found {
+      masked.is_clear(group.range) and number > 0 and group.range.end <= stretches[number - 1].end
+    }
+
     first = all_peaks.partition_point(peak => peak.summit < stretch.start)
     end = all_peaks.partition_point(peak => peak.summit < stretch.end)
     clusters = gather(masked, all_peaks[first..end])
-    for index, range in share_stretch(reals, stretch, clusters) {
+    ranges = share_stretch(reals, stretch, clusters)
+    for index, range in ranges {
+      invariant are_apart(found)
+
+      spec taken = if index == 0 { stretch.start } else { ranges[index - 1].end }
+
+      invariant stretch.start <= taken <= stretch.end
+      invariant every group in found { masked.is_clear(group.range) and group.range.end <= taken }
+
       found.push(Group {
         range,
         center: center_of(reals, clusters[index].span),
@@ -104,6 +128,11 @@ fn Cluster.new(chain: [Peak], long_margin: Int) -> Cluster {
 // Gives each cluster its span and its margins. Where two margins meet, the cut is at the lowest
 // point that both want.
 fn share_stretch(reals: [F64], stretch: Region, clusters: [Cluster]) -> List<Region> {
+  claim every index, range in result {
+    range.end <= stretch.end
+      and range.start >= if index == 0 { stretch.start } else { result[index - 1].end }
+  }
+
   var ranges = List<Region>(), taken = stretch.start
   for index, cluster in clusters {
     start = max(cluster.span.start - cluster.margin, taken)

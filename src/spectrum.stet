@@ -38,6 +38,19 @@ pub fn Region.widened(self, margin: Int, size: Int) -> Region {
   Region { start: max(@start - margin, 0), end: min(@end + margin, size) }
 }
 
+// Whether the point at this index is in any of the regions.
+pub spec fn covers(regions: [Region], at: Int) -> Bool {
+  any region in regions { region.start <= at < region.end }
+}
+
+// Whether each region runs forward, and ends before any later one starts.
+pub spec fn are_in_order(regions: [Region]) -> Bool {
+  every index, region in regions {
+    region.start <= region.end
+      and every earlier in 0..index { regions[earlier].end <= region.start }
+  }
+}
+
 // A spectrum with its solvent blanked out. A fit is only ever given one of these, so it can't see
 // what the solvent regions held.
 pub type Masked {
@@ -51,6 +64,11 @@ pub type Masked {
 
 pub fn Masked.new(points: [Point], solvent: [Region], hertz_per_point: F64) -> Masked
     fails Problem {
+  claim if succeeds {
+    result.is_solvent.size == points.size
+      and every at in 0..points.size { result.is_solvent[at] == covers(solvent, at) }
+  }
+
   if not (hertz_per_point.is_finite() and hertz_per_point > 0.0) { fail :bad_spacing }
   if solvent.find_where(region => not 0 <= region.start <= region.end <= points.size) is some(at) {
     fail :bad_region(at)
@@ -65,7 +83,19 @@ pub fn Masked.new(points: [Point], solvent: [Region], hertz_per_point: F64) -> M
 }
 
 // Returns the runs of points between the solvent regions, in order.
-pub fn Masked.stretches(self) -> List<Region> { runs(@is_solvent, is_solvent => not is_solvent) }
+pub fn Masked.stretches(self) -> List<Region> {
+  claim are_in_order(result)
+  claim every stretch in result { @is_clear(stretch) }
+
+  runs(@is_solvent, is_solvent => not is_solvent)
+}
+
+// Whether the region is inside the spectrum, and has no solvent in it.
+pub spec fn Masked.is_clear(self, region: Region) -> Bool {
+  0 <= region.start
+    and region.end <= @is_solvent.size
+    and every at in region.start..region.end { not @is_solvent[at] }
+}
 
 // Returns the solvent regions in order, with any that touch or overlap joined into one.
 pub fn Masked.solvent_runs(self) -> List<Region> { runs(@is_solvent, is_solvent => is_solvent) }
@@ -77,6 +107,13 @@ pub fn Masked.points_in(self, hertz: F64) -> Int {
 
 // Returns each longest run of items that pass the test, in order.
 pub fn runs<T>(items: [T], passes: fn(T) -> Bool) -> List<Region> {
+  claim are_in_order(result)
+  claim every run in result {
+    0 <= run.start
+      and run.end <= items.size
+      and every at in run.start..run.end { passes(items[at]) }
+  }
+
   var found = List<Region>(), start = 0
   for at, item in items {
     if passes(item) { continue }
@@ -105,6 +142,8 @@ pub fn join_close(regions: [Region], gap: Int) -> List<Region> {
 
 // Returns whether each of `size` points is in any of the regions.
 pub fn mark(regions: [Region], size: Size) -> List<Bool> {
+  claim result.size == size and every at in 0..size { result[at] == covers(regions, at) }
+
   var is_marked = List.filled(size, false)
   for region in regions { is_marked[region.start..region.end].fill(true) }
   is_marked
