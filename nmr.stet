@@ -26,6 +26,7 @@ export fn analyze(
   hertz_per_point: F64,
   total: Int?,
 ) -> Analysis fails Problem {
+  claim if fails { identical(points, old points) }
   claim if succeeds { have_clean_ranges(result.groups, points.size, solvent) }
   claim if succeeds and result.hydrogens is some(proposal) {
     proposal.fits(result.groups.map(group => group.area), 0.2)
@@ -48,6 +49,8 @@ export fn analyze(
 // Rotates the points so that the peaks stand upright in the real part, and returns the rotation.
 export fn correct_phase(edit points: [Point], solvent: [Region], hertz_per_point: F64) -> Phase
     fails Problem {
+  claim if fails { identical(points, old points) } else { result.turns(old points, points) }
+
   masked = Masked.new(points, solvent, hertz_per_point)
   lines = sharp.find(masked)
   if lines.features.is_empty() { fail :no_peaks }
@@ -61,6 +64,9 @@ export fn correct_phase(edit points: [Point], solvent: [Region], hertz_per_point
 // Subtracts the baseline from the real part of a spectrum whose phase is right.
 export fn correct_baseline(edit points: [Point], solvent: [Region], hertz_per_point: F64)
     fails Problem {
+  claim if fails { identical(points, old points) }
+  claim every at, point in points { identical(point.imag, (old points)[at].imag) }
+
   masked = Masked.new(points, solvent, hertz_per_point)
   heights = baseline.find(masked, bins.divide(masked, sharp.find(masked)))
   for at, height in heights { points[at].real -= height }

@@ -16,14 +16,30 @@ pub fn Phase.radians_at(self, position: F64) -> F64 {
   (@zero_order + @first_order * position).to_radians()
 }
 
+// Whether each point in `after` is the one in `before`, rotated by this phase's angle there.
+pub spec fn Phase.turns(self, before: [Point], after: [Point]) -> Bool {
+  after.size == before.size and every at, point in before {
+    identical(after[at], rotate(point, @radians_at(F64(at) / F64(before.size))))
+  }
+}
+
 // Each point's angle is worked out afresh, since errors would build up in a running product.
 pub fn Phase.apply(self, edit points: [Point]) {
+  require @zero_order.is_finite(), @first_order.is_finite()
+
+  claim @turns(old points, points)
+
   size = F64(points.size)
   for at in 0..points.size { points[at] = rotate(points[at], @radians_at(F64(at) / size)) }
 }
 
 pub fn rotate(point: Point, radians: F64) -> Point {
-  cos = radians.cos()
-  sin = radians.sin()
+  // The last term is the rounding of numbers that are too small to have all of their digits.
+  tested claim if radians.is_finite() and point.magnitude() <= 1e300 {
+    (result.magnitude() - point.magnitude()).abs() <= 1e-15 * point.magnitude() + 1e-322
+  }
+
+  cos = radians.cos_full_range()
+  sin = radians.sin_full_range()
   Point { real: point.real * cos - point.imag * sin, imag: point.real * sin + point.imag * cos }
 }

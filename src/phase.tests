@@ -15,3 +15,7 @@ test "a point of any size keeps its magnitude" (real: i16, imag: i16, degrees: i
   magnitude = point.real.hypot(point.imag)
   expect (turned.real.hypot(turned.imag) - magnitude).abs() <= 1e-15 * magnitude
 }
+
+test "a huge angle is still a rotation" {
+  expect rotate(Point { real: 3.0, imag: 4.0 }, 1.5e16).magnitude().is_near(5.0, 1e-14)
+}

@@ -29,6 +29,7 @@ const max_intensity = 1e200
 
 pub fn Point.zero() -> Point { Point { real: 0.0, imag: 0.0 } }
 pub fn Point.angle(self) -> F64 { @imag.atan2(@real) }
+pub fn Point.magnitude(self) -> F64 { @real.hypot(@imag) }
 pub fn Point.squared_magnitude(self) -> F64 { @real * @real + @imag * @imag }
 
 pub fn Region.size(self) -> Int { @end - @start }
