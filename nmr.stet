@@ -29,7 +29,7 @@ export fn analyze(
   claim if fails { identical(points, old points) }
   claim if succeeds { have_clean_ranges(result.groups, points.size, solvent) }
   claim if succeeds and result.hydrogens is some(proposal) {
-    proposal.fits(result.groups.map(group => group.area), 0.2)
+    proposal.fits(groups.areas(result.groups), 0.2)
       and if total is some(supplied) { proposal.counts.sum() == supplied }
   }
 
@@ -42,7 +42,7 @@ export fn analyze(
   found = integrate(draft, solvent, hertz_per_point)
   points.copy_from(draft)
 
-  proposal = propose_hydrogens(found.map(group => group.area), total)
+  proposal = propose_hydrogens(groups.areas(found), total)
   Analysis { phase: rotation, groups: found, hydrogens: proposal }
 }
 
@@ -67,9 +67,7 @@ export fn correct_baseline(edit points: [Point], solvent: [Region], hertz_per_po
   claim if fails { identical(points, old points) }
   claim every at, point in points { identical(point.imag, (old points)[at].imag) }
 
-  masked = Masked.new(points, solvent, hertz_per_point)
-  heights = baseline.find(masked, bins.divide(masked, sharp.find(masked)))
-  for at, height in heights { points[at].real -= height }
+  baseline.subtract(baseline.find(Masked.new(points, solvent, hertz_per_point)), edit points)
 }
 
 // Finds and integrates the peak groups of a corrected spectrum, in order from its first point.

@@ -6,6 +6,7 @@
 // points outside its regions, and those are subtracted.
 
 import ./bins { Bin }
+import ./sharp
 import ./signal
 import ./solvent_tails
 import ./spectrum { Masked, Point, Problem, Region }
@@ -35,8 +36,10 @@ const tail_share = 0.02
 const min_gain = 16.0
 
 // Returns the baseline's height at each point, in the caller's units.
-pub fn find(masked: Masked, take binned: List<Bin>) -> List<F64> fails Problem {
-  var tails = solvent_tails.find(masked)
+pub fn find(masked: Masked) -> List<F64> fails Problem {
+  claim if succeeds { result.size == masked.points.size }
+
+  var binned = bins.divide(masked, sharp.find(masked)), tails = solvent_tails.find(masked)
   var fit = fit_quiet_parts(masked, edit binned, tails.map(tail => tail.term(binned)))
 
   // A tail that only fits the noise would magnify it on the way in to the solvent.
@@ -58,6 +61,14 @@ pub fn find(masked: Masked, take binned: List<Bin>) -> List<F64> fails Problem {
   }
 
   heights
+}
+
+pub fn subtract(heights: [F64], edit points: [Point]) {
+  claim every at, point in old points {
+    identical(points[at], Point { ..point, real: point.real - heights[at] })
+  }
+
+  for at in 0..points.size { points[at].real -= heights[at] }
 }
 
 // Fits the curve, the tails and `terms`, and returns just the terms' coefficients. Bins that turn

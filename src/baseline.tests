@@ -1,12 +1,9 @@
-import ./sharp
 import ./synthetic { Multiplet, Sample, ethyl_acetate }
-
-fn heights(masked: Masked) -> List<F64> { find(masked, bins.divide(masked, sharp.find(masked))) }
 
 // Returns the largest distance between the fitted baseline and the true one.
 fn worst_error(sample: Sample, solvent: [Region] = []) -> F64 {
   var worst = 0.0
-  for at, height in heights(sample.masked(solvent)) {
+  for at, height in find(sample.masked(solvent)) {
     worst = max(worst, (height - sample.baseline(at)).abs())
   }
 
@@ -41,7 +38,7 @@ test "a strong solvent's tails are found right up to its region, whatever its ph
   for at in 0..points.size { points[at].real += water[at].real }
 
   region = Region { start: 2001, end: 2231 }
-  fitted = heights(Masked.new(points, [region], synthetic.hertz_per_point))
+  fitted = find(Masked.new(points, [region], synthetic.hertz_per_point))
   for at in 0..points.size {
     if not region.start <= at < region.end { expect (fitted[at] - water[at].real).abs() < 1e-4 }
   }

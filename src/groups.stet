@@ -32,6 +32,13 @@ const min_link_share = 0.02
 // The peaks of one group, and how far beyond them it would like to be integrated.
 data Cluster { span: Region, margin: Int }
 
+pub fn areas(groups: [Group]) -> List<F64> {
+  claim result.size == groups.size
+    and every at, group in groups { identical(result[at], group.area) }
+
+  groups.map(group => group.area)
+}
+
 // Whether each group's range ends before any later one starts.
 pub spec fn are_apart(groups: [Group]) -> Bool {
   every index, group in groups {

@@ -66,7 +66,8 @@ pub type Masked {
 pub fn Masked.new(points: [Point], solvent: [Region], hertz_per_point: F64) -> Masked
     fails Problem {
   claim if succeeds {
-    result.is_solvent.size == points.size
+    result.points.size == points.size
+      and result.is_solvent.size == points.size
       and every at in 0..points.size { result.is_solvent[at] == covers(solvent, at) }
   }
 
