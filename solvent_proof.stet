@@ -60,6 +60,7 @@ pub proof fn groups_agree(a: [Point], b: [Point], solvent: [Region], spacing: F6
     nmr.integrate(b, solvent, spacing) fails problem
   }
 
+  // The groups are found from the masked spectrum alone.
   masks_agree(a, b, solvent, spacing)
 }
 

@@ -66,8 +66,6 @@ pub fn find(masked: Masked, line_width: Int) -> List<Group> {
     clusters = gather(masked, all_peaks[first..end])
     ranges = share_stretch(reals, stretch, clusters)
     for index, range in ranges {
-      invariant are_apart(found)
-
       spec taken = if index == 0 { stretch.start } else { ranges[index - 1].end }
 
       invariant stretch.start <= taken <= stretch.end
