@@ -39,6 +39,9 @@ refuses '2 0 0\n1 nan 0\n' 'a point outside the solvent' -f 400
 refuses '2 0 0\n1 0 0\n' 'the total' -f 400 -t 0
 refuses '2 0 0\n1 0 0\n' 'no peak' -f 400
 
+compile test/calls.c dist/calls
+dist/calls
+
 compile test/survey.c dist/survey
 dist/survey 50
 
