@@ -15,3 +15,20 @@
 4. I'm offered hydrogen counts only when every area is near its whole number.
 5. The counts add up to exactly the total that I supplied.
 6. A call that fails leaves my spectrum as it was.
+
+## Other rules that a user would notice
+- Solvent regions may overlap, be empty and come in any order.
+- Points in the solvent are rotated and lose the baseline like any others, but may hold anything,
+  even NaN. One that's near the largest double may overflow.
+- The phase is a zero-order and a first-order angle. The search for the second covers 720° each way,
+  and prefers a gentle slope. With one group, the slope isn't determined and may be off.
+- The baseline is subtracted from the real part alone. So a corrected point's magnitude does change.
+- The tails that a solvent line leaves outside its region are subtracted with the baseline, for the
+  eight widest regions. They're fitted from the points outside, so those do affect the fit.
+- A hump that's as broad as the baseline's own wander, some 100 Hz, may be taken for baseline.
+- An area is a plain sum of points, with no factor for their spacing. It takes in about 98% of a
+  sharp line, and less if its range meets another group, the solvent or an end of the spectrum.
+- Only upright peaks make groups. An inverted one isn't reported.
+- A count is never nudged to meet the total. If the rounded counts miss it, none are offered.
+- Without a total, the counts are the smallest that fit well, with at most 6 for the smallest group
+  that isn't a trace. The true counts may be a multiple of them.

@@ -1,2 +1,82 @@
 # nmr
-A library for C programs that corrects a proton magnetic resonance spectrum and integrates it.
+A library for C programs that cleans up a proton magnetic resonance spectrum. It corrects the phase
+and the baseline in place, integrates the peak groups, and proposes whole-number hydrogen counts.
+
+## Try it
+This builds the library, simulates raw ethyl acetate in wet chloroform at 400 MHz, and reports on
+it, with two solvent regions in ppm and a total of 8 hydrogens.
+```sh
+stet release nmr.stet --lib c -o out
+cc -O2 -Iout demo/report.c out/libnmr.a -pthread -lm -o out/report
+cc -O2 demo/ethyl_acetate.c -lm -o out/ethyl_acetate
+out/ethyl_acetate | out/report -f 400 -s 7.2:7.3 -s 1.5:1.62 -t 8
+```
+```text
+phase: 70 degrees at the first point, and -45 more across the spectrum
+    ppm    from      to       area  hydrogens
+   4.12    4.19    4.05   3.25e+04  2 (2.01)
+   2.05    2.09    2.01   4.82e+04  3 (2.98)
+   1.26    1.32    1.20   4.85e+04  3 (3.00)
+```
+For your own data, give it evenly spaced lines of `ppm real imaginary`. Add `-o FILE` to save the
+corrected spectrum.
+
+## Call it
+```c
+#include <stdio.h>
+#include "nmr.h"
+
+void print_counts(nmr_Point *points, size_t size, double hertz_per_point) {
+  nmr_Region water = {.start = 9000, .end = 9400};  // Points 9000 to 9399.
+  nmr_IntOrNone total = {.is_some = true, .value = 8};
+  nmr_AnalysisOrProblem result = nmr_analyze(
+      (nmr_MutablePointSlice){points, size}, (nmr_RegionSlice){&water, 1}, hertz_per_point, total);
+  if (result.kind != nmr_AnalysisOrProblem_ok) return;  // result.failed says why.
+
+  for (size_t i = 0; result.ok.hydrogens.is_some && i < result.ok.groups.size; i++) {
+    printf("%d H at point %.0f\n", (int)result.ok.hydrogens.value.counts.data[i],
+           result.ok.groups.data[i].center);
+  }
+  nmr_drop_Analysis(&result.ok);
+}
+```
+A point is laid out like a `double complex`. The total is optional, and leaves out any hydrogens
+that lie under the solvent. To run one step at a time, call `nmr_correct_phase`,
+`nmr_correct_baseline`, `nmr_integrate` and `nmr_propose_hydrogens`. The built `nmr.h` describes each
+call, field and problem, and NOTES.md has the finer rules.
+
+32,768 points take about 0.03 s, and a million take about 1 s and 100 MB. Running out of memory
+aborts the process, unless the call is inside `nmr_TRY`.
+
+## What's proved
+These hold for every input, for each call that returns.
+- **The solvent never affects the fit.** Two spectra that differ only inside the solvent regions get
+  the very same phase, groups, counts and corrected points outside those regions, or else both fail.
+- **Integration ranges never overlap,** and hold no solvent point. That each range runs forward is
+  checked on every call.
+- **Counts are offered only when every area is within 0.2 hydrogens of its count,** at the scale
+  that's returned with them, and they **add up exactly to a supplied total.**
+- `nmr_correct_phase` does nothing to a point but rotate it by the phase that it returns. That this
+  phase is finite is checked on every call.
+- A call that fails leaves the spectrum as it was.
+
+## What's only tested
+- **A rotation keeps each point's magnitude,** to 1 part in 10^15.
+- That the phase, baseline, groups and counts are the right ones, that counts are offered when they
+  should be, and that no input makes a call abort.
+
+test/survey.c measures the accuracy on random molecules from a simulated spectrometer. No spectrum
+from a real instrument has been tried. Under each condition below, nine molecules in ten have every
+area right to 0.1 hydrogens. Given their total, at least 95% get the true counts, and none gets
+wrong ones.
+
+| Condition | Nine in ten are phased to within |
+|-|-|
+| Usual, crowded, poorly shimmed, on a strongly wandering baseline, or with water | 0.3° |
+| Only 4,096 points, or water of 10,000 hydrogens | 1° |
+| An OH that's 15 Hz wide | 1.5° |
+| Signal to noise of about 100 | 2° |
+
+It does worse with lines that are under a point wide or over about 40 Hz wide, with only a few
+hundred points, and with peaks close beside a very strong solvent. It then mostly offers no counts,
+but can offer wrong ones. If a group touches the solvent, try another width for that region.
