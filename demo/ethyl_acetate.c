@@ -3,6 +3,14 @@
 
 #include "../test/instrument.h"
 
+// test/hosts.sh also builds a rougher sample, by defining these.
+#ifndef NOISE
+#define NOISE 1e-3
+#endif
+#ifndef HAS_SATELLITES
+#define HAS_SATELLITES 0
+#endif
+
 static const double megahertz = 400, first_ppm = 10, last_ppm = -2;
 
 static double hertz_at(double ppm) { return (first_ppm - ppm) * megahertz; }
@@ -22,8 +30,9 @@ int main(void) {
     .water_hydrogens = 2.5,
     .zero_order = 70,
     .first_order = -45,
-    .noise = 1e-3,
+    .noise = NOISE,
     .wander = 0.1,
+    .has_satellites = HAS_SATELLITES,
   };
 
   double complex *points = record(&s);

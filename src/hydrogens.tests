@@ -34,6 +34,17 @@ test without_total {
   []                     => []
 }
 
+test "without a total, a speck counts as zero" {
+  expect without_total([2.0, 3.0, 3.0, 0.04]) == [2, 3, 3, 0]
+  expect without_total([1.0, 3.0, 3.0, 3.0, 0.06]) == [1, 3, 3, 3, 0]
+  expect without_total([2.01, 0.033, 2.98, 0.034, 3.007]) == [2, 0, 3, 0, 3]
+}
+
+test "a speck that's too large to be a trace needs a total" {
+  expect without_total([2.0, 3.0, 3.0, 0.15]) == []
+  expect with_total([2.0, 3.0, 3.0, 0.15], 8) == [2, 3, 3, 0]
+}
+
 test "areas that each round well are refused if their counts miss the total" {
   expect with_total(List.filled(7, 8.0 / 7.0), 8) == []
   expect with_total(List.filled(7, 6.0 / 7.0), 6) == []

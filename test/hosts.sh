@@ -3,7 +3,13 @@
 set -e
 
 stet build --lib c nmr.stet -o dist/c
-compile() { cc -O2 -Wall -Wextra -Werror -Idist/c "$1" dist/c/libnmr.a -pthread -lm -o "$2"; }
+
+# Takes the source, the program to write, and any more flags.
+compile() {
+  source=$1 program=$2
+  shift 2
+  cc -O2 -Wall -Wextra -Werror -Idist/c "$@" "$source" dist/c/libnmr.a -pthread -lm -o "$program"
+}
 
 compile demo/report.c dist/report
 compile demo/ethyl_acetate.c dist/ethyl_acetate
@@ -22,6 +28,17 @@ END
 dist/report -f 400 -s 7.2:7.3 -s 1.5:1.62 -t 7 < dist/corrected.txt > dist/printed.txt
 grep -Eq '^phase: -?0 degrees at the first point, and -?0 more' dist/printed.txt
 grep -q "^The areas aren't near whole numbers" dist/printed.txt
+
+# With no total, the one satellite that stands clear of the noise counts as zero.
+compile demo/ethyl_acetate.c dist/with_satellites -DNOISE=0.005 -DHAS_SATELLITES=1
+dist/with_satellites | dist/report -f 400 -s 7.2:7.3 -s 1.5:1.62 > dist/printed.txt
+awk 'NR > 2 { print $1, $5 }' dist/printed.txt > dist/counts.txt
+diff - dist/counts.txt <<'END'
+4.12 2
+2.21 0
+2.05 3
+1.26 3
+END
 
 # Takes the input, the start of the complaint, and the options.
 refuses() {
