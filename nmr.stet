@@ -33,6 +33,10 @@ export fn analyze(
       and if total is some(supplied) { proposal.counts.sum() == supplied }
   }
 
+  claim if succeeds and total is none and result.hydrogens is some(proposal) {
+    proposal.is_fair_guess(groups.areas(result.groups))
+  }
+
   if total is some(supplied) and supplied < 1 { fail :bad_total }
 
   // The work is done on a draft, so that a late failure leaves the caller's points alone.
@@ -95,6 +99,8 @@ export fn propose_hydrogens(areas: [F64], total: Int?) -> Hydrogens? {
   claim if result is some(proposal) {
     proposal.fits(areas, 0.2) and if total is some(supplied) { proposal.counts.sum() == supplied }
   }
+
+  claim if total is none and result is some(proposal) { proposal.is_fair_guess(areas) }
 
   hydrogens.propose(areas, total)
 }

@@ -30,13 +30,20 @@ pub spec fn Hydrogens.fits(self, areas: [F64], tolerance: F64) -> Bool {
   }
 }
 
+// Whether these counts may be offered when no total was supplied.
+pub spec fn Hydrogens.is_fair_guess(self, areas: [F64]) -> Bool {
+  @fits(areas, 0.1) and @counts.sum() <= 60 and every at, count in @counts {
+    count > 0 or (areas.max() is some(largest) and areas[at] < largest * 0.03)
+  }
+}
+
 // Proposes a count for each area, or returns none if the areas aren't near whole numbers.
 pub fn propose(areas: [F64], total: Int?) -> Hydrogens? {
   claim if result is some(proposal) {
     if total is some(supplied) {
       proposal.fits(areas, 0.2) and proposal.counts.sum() == supplied
     } else {
-      proposal.fits(areas, 0.1)
+      proposal.is_fair_guess(areas)
     }
   }
 

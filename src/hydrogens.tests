@@ -65,3 +65,43 @@ test "areas that are right to 1% give the true counts" (molecule: Molecule) {
   areas = molecule.map(((count, error)) => 37.0 * F64(count) * (1.0 + F64(error) / 1000.0))
   expect with_total(areas, counts.sum()) == counts
 }
+
+// Beside a group of up to 33 hydrogens, a lone hydrogen isn't a trace.
+type LargeCount = Int where 1 <= it <= 33
+type OtherGroups = List<LargeCount> where it.size <= 6
+
+test "exact areas give the true counts up to a sum of 60, and none beyond" (others: OtherGroups) {
+  counts = others.map(count => Int(count)) + [1]
+  areas = counts.map(count => 37.0 * F64(count))
+  expect without_total(areas) == if counts.sum() <= 60 { counts } else { [] }
+}
+
+// A trace is a place in the list, and an area in thousandths of the largest.
+type TraceSize = Int where 0 <= it < 30
+type Traces = List<(u8, TraceSize)> where 1 <= it.size <= 3
+
+test "traces are rounded at the scale that the other groups have without them" (
+  molecule: Molecule,
+  traces: Traces,
+) {
+  var areas = molecule.map(((count, error)) => F64(count) * (1.0 + F64(error) / 1000.0))
+
+  // Beside the larger of these, a trace can be near one hydrogen.
+  areas.push(each(3.0, 32.0))
+  largest = areas.max() else panic("there's an area")
+  clean = propose(areas, none)
+  for (place, size) in traces {
+    areas.insert(Int(place) % (areas.size + 1), largest * F64(size) / 1000.0)
+  }
+
+  expected = if clean is some(proposal) { rounded(areas, proposal.area_per_hydrogen) } else { none }
+  expect propose(areas, none) == expected
+}
+
+// What should be offered without a total, once the scale is known.
+fn rounded(areas: [F64], area_per_hydrogen: F64) -> Hydrogens? {
+  unrounded = areas.map(area => area / area_per_hydrogen)
+  if unrounded.any(value => (value - value.round()).abs() > 0.1) { return none }
+  counts = unrounded.map(value => value.round().to_int() else panic("a count is small"))
+  if counts.sum() > 60 { none } else { Hydrogens { counts, area_per_hydrogen } }
+}
