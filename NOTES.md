@@ -4,7 +4,7 @@
 - **How near is "near a whole number"?** Taken as 0.2 hydrogens when a total is supplied. Without
   one it's 0.1, because a scale that's free to move fits by chance far more easily.
 - **Is zero a whole number here?** Taken as yes, so that a satellite or a trace of impurity doesn't
-  block the counts. Without a total, only a group under 1% of the largest may count as zero.
+  block the counts. Without a total, only a group under 3% of the largest may count as zero.
 - **What makes lines one group?** Taken as lying within 20 Hz of each other, which covers ordinary
   proton couplings. So the caller has to pass the spacing of its points in hertz.
 
@@ -15,6 +15,8 @@
 4. I'm offered hydrogen counts only when every area is near its whole number.
 5. The counts add up to exactly the total that I supplied.
 6. A call that fails leaves my spectrum as it was.
+7. Without a total, I'm never offered counts that add up to more than 60, traces included.
+8. Without a total, no group of at least 3% of the largest is counted as zero.
 
 ## Other rules that a user would notice
 - Solvent regions may overlap, be empty and come in any order.
@@ -32,3 +34,5 @@
 - A count is never nudged to meet the total. If the rounded counts miss it, none are offered.
 - Without a total, the counts are the smallest that fit well, with at most 6 for the smallest group
   that isn't a trace. The true counts may be a multiple of them.
+- A trace that isn't near a whole number at the others' scale blocks all the counts, even if another
+  scale would suit it. A negative area is a trace too, and can only count as zero.

@@ -14,7 +14,7 @@ pub data Analysis {
   // The rotation that was applied.
   phase: Phase,
   groups: List<Group>,
-  // A count for each group, or none if some area isn't near a whole number.
+  // A count for each group, or none if `propose_hydrogens` offers none.
   hydrogens: Hydrogens?,
 }
 
@@ -94,7 +94,9 @@ spec fn have_clean_ranges(found: [Group], size: Int, solvent: [Region]) -> Bool 
 
 // Proposes a number of hydrogens for each area, or returns none if some area isn't near a whole
 // number. `total` is the molecule's number of hydrogens, if that's known. Without it, the counts
-// are the smallest that fit well, and the true ones may be a multiple of them.
+// are the smallest that fit well, and the true ones may be a multiple of them. Two limits then
+// apply. An area under 3% of the largest has no part in choosing the scale, and may count as zero.
+// If the counts that fit best add up to more than 60, none are offered.
 export fn propose_hydrogens(areas: [F64], total: Int?) -> Hydrogens? {
   claim if result is some(proposal) {
     proposal.fits(areas, 0.2) and if total is some(supplied) { proposal.counts.sum() == supplied }

@@ -71,6 +71,17 @@ test "a total that doesn't fit gets the groups, but no counts" {
   expect analysis.groups.size == 3 and analysis.hydrogens is none
 }
 
+test "more than 60 hydrogens need a total, but are corrected and integrated without one" {
+  var sample = lopsided()
+  for at, count in [1.0, 30.0, 32.0] { sample.multiplets[at].hydrogens = count }
+  var told = sample.points(), untold = sample.points()
+
+  expected = analyze(edit told, [], hertz_per_point, 63)
+  expect expected.hydrogens?.counts == [1, 30, 32]
+  expect analyze(edit untold, [], hertz_per_point, none) == Analysis { ..expected, hydrogens: none }
+  expect untold == told
+}
+
 test "a total under 1 is refused" {
   var points = lopsided().points()
   expect analyze(edit points, [], hertz_per_point, each(0, -8)) fails :bad_total

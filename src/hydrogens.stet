@@ -14,8 +14,11 @@ pub data Hydrogens {
 const supplied_tolerance = 0.2
 const guessed_tolerance = 0.1
 
-// A group with less than this share of the largest area may be a carbon-13 satellite (0.55%).
-const trace_share = 0.01
+// A group with less than this share of the largest area is a trace, such as a carbon-13 satellite.
+const trace_share = 0.03
+
+// Areas can't tell a speck from one hydrogen of a large molecule, so a larger guess isn't offered.
+const max_guessed_total = 60
 
 // Any areas at all fit some large enough counts, so a guess stops at this for the smallest group.
 const max_smallest_count = 6.0
@@ -65,33 +68,52 @@ fn share_out(areas: [F64], total: Int) -> Hydrogens? {
   if left == 0 { proposal } else { none }
 }
 
-// Tries each plausible total, and keeps the one that best combines small counts with a close fit.
-// Traces have no part in setting the scale.
+// Chooses the scale without the traces, and then rounds every area at it. If a trace doesn't fit or
+// the sum is too large, no other scale is tried, since a poorer fit would give wrong counts.
 fn guess(areas: [F64]) -> Hydrogens? {
+  claim if result is some(proposal) { proposal.is_fair_guess(areas) }
+
   trace_area = (try areas.max()) * trace_share
   main_areas = areas.filter(area => area >= trace_area)
-  sum = math.sum(main_areas)
-  smallest = try main_areas.min()
+  proposal = try round_areas(areas, try best_scale(main_areas), guessed_tolerance)
+  if proposal.counts.sum() <= max_guessed_total { proposal } else { none }
+}
+
+// Tries each plausible total, and returns the area per hydrogen of the one that best combines small
+// counts with a close fit.
+fn best_scale(areas: [F64]) -> F64? {
+  // None of these areas is rounded down to nothing.
+  claim if result is some(scale) {
+    every area in areas { area / scale >= 0.5 }
+  }
+
+  sum = math.sum(areas)
+  smallest = try areas.min()
   max_total = try (sum / smallest * (max_smallest_count + guessed_tolerance)).to_int()
 
-  var best: Hydrogens? = none, best_cost = F64.infinity()
+  var best: F64? = none, best_cost = F64.infinity()
   for total in 1..=max_total {
     if best_precision * F64(total) >= best_cost { break }
 
-    // Only a trace may be rounded down to nothing.
     area_per_hydrogen = sum / F64(total)
-    if smallest < area_per_hydrogen / 2.0 { continue }
+    if not smallest / area_per_hydrogen >= 0.5 { continue }
+    if round_areas(areas, area_per_hydrogen, guessed_tolerance) is none { continue }
+    prove every area in areas { area / area_per_hydrogen >= 0.5 } by {
+      larger_is_half_too(area, smallest, area_per_hydrogen)
+    }
 
-    candidate = round_areas(areas, area_per_hydrogen, guessed_tolerance) else continue
-    cost = (worst_miss(main_areas, area_per_hydrogen) + best_precision) * F64(total)
-    if cost < best_cost { (best, best_cost) = (candidate, cost) }
+    cost = (worst_miss(areas, area_per_hydrogen) + best_precision) * F64(total)
+    if cost < best_cost { (best, best_cost) = (area_per_hydrogen, cost) }
   }
 
   best
 }
 
 fn round_areas(areas: [F64], area_per_hydrogen: F64, tolerance: F64) -> Hydrogens? {
-  claim if result is some(proposal) { proposal.fits(areas, tolerance) }
+  claim if result is some(proposal) { area_per_hydrogen > 0.0 and proposal.fits(areas, tolerance) }
+  claim if tolerance < 0.5 and result is some(proposal) {
+    every at, count in proposal.counts { count > 0 or areas[at] / area_per_hydrogen < 0.5 }
+  }
 
   if not area_per_hydrogen > 0.0 { return none }
 
@@ -115,4 +137,8 @@ fn worst_miss(areas: [F64], area_per_hydrogen: F64) -> F64 {
   }
 
   worst
+}
+
+proof fn larger_is_half_too(area: F64, smallest: F64, scale: F64) {
+  claim if area >= smallest and scale > 0.0 and smallest / scale >= 0.5 { area / scale >= 0.5 }
 }

@@ -26,7 +26,7 @@ test without_total {
   [3.0, 4.0]             => [3, 4]
   [5.0, 6.0]             => [5, 6]
   [0.97, 18.05, 2.0]     => [1, 18, 2]
-  [1.0, 60.0]            => [1, 60]
+  [1.0, 60.0]            => [0, 1]
   [0.05, 9.0, 0.05, 2.0] => [0, 9, 0, 2]
   [1.0, 1.27, 1.62, 2.4] => []
   [0.0, 0.0]             => []
@@ -43,6 +43,32 @@ test "without a total, a speck counts as zero" {
 test "a speck that's too large to be a trace needs a total" {
   expect without_total([2.0, 3.0, 3.0, 0.15]) == []
   expect with_total([2.0, 3.0, 3.0, 0.15], 8) == [2, 3, 3, 0]
+}
+
+test "a trace is under 3% of the largest area" {
+  expect without_total([1.0, 33.0]) == [1, 33]
+  expect without_total([3.0, 100.0]) == [1, 33]
+  expect without_total([2.999, 100.0]) == [0, 1]
+  expect without_total([1.0, 34.0]) == [0, 1]
+  expect with_total([1.0, 34.0], 35) == [1, 34]
+}
+
+test "a trace is rounded like any other group" {
+  expect without_total([1.0, 2.0, 36.0, 3.0]) == [1, 2, 36, 3]
+  expect without_total([each(0.0, -0.09), 2.0, 3.0]) == [0, 2, 3]
+  expect without_total([-0.11, 2.0, 3.0]) == []
+
+  // Doubling the counts would make this one fit.
+  expect without_total([0.5, 1.0, 20.0]) == []
+}
+
+test "without a total, a best fit of more than 60 hydrogens gets no counts" {
+  expect without_total([1.0, 29.0, 30.0]) == [1, 29, 30]
+  expect without_total([1.0, 30.0, 30.0]) == []
+  expect with_total([1.0, 30.0, 30.0], 61) == [1, 30, 30]
+  expect without_total([1.0, 2.0, 55.0, 3.0]) == []
+  expect without_total(List.filled(60, 1.0)) == List.filled(60, 1)
+  expect without_total(List.filled(61, 1.0)) == []
 }
 
 test "areas that each round well are refused if their counts miss the total" {

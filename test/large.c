@@ -2,6 +2,7 @@
 // layouts that give it the most to do. It prints how long each took.
 #include <assert.h>
 #include <stdio.h>
+#include <string.h>
 #include <time.h>
 
 #include "instrument.h"
@@ -9,12 +10,15 @@
 
 enum { SIZE = 1 << 20, MANY = 20000 };
 
+static const nmr_RegionSlice no_solvent = {0};
+static const nmr_IntOrNone no_total = {0};
+
 // Analyzes the points, and frees them.
 static nmr_Analysis timed(const char *name, double complex *points, nmr_RegionSlice solvent,
-                          double hertz_per_point) {
+                          double hertz_per_point, nmr_IntOrNone total) {
   clock_t start = clock();
   nmr_AnalysisOrProblem result = nmr_analyze((nmr_MutablePointSlice){(nmr_Point *)points, SIZE},
-                                             solvent, hertz_per_point, (nmr_IntOrNone){0});
+                                             solvent, hertz_per_point, total);
   printf("%-22s %5.1f s\n", name, (double)(clock() - start) / CLOCKS_PER_SEC);
   assert(result.kind == nmr_AnalysisOrProblem_ok);
   free(points);
@@ -33,15 +37,15 @@ int main(void) {
   Sample s = {.size = SIZE, .sweep = 4800, .count = 3, .zero_order = 70, .first_order = -45,
               .noise = 1e-3, .wander = 0.1,
               .multiplets = {{1000, 1, 7, 4, 2}, {2000, 1, 0, 1, 3}, {2500, 1, 7, 3, 3}}};
-  expect_counts(timed("a molecule", record(&s), (nmr_RegionSlice){0}, s.sweep / SIZE), 3, 2, 3);
+  expect_counts(timed("a molecule", record(&s), no_solvent, s.sweep / SIZE, no_total), 3, 2, 3);
 
   static nmr_Region regions[MANY];
   for (int i = 0; i < MANY; i++) regions[i] = (nmr_Region){SIZE - 10 * i - 5, SIZE - 10 * i};
   nmr_RegionSlice solvent = {regions, MANY};
-  expect_counts(timed("many solvent regions", record(&s), solvent, s.sweep / SIZE), 3, 2, 3);
+  expect_counts(timed("many solvent regions", record(&s), solvent, s.sweep / SIZE, no_total), 3, 2, 3);
 
   for (int i = 0; i < MANY; i++) regions[i] = (nmr_Region){SIZE * 3 / 4 + i, SIZE};
-  expect_counts(timed("overlapping regions", record(&s), solvent, s.sweep / SIZE), 3, 2, 3);
+  expect_counts(timed("overlapping regions", record(&s), solvent, s.sweep / SIZE, no_total), 3, 2, 3);
 
   // Lines that are 25 Hz apart fill half of a very wide spectrum.
   s.count = 0;
@@ -51,5 +55,12 @@ int main(void) {
       comb[SIZE / 4 + 25 * line + offset] += 1e4 * exp(-offset * offset / 4.0);
     }
   }
-  expect_counts(timed("many groups", comb, (nmr_RegionSlice){0}, 1), MANY, 1, 1);
+  double complex *same_comb = malloc(SIZE * sizeof *comb);
+  assert(same_comb);
+  memcpy(same_comb, comb, SIZE * sizeof *comb);
+  expect_counts(timed("many groups", comb, no_solvent, 1, (nmr_IntOrNone){true, MANY}), MANY, 1, 1);
+
+  nmr_Analysis uncounted = timed("many groups, no total", same_comb, no_solvent, 1, no_total);
+  assert(uncounted.groups.size == MANY && !uncounted.hydrogens.is_some);
+  nmr_drop_Analysis(&uncounted);
 }
