@@ -75,7 +75,7 @@ static const char *describe(nmr_Problem problem) {
   abort();
 }
 
-static void print_analysis(const Spectrum *s, const nmr_Analysis *analysis) {
+static void print_analysis(const Spectrum *s, const nmr_Analysis *analysis, bool has_total) {
   const nmr_Hydrogens *hydrogens = analysis->hydrogens.is_some ? &analysis->hydrogens.value : NULL;
   printf("phase: %.0f degrees at the first point, and %.0f more across the spectrum\n",
          analysis->phase.zero_order, analysis->phase.first_order);
@@ -91,7 +91,10 @@ static void print_analysis(const Spectrum *s, const nmr_Analysis *analysis) {
     }
     puts(group.touches_solvent ? "  touches the solvent" : "");
   }
-  if (!hydrogens) puts("The areas aren't near whole numbers of hydrogens.");
+  if (hydrogens) return;
+  puts(has_total ? "The areas aren't near whole numbers of hydrogens."
+                 : "The areas aren't near whole numbers of hydrogens, or those add up to more than "
+                   "60. If you know the total, give it with -t.");
 }
 
 static void write_spectrum(const Spectrum *s, const char *path) {
@@ -130,7 +133,7 @@ int main(int argc, char **argv) {
                   fabs(s.ppm_per_point) * megahertz, total);
   if (result.kind != nmr_AnalysisOrProblem_ok) quit(describe(result.failed));
 
-  print_analysis(&s, &result.ok);
+  print_analysis(&s, &result.ok, total.is_some);
   if (output) write_spectrum(&s, output);
   nmr_drop_Analysis(&result.ok);
   free(s.points);

@@ -40,6 +40,10 @@ diff - dist/counts.txt <<'END'
 1.26 3
 END
 
+# With part of the triplet hidden, nothing fits. With no total, the report names both reasons.
+dist/report -f 400 -s 7.2:7.3 -s 1.5:1.62 -s 1.2:1.25 < dist/raw.txt > dist/printed.txt
+grep -q "or those add up to more than 60" dist/printed.txt
+
 # Takes the input, the start of the complaint, and the options.
 refuses() {
   input=$1 complaint=$2
