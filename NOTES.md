@@ -1,18 +1,14 @@
 # Notes
 
 ## Open questions about the spec
-- **How near is "near a whole number"?** Taken as 0.2 hydrogens when a total is supplied. Without
-  one it's 0.1, because a scale that's free to move fits by chance far more easily.
-- **Is zero a whole number here?** Taken as yes, so that a satellite or a trace of impurity doesn't
-  block the counts. Without a total, only a group under 3% of the largest may count as zero.
-- **What makes lines one group?** Taken as lying within 20 Hz of each other, which covers ordinary
-  proton couplings. So the caller has to pass the spacing of its points in hertz.
+None.
 
 ## Rules that must always hold
 1. Phasing turns my points and never resizes them: each keeps its magnitude, within rounding.
 2. Whatever is inside my solvent regions, I get the same phase, baseline, groups and counts.
 3. No point is integrated twice, and no solvent point is integrated at all.
-4. I'm offered hydrogen counts only when every area is near its whole number.
+4. I'm offered hydrogen counts only when every area is near its whole number: within 0.2 hydrogens
+   with a total, and 0.1 without.
 5. The counts add up to exactly the total that I supplied.
 6. A call that fails leaves my spectrum as it was.
 7. Without a total, I'm never offered counts that add up to more than 60, traces included.
@@ -30,7 +26,10 @@
 - A hump that's as broad as the baseline's own wander, some 100 Hz, may be taken for baseline.
 - An area is a plain sum of points, with no factor for their spacing. It takes in about 98% of a
   sharp line, and less if its range meets another group, the solvent or an end of the spectrum.
+- Lines within 20 Hz of each other are one group, which covers ordinary proton couplings. So the
+  caller has to pass the spacing of its points in hertz.
 - Only upright peaks make groups. An inverted one isn't reported.
+- Zero is a whole number, so a satellite or a speck of impurity needn't block the counts.
 - A count is never nudged to meet the total. If the rounded counts miss it, none are offered.
 - Without a total, the counts are the smallest that fit well, with at most 6 for the smallest group
   that isn't a trace. The true counts may be a multiple of them.

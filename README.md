@@ -48,6 +48,15 @@ call, field and problem, and NOTES.md has the finer rules.
 32,768 points take about 0.03 s, and a million take about 1 s and 100 MB. Running out of memory
 aborts the process, unless the call is inside `nmr_TRY`.
 
+## Without a total
+Areas can't always tell a speck from one hydrogen of a large molecule, so two limits apply.
+**Supplying the total gets past both.**
+- **A group under 3% of the largest group's area is a trace,** and has no part in choosing the scale.
+  It's rounded at that scale like any other group, and only a trace may count as zero. So areas of
+  2, 3, 3 and 0.04 give 2, 3, 3 and 0, but areas of 1 and 34 give 0 and 1.
+- **If the counts that fit best add up to more than 60,** traces included, none are offered. You
+  still get the corrected spectrum, the groups and their areas.
+
 ## What's proved
 These hold for every input, for each call that returns.
 - **The solvent never affects the fit.** Two spectra that differ only inside the solvent regions get
@@ -56,12 +65,16 @@ These hold for every input, for each call that returns.
   checked on every call.
 - **Counts are offered only when every area is within 0.2 hydrogens of its count,** at the scale
   that's returned with them, and they **add up exactly to a supplied total.**
-- `nmr_correct_phase` does nothing to a point but rotate it by the phase that it returns. That this
+- **Without a total, counts never add up to more than 60.** Every area is then within 0.1 hydrogens
+  of its count, and no group of at least 3% of the largest is counted as zero.
+ nothing to a point but rotate it by the phase that it returns. That this
   phase is finite is checked on every call.
 - A call that fails leaves the spectrum as it was.
 
 ## What's only tested
 - **A rotation keeps each point's magnitude,** to 1 part in 10^15.
+- That without a total, traces have no part in choosing the scale, and a best fit that's refused
+  isn't replaced by a poorer one.
 - That the phase, baseline, groups and counts are the right ones, that counts are offered when they
   should be, and that no input makes a call abort.
 
