@@ -67,7 +67,7 @@ These hold for every input, for each call that returns.
   that's returned with them, and they **add up exactly to a supplied total.**
 - **Without a total, counts never add up to more than 60.** Every area is then within 0.1 hydrogens
   of its count, and no group of at least 3% of the largest is counted as zero.
- nothing to a point but rotate it by the phase that it returns. That this
+- Phase correction does nothing to a point but rotate it by the phase that it returns. That this
   phase is finite is checked on every call.
 - A call that fails leaves the spectrum as it was.
 
