@@ -90,6 +90,12 @@ wrong ones.
 | An OH that's 15 Hz wide | 1.5° |
 | Signal to noise of about 100 | 2° |
 
+Without their total, the best that areas can give is the true counts in lowest terms, such as 1 and
+3 for 2 and 6. Of the molecules whose lowest terms add up to at most 60, at least 98% get those. That
+falls to 97% with the broad OH, and to 85% where carbon-13 satellites stand clear of the noise. **Up
+to 3% get wrong counts with the broad OH,** such as 2 and 19 for 1 and 9, and up to 1% under the
+other conditions, such as 1 and 4 for 2 and 9. The rest get no counts.
+
 It does worse with lines that are under a point wide or over about 40 Hz wide, with only a few
 hundred points, and with peaks close beside a very strong solvent. It then mostly offers no counts,
 but can offer wrong ones. If a group touches the solvent, try another width for that region.

@@ -15,10 +15,14 @@ typedef struct {
   int is_zero_filled, has_satellites;
   double max_degrees, max_hydrogens;  // What nine in ten molecules meet, at their worst multiplet.
   double min_right;                   // The share that get the true counts, given their total.
+  // Without a total: the share that get the true counts or their lowest terms, of those that the
+  // limit of 60 allows, and the share of all that get wrong counts.
+  double min_guessed, max_misguessed;
 } Condition;
 
 #define USUAL .size = 32768, .multiplets = 8, .width = 0.8, .noise = 1e-3, .wander = 0.03, \
-  .max_degrees = 0.3, .max_hydrogens = 0.1, .min_right = 0.95
+  .max_degrees = 0.3, .max_hydrogens = 0.1, .min_right = 0.95, .min_guessed = 0.98, \
+  .max_misguessed = 0.01
 
 // Each row overrides some of the usual settings.
 #pragma GCC diagnostic ignored "-Woverride-init"
@@ -29,13 +33,15 @@ static const Condition conditions[] = {
   {"strong wander", USUAL, .wander = 0.5},
   {"only wander", USUAL, .wander = 2, .noise = 0},
   {"poor shim", USUAL, .shoulder = 0.3},
-  {"broad OH", USUAL, .broad_width = 15, .max_degrees = 1.5},
+  {"broad OH", USUAL, .broad_width = 15, .max_degrees = 1.5, .min_guessed = 0.97,
+   .max_misguessed = 0.03},
   {"water", USUAL, .water = 100, .water_margin = 80},
   {"tight region", USUAL, .water = 100, .water_margin = 20},
   {"strong water", USUAL, .water = 1e4, .water_margin = 80, .max_degrees = 1},
   {"crowded", USUAL, .multiplets = 24},
   {"few points", USUAL, .size = 4096, .width = 2, .max_degrees = 1},
-  {"satellites", USUAL, .noise = 1e-4, .is_zero_filled = 1, .has_satellites = 1},
+  {"satellites", USUAL, .noise = 1e-4, .is_zero_filled = 1, .has_satellites = 1,
+   .min_guessed = 0.85},
 };
 
 enum { SWEEP = 4800, WATER_HERTZ = 2900 };
@@ -120,13 +126,48 @@ static double area_error(const Sample *s, nmr_GroupList groups) {
   return worst;
 }
 
-static int has_true_counts(const Sample *s, const nmr_Analysis *a) {
-  for (size_t g = 0; g < a->groups.size; g++) {
-    int i = multiplet_of(s, a->groups.data[g]);
+static int gcd(int a, int b) { return b ? gcd(b, a % b) : a; }
+
+static int common_factor(const Sample *s) {
+  int factor = 0;
+  for (int i = 0; i < s->count; i++) factor = gcd(factor, s->multiplets[i].hydrogens);
+  return factor;
+}
+
+// Whether the counts times `factor` are the true ones, with a group for every multiplet.
+static int has_true_counts(const Sample *s, nmr_GroupList groups, nmr_IntList counts, int factor) {
+  int matched = 0;
+  for (size_t g = 0; g < groups.size; g++) {
+    int i = multiplet_of(s, groups.data[g]);
     if (i == -2) return 0;
-    if (a->hydrogens.value.counts.data[g] != (i < 0 ? 0 : s->multiplets[i].hydrogens)) return 0;
+    if (counts.data[g] * factor != (i < 0 ? 0 : s->multiplets[i].hydrogens)) return 0;
+    matched += i >= 0;
   }
-  return 1;
+  return matched == s->count;
+}
+
+// Without a total, areas can't do better than the true counts in LOWEST terms, and no counts are
+// due if even those are TOO_MANY.
+typedef enum { RIGHT, LOWEST, TOO_MANY, NONE, WRONG, OUTCOMES } Outcome;
+
+static Outcome outcome_with_total(const Sample *s, const nmr_Analysis *a) {
+  if (!a->hydrogens.is_some) return NONE;
+  return has_true_counts(s, a->groups, a->hydrogens.value.counts, 1) ? RIGHT : WRONG;
+}
+
+static Outcome outcome_without_total(const Sample *s, nmr_GroupList groups) {
+  double areas[groups.size + 1];
+  for (size_t g = 0; g < groups.size; g++) areas[g] = groups.data[g].area;
+  nmr_HydrogensOrNone guess =
+      nmr_propose_hydrogens((nmr_F64Slice){areas, groups.size}, (nmr_IntOrNone){0});
+
+  int factor = common_factor(s);
+  if (!guess.is_some) return total_hydrogens(s) / factor > 60 ? TOO_MANY : NONE;
+  Outcome outcome = has_true_counts(s, groups, guess.value.counts, 1)        ? RIGHT
+                    : has_true_counts(s, groups, guess.value.counts, factor) ? LOWEST
+                                                                             : WRONG;
+  nmr_drop_HydrogensOrNone(&guess);
+  return outcome;
 }
 
 static int by_value(const void *a, const void *b) {
@@ -142,7 +183,7 @@ static double summarize(double *values, int count) {
 
 static int survey(const Condition *c, int trials) {
   double degrees[trials], hydrogens[trials];
-  int right = 0, wrong = 0;
+  int told[OUTCOMES] = {0}, untold[OUTCOMES] = {0};
   for (int trial = 0; trial < trials; trial++) {
     random_state = 7919 * (uint64_t)trial + 1;
     Sample s = random_sample(c);
@@ -162,15 +203,20 @@ static int survey(const Condition *c, int trials) {
 
     degrees[trial] = phase_error(&s, result.ok.phase);
     hydrogens[trial] = area_error(&s, result.ok.groups);
-    if (result.ok.hydrogens.is_some) ++*(has_true_counts(&s, &result.ok) ? &right : &wrong);
+    told[outcome_with_total(&s, &result.ok)]++;
+    untold[outcome_without_total(&s, result.ok.groups)]++;
     nmr_drop_Analysis(&result.ok);
   }
 
   printf("%-14s", c->name);
   int passed = summarize(degrees, trials) <= c->max_degrees;
   passed &= summarize(hydrogens, trials) <= c->max_hydrogens;
-  passed &= right >= c->min_right * trials && wrong == 0;
-  printf(" | %5d %5d %5d", right, trials - right - wrong, wrong);
+  passed &= told[RIGHT] >= c->min_right * trials && told[WRONG] == 0;
+  passed &= untold[RIGHT] + untold[LOWEST] >= c->min_guessed * (trials - untold[TOO_MANY]);
+  passed &= untold[WRONG] <= c->max_misguessed * trials;
+  printf(" | %5d %5d %5d", told[RIGHT], told[NONE], told[WRONG]);
+  printf(" | %5d %6d %7d %5d %5d", untold[RIGHT], untold[LOWEST], untold[TOO_MANY], untold[NONE],
+         untold[WRONG]);
   puts(passed ? "" : "  FAILED");
   return passed;
 }
@@ -179,8 +225,10 @@ int main(int argc, char **argv) {
   int trials = argc > 1 ? atoi(argv[1]) : 100, passed = 1;
   if (trials < 1 || trials > 10000) return 2;
 
-  printf("%-14s | %-20s | %-20s | counts\n", "", "phase error, degrees", "area error, H");
-  printf("%-14s | median    90%%  worst | median    90%%  worst | right  none wrong\n", "");
+  printf("%-14s | %-20s | %-20s | %-17s | counts without it\n", "", "phase error, degrees",
+         "area error, H", "with the total");
+  printf("%-14s | median    90%%  worst | median    90%%  worst | right  none wrong"
+         " | right lowest over 60  none wrong\n", "");
   for (size_t i = 0; i < sizeof conditions / sizeof *conditions; i++) {
     passed &= survey(&conditions[i], trials);
   }
