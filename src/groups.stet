@@ -164,5 +164,6 @@ fn center_of(reals: [F64], span: Region) -> F64 {
     moment += real.abs() * F64(at)
   }
 
-  F64(span.start) + moment / mass
+  // Summits are found in a smoothed spectrum, so the points themselves may all be zero.
+  F64(span.start) + if mass > 0.0 { moment / mass } else { F64(span.size() - 1) / 2.0 }
 }

@@ -1,3 +1,4 @@
+import ./spectrum { Point }
 import ./synthetic { Multiplet, Sample }
 
 fn groups_of(multiplets: List<Multiplet>, solvent: [Region] = []) -> List<Group> {
@@ -44,4 +45,13 @@ test "a range stops at the ends of the spectrum" {
   [first, last] = groups_of([singlet(10.0, 1.0), singlet(4085.0, 1.0)]) else panic("not two")
   expect first.range.start == 0 and last.range.end == 4096
   expect not first.touches_solvent and not last.touches_solvent
+}
+
+test "a group has a center even if the point at its summit is zero" {
+  var points = List.filled(200, Point.zero())
+  points[99].real = 1.0
+  points[101].real = 1.0
+
+  // Smoothing over three points puts the only summit between the two spikes.
+  expect find(Masked.new(points, [], 1.0), 6).map(group => group.center) == [100.0]
 }
