@@ -63,6 +63,9 @@ refuses '2 0 0\n1 0 0\n' 'no peak' -f 400
 compile test/calls.c dist/calls
 dist/calls
 
+compile test/odd.c dist/odd
+dist/odd 1500
+
 compile test/survey.c dist/survey
 dist/survey 50
 
