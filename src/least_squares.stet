@@ -1,13 +1,18 @@
 // Linear least squares with penalties, for a few dozen unknowns.
 
+must not panic
+
 import math
 
 // The normal equations of a fit.
-pub type Equations {
-  // The lower triangle of the matrix, so row i has i + 1 items.
-  matrix: List<List<F64>>,
-  right: List<F64>,
+pub type Equations { matrix: List<List<F64>>, right: List<F64> }
+  claim is_lower_triangle(@matrix, @right.size)
+
+spec fn is_lower_triangle(matrix: [List<F64>], size: Int) -> Bool {
+  matrix.size == size and every row in 0..size { matrix[row].size == row + 1 }
 }
+
+pub spec fn Equations.unknowns(self) -> Int { @right.size }
 
 pub data Solution {
   coefficients: List<F64>,
@@ -23,6 +28,10 @@ const ridge = 1e-12
 
 // Sets up the search for the mix of `columns` that's closest to `target`.
 pub fn Equations.new(columns: [List<F64>], target: [F64]) -> Equations {
+  proved require every column in columns { column.size == target.size }
+
+  claim result.unknowns() == columns.size
+
   Equations {
     matrix: List.filled_by(columns.size, row => {
       columns[..row + 1].map(column => math.dot(columns[row], column))
@@ -34,6 +43,10 @@ pub fn Equations.new(columns: [List<F64>], target: [F64]) -> Equations {
 // Adds a cost of `weight * x * x`, where x is the dot product of `stencil` with the coefficients
 // that begin at `first`.
 pub fn Equations.penalize(edit self, first: Int, stencil: [F64], weight: F64) {
+  proved require 0 <= first <= @unknowns() - stencil.size
+
+  claim @unknowns() == (old self).unknowns()
+
   for row, a in stencil {
     for column, b in stencil[..row + 1] { @matrix[first + row][first + column] += weight * a * b }
   }
@@ -42,6 +55,8 @@ pub fn Equations.penalize(edit self, first: Int, stencil: [F64], weight: F64) {
 // Solves by Cholesky's method. A column that adds nothing to the earlier ones gets a coefficient of
 // zero.
 pub fn Equations.solve(take self) -> Solution {
+  claim result.coefficients.size == @unknowns() and result.gains.size == @unknowns()
+
   var factor = take @matrix, values = take @right, log_determinant = 0.0
   for row in 0..factor.size {
     for column in 0..row {
@@ -66,6 +81,10 @@ pub fn Equations.solve(take self) -> Solution {
 
 // Returns the sum of the columns, each times its coefficient.
 pub fn mix(columns: [List<F64>], coefficients: [F64], size: Size) -> List<F64> {
+  proved require coefficients.size >= columns.size, every column in columns { column.size == size }
+
+  claim result.size == size
+
   var sums = List.filled(size, 0.0)
   for index, column in columns {
     for at, value in column { sums[at] += coefficients[index] * value }

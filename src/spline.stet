@@ -1,5 +1,7 @@
 // Fits a smooth curve through scattered values, and lets the values decide how stiff it is.
 
+must not panic
+
 import math
 import ./least_squares { Equations }
 
@@ -19,6 +21,13 @@ pub data Fit {
   variance: F64,
 }
 
+pub spec fn Fit.has_sizes(self, positions: Int, terms: Int) -> Bool {
+  @curve.size == positions
+    and @misfits.size == positions
+    and @coefficients.size == terms
+    and @gains.size == terms
+}
+
 // The penalty is on third differences, so a gap is bridged with the curvature that it has on each
 // side, and a parabola costs nothing.
 const roughness = [1.0, -3.0, 3.0, -1.0]
@@ -28,7 +37,12 @@ const min_stiffness = -5
 const max_stiffness = 8
 
 // Fits a cubic spline, whose `pieces` evenly cover the positions from 0 to 1.
-pub fn fit(positions: [F64], target: [F64], is_used: [Bool], pieces: Int, terms: [Term]) -> Fit {
+pub fn fit(positions: [F64], target: [F64], is_used: [Bool], pieces: Size, terms: [Term]) -> Fit {
+  proved require target.size == positions.size, is_used.size == positions.size
+  proved require every term in terms { term.values.size == positions.size }
+
+  claim result.has_sizes(positions.size, terms.size)
+
   splines = List.filled_by(pieces + 3, index => {
     positions.map(position => cubic_bump(position * F64(pieces) - F64(index - 1)))
   })
@@ -79,10 +93,15 @@ fn cubic_bump(x: F64) -> F64 {
 }
 
 fn only_used(values: [F64], is_used: [Bool]) -> List<F64> {
+  proved require is_used.size == values.size
+
   List.filled_by(values.size, at => if is_used[at] { values[at] } else { 0.0 })
 }
 
 fn misfits_of(columns: [List<F64>], coefficients: [F64], target: [F64]) -> List<F64> {
+  proved require coefficients.size == columns.size
+  proved require every column in columns { column.size == target.size }
+
   fitted = least_squares.mix(columns, coefficients, target.size)
   List.filled_by(target.size, at => target[at] - fitted[at])
 }
