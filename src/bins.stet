@@ -1,6 +1,8 @@
 // A coarse version of the spectrum that says where its quiet parts are. A baseline has no fine
 // detail, so fitting it here is as good as fitting every point, and far quicker.
 
+must not panic
+
 import ./sharp { SharpLines }
 import ./signal { significance }
 import ./spectrum { Masked, Point, Region, max_coupling_hertz }
@@ -28,6 +30,8 @@ const ripple_share = 0.4
 
 // Everything is quiet at first, apart from the solvent and the sharp lines.
 pub fn divide(masked: Masked, lines: SharpLines) -> List<Bin> {
+  proved require lines.are_within(masked.points.size)
+
   size = masked.points.size
   count = min(size, max_bins)
   margin = 2 * lines.width + size / max_bins
@@ -80,6 +84,8 @@ fn mark_peak(edit bins: [Bin]) {
 // Marks the quiet parts that a fit missed worst as peaks, and returns whether there were any.
 // `misfits` has an item for each bin, and any that's under `floor` is let be.
 pub fn mark_misfits(edit bins: [Bin], misfits: [F64], floor: F64) -> Bool {
+  proved require misfits.size == bins.size
+
   quiet_runs = spectrum.runs(bins, bin => bin.kind is :quiet)
   var found = List<Region>()
   for width in misfit_widths {
@@ -92,6 +98,10 @@ pub fn mark_misfits(edit bins: [Bin], misfits: [F64], floor: F64) -> Bool {
 }
 
 fn find_misfits(quiet_runs: [Region], misfits: [F64], width: Int, floor: F64) -> List<Region> {
+  proved require width >= 1, every run in quiet_runs { run.is_within(misfits.size) }
+
+  claim every region in result { region.is_within(misfits.size) }
+
   runs = quiet_runs.filter(run => run.size() >= width)
   means = runs.map(run => signal.moving_means(misfits[run.start..run.end], width))
   sizes = means.flat_map(row => row.map(value => value.abs()))

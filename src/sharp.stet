@@ -18,9 +18,14 @@ pub data Feature {
 
 pub data SharpLines {
   // Roughly the width of the main lines, in points.
-  width: Int,
+  width: Size,
   // These are in order, and don't overlap.
   features: List<Feature>,
+}
+
+// Whether the lines could be those of a spectrum of `size` points.
+pub spec fn SharpLines.are_within(self, size: Int) -> Bool {
+  @width <= max(size, 1) and every feature in @features { feature.region.is_within(size) }
 }
 
 // The search for the lines' width starts here, below which no instrument resolves anything.
@@ -45,9 +50,14 @@ const min_curvature = 1e-9
 // than at the next, since a wider one would blur a multiplet into a single line. Wider scales then
 // add the broad lines that lie clear of those.
 pub fn find(masked: Masked) -> SharpLines {
+  claim result.are_within(masked.points.size)
+
   var width = masked.points_in(min_width_hertz)
   var best = SharpLines { width, features: [] }, best_response = 0.0, has_peaked = false
   while F64(width) <= F64(masked.points.size) * max_width_share {
+    invariant 1 <= width <= max(masked.points.size, 1) and best.are_within(masked.points.size)
+    decreases masked.points.size - width
+
     if has_peaked and width > masked.points_in(max_broad_hertz) { break }
     features = features_at(masked, width)
 
@@ -76,16 +86,24 @@ fn SharpLines.add_new(edit self, features: [Feature]) {
   @features.sort_by(feature => feature.region.start)
 }
 
-fn features_at(masked: Masked, width: Int) -> List<Feature> {
+fn features_at(masked: Masked, width: Size) -> List<Feature> {
+  proved require 1 <= width <= masked.points.size
+
+  claim every feature in result { feature.region.is_within(masked.points.size) }
+
   curves = masked.stretches().map(stretch => Curve.new(masked, stretch, width))
   threshold = squared_threshold(curves) else return []
   curves.flat_map(curve => curve.features(threshold))
 }
 
 // The curvature of one stretch, at one scale. Its first value belongs to the point `start`.
-type Curve { start: Int, width: Int, values: List<Point> }
+type Curve { start: Size, width: Size, values: List<Point> }
 
-fn Curve.new(masked: Masked, stretch: Region, width: Int) -> Curve {
+fn Curve.new(masked: Masked, stretch: Region, width: Size) -> Curve {
+  proved require stretch.is_within(masked.points.size), 1 <= width <= masked.points.size
+
+  claim result.values.is_empty() or result.start + result.values.size <= masked.points.size
+
   points = masked.points[stretch.start..stretch.end]
   real = signal.curvatures(points.map(point => point.real), width)
   imag = signal.curvatures(points.map(point => point.imag), width)
@@ -105,6 +123,10 @@ fn squared_threshold(curves: [Curve]) -> F64? {
 // A run goes on down to half the threshold, and over short dips, so that noise doesn't chop a long
 // tail into features of its own.
 fn Curve.features(self, threshold: F64) -> List<Feature> {
+  claim every feature in result {
+    @start <= feature.region.start < feature.region.end <= @start + @values.size
+  }
+
   raised = spectrum.runs(@values, value => value.squared_magnitude() > threshold / 4.0)
   runs = spectrum.join_close(raised, 2 * @width + 2)
   runs.filter(run => @has_summit(run, threshold)).map(run => @feature(run, threshold))
@@ -113,6 +135,8 @@ fn Curve.features(self, threshold: F64) -> List<Feature> {
 // A run that only climbs toward an edge is the tail of something that's out of sight, such as the
 // solvent, whose phase needn't be the sample's. So a summit has to be twice as high as the edge.
 fn Curve.has_summit(self, run: Region, threshold: F64) -> Bool {
+  proved require run.is_within(@values.size)
+
   squares = @values[run.start..run.end].map(value => value.squared_magnitude())
   var needed = threshold
   if run.start <= @width { needed = max(needed, 4.0 * squares[0]) }
@@ -121,6 +145,8 @@ fn Curve.has_summit(self, run: Region, threshold: F64) -> Bool {
 }
 
 fn Curve.feature(self, run: Region, threshold: F64) -> Feature {
+  proved require run.is_within(@values.size)
+
   var direction = Point.zero(), energy = 0.0
   for value in @values[run.start..run.end] {
     square = value.squared_magnitude()

@@ -14,6 +14,8 @@ const noise_quartile = 0.3186
 pub fn moving_means(values: [F64], width: Int) -> List<F64> {
   require 1 <= width <= values.size
 
+  claim result.size == values.size - width + 1
+
   var sums = List.filled(values.size + 1, 0.0)
   for at, value in values { sums[at + 1] = sums[at] + value }
   List.filled_by(values.size - width + 1, at => (sums[at + width] - sums[at]) / F64(width))
@@ -21,8 +23,10 @@ pub fn moving_means(values: [F64], width: Int) -> List<F64> {
 
 // Returns how far the mean of `width` values rises above the means on each side of it, which no
 // straight baseline can change. Item i covers `values[i..i + 3 * width]`.
-pub fn curvatures(values: [F64], width: Int) -> List<F64> {
+pub fn curvatures(values: [F64], width: Size) -> List<F64> {
   require width >= 1
+
+  claim result.size == max(values.size - 3 * width + 1, 0)
 
   if values.size < 3 * width { return [] }
   means = moving_means(values, width)
@@ -34,7 +38,7 @@ pub fn curvatures(values: [F64], width: Int) -> List<F64> {
 // Returns the straight line across a gap, between the values on each side. At an end of the row,
 // it's level with the one side that there is.
 pub fn bridge(values: [F64], gap: Region) -> List<F64> {
-  require gap.size() < values.size
+  proved require gap.is_within(values.size), gap.size() < values.size
 
   left = values[if gap.start > 0 { gap.start - 1 } else { gap.end }]
   right = if gap.end < values.size { values[gap.end] } else { left }

@@ -32,10 +32,19 @@ pub fn Point.angle(self) -> F64 { @imag.atan2(@real) }
 pub fn Point.magnitude(self) -> F64 { @real.hypot(@imag) }
 pub fn Point.squared_magnitude(self) -> F64 { @real * @real + @imag * @imag }
 
-pub fn Region.size(self) -> Int { @end - @start }
+// Whether the region has at least one point, and lies inside a row of `size` points.
+pub spec fn Region.is_within(self, size: Int) -> Bool { 0 <= @start < @end <= size }
+
+pub fn Region.size(self) -> Int {
+  proved require 0 <= @start <= @end
+
+  @end - @start
+}
 
 // Adds a margin on each side, as far as a spectrum of `size` points allows.
-pub fn Region.widened(self, margin: Int, size: Int) -> Region {
+pub fn Region.widened(self, margin: Size, size: Size) -> Region {
+  proved require @is_within(size)
+
   Region { start: max(@start - margin, 0), end: min(@end + margin, size) }
 }
 
@@ -62,6 +71,7 @@ pub type Masked {
   pub readonly exponent: Int,
   pub readonly hertz_per_point: F64,
 }
+  claim @is_solvent.size == @points.size
 
 pub fn Masked.new(points: [Point], solvent: [Region], hertz_per_point: F64) -> Masked
     fails Problem {
@@ -92,10 +102,9 @@ pub fn Masked.stretches(self) -> List<Region> {
   runs(@is_solvent, is_solvent => not is_solvent)
 }
 
-// Whether the region is inside the spectrum, and has no solvent in it.
+// Whether the region is inside the spectrum, isn't empty, and has no solvent in it.
 pub spec fn Masked.is_clear(self, region: Region) -> Bool {
-  0 <= region.start
-    and region.end <= @is_solvent.size
+  region.is_within(@is_solvent.size)
     and every at in region.start..region.end { not @is_solvent[at] }
 }
 
@@ -111,9 +120,7 @@ pub fn Masked.points_in(self, hertz: F64) -> Int {
 pub fn runs<T>(items: [T], passes: fn(T) -> Bool) -> List<Region> {
   claim are_in_order(result)
   claim every run in result {
-    0 <= run.start
-      and run.end <= items.size
-      and every at in run.start..run.end { passes(items[at]) }
+    run.is_within(items.size) and every at in run.start..run.end { passes(items[at]) }
   }
 
   var found = List<Region>(), start = 0
@@ -130,6 +137,12 @@ pub fn runs<T>(items: [T], passes: fn(T) -> Bool) -> List<Region> {
 // Joins each region to the one before it if fewer than `gap` points lie between them. The regions
 // have to be in order.
 pub fn join_close(regions: [Region], gap: Int) -> List<Region> {
+  proved require every region in regions { 0 <= region.start < region.end }
+
+  claim every joined in result {
+    0 <= joined.start < joined.end and any region in regions { region.end == joined.end }
+  }
+
   var joined = List<Region>()
   for region in regions {
     if edit joined.last() is some(last) and region.start - last.end < gap {
@@ -144,6 +157,8 @@ pub fn join_close(regions: [Region], gap: Int) -> List<Region> {
 
 // Returns whether each of `size` points is in any of the regions.
 pub fn mark(regions: [Region], size: Size) -> List<Bool> {
+  proved require every region in regions { 0 <= region.start <= region.end <= size }
+
   claim result.size == size and every at in 0..size { result[at] == covers(regions, at) }
 
   var is_marked = List.filled(size, false)
@@ -152,6 +167,8 @@ pub fn mark(regions: [Region], size: Size) -> List<Bool> {
 }
 
 fn blank(points: [Point], is_solvent: [Bool]) -> List<Point> {
+  proved require is_solvent.size == points.size
+
   List.filled_by(points.size, at => if is_solvent[at] { Point.zero() } else { points[at] })
 }
 
