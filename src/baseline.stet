@@ -5,6 +5,8 @@
 // fitted along with the curve, and aren't subtracted. The solvent's tails are fitted too, from the
 // points outside its regions, and those are subtracted.
 
+must not panic
+
 import ./bins { Bin }
 import ./sharp
 import ./signal
@@ -64,6 +66,8 @@ pub fn find(masked: Masked) -> List<F64> fails Problem {
 }
 
 pub fn subtract(heights: [F64], edit points: [Point]) {
+  proved require heights.size == points.size
+
   claim every at, point in old points {
     identical(points[at], Point { ..point, real: point.real - heights[at] })
   }
@@ -74,6 +78,13 @@ pub fn subtract(heights: [F64], edit points: [Point]) {
 // Fits the curve, the tails and `terms`, and returns just the terms' coefficients. Bins that turn
 // out not to be quiet, as under a broad peak, are marked as peaks on the way.
 pub fn fit_quiet_parts(masked: Masked, edit binned: [Bin], terms: [Term]) -> Fit fails Problem {
+  proved require every term in terms { term.values.size == binned.size }
+
+  claim if succeeds { result.has_sizes(binned.size, terms.size) } else { fails :no_quiet_parts }
+  claim if succeeds {
+    binned.size >= min_quiet_bins and (old binned).any(bin => bin.kind is :quiet)
+  }
+
   pieces = (F64(masked.points.size) * masked.hertz_per_point / piece_hertz).to_int_clamped(
     min_pieces, max_pieces,
   )
@@ -82,6 +93,10 @@ pub fn fit_quiet_parts(masked: Masked, edit binned: [Bin], terms: [Term]) -> Fit
 
   var rounds = 0
   loop {
+    invariant 0 <= rounds < max_rounds
+    invariant identical(binned, old binned) or (old binned).any(bin => bin.kind is :quiet)
+    decreases max_rounds - rounds
+
     is_quiet = binned.map(bin => bin.kind is :quiet)
     if is_quiet.count(quiet => quiet) < min_quiet_bins { fail :no_quiet_parts }
 
@@ -107,6 +122,8 @@ data Source { position: F64, height: F64 }
 
 // Heights are taken from the straight line across the gap, which is near enough for a tail's shape.
 fn Peak.new(binned: [Bin], reals: [F64], gap: Region) -> Peak {
+  proved require reals.size == binned.size, gap.is_within(binned.size), gap.size() < binned.size
+
   line = signal.bridge(reals, gap)
   var sources = List<Source>(), tallest = 0.0
   for at in gap.start..gap.end {

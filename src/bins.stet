@@ -32,6 +32,8 @@ const ripple_share = 0.4
 pub fn divide(masked: Masked, lines: SharpLines) -> List<Bin> {
   proved require lines.are_within(masked.points.size)
 
+  claim if result.any(bin => bin.kind is :quiet) { masked.is_solvent.has(false) }
+
   size = masked.points.size
   count = min(size, max_bins)
   margin = 2 * lines.width + size / max_bins
@@ -44,6 +46,8 @@ pub fn divide(masked: Masked, lines: SharpLines) -> List<Bin> {
   var bins = List.filled_by(count, index => {
     start = index * size / count
     end = (index + 1) * size / count
+    prove start < end
+    prove masked.is_solvent[start..end][0] or masked.is_solvent.has(false)
     Bin {
       position: F64(start + end - 1) / 2.0 / F64(size),
       mean: mean(masked.points[start..end]),
@@ -70,6 +74,8 @@ fn mean(points: [Point]) -> Point {
 }
 
 fn drop_short_quiet_runs(edit bins: [Bin]) {
+  claim every at, bin in bins { bin.kind is not :quiet or (old bins)[at].kind is :quiet }
+
   for run in spectrum.runs(bins, bin => bin.kind is :quiet) {
     if run.size() < min_quiet_run { mark_peak(edit bins[run.start..run.end]) }
   }

@@ -8,7 +8,7 @@ import ./spectrum { Masked }
 import ./spline { Term }
 
 // One power of 1 / distance, from the position of the middle of a solvent region.
-pub data Tail { center: F64, power: Int }
+pub data Tail { center: F64, power: Size }
 
 const max_power = 4
 
@@ -38,6 +38,10 @@ pub fn Tail.term(self, binned: [Bin]) -> Term {
 
 // Returns the sum of the fitted tails at each point, with a straight line across the solvent.
 pub fn heights(masked: Masked, binned: [Bin], tails: [Tail], coefficients: [F64]) -> List<F64> {
+  proved require coefficients.size == tails.size, masked.is_solvent.has(false)
+
+  claim result.size == masked.points.size
+
   var sums = List.filled(masked.points.size, 0.0)
   for index, tail in tails {
     left = tail.trusted_distance(binned, -1.0)
