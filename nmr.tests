@@ -13,6 +13,15 @@ test "phasing stands the peaks up, and keeps every magnitude" {
   }
 }
 
+test "lines that have no imaginary part are stood upright too" {
+  angle = each(0.0, 40.0, 90.0, 180.0).to_radians()
+  var points = Sample { noise: each(0.0, 1e-4), wander: each(0.0, 0.1) }.points()
+  for edit point in points { point = phase.rotate(Point { ..point, imag: 0.0 }, angle) }
+
+  _ = correct_phase(edit points, [], hertz_per_point)
+  for at in [893, 2501, 3200] { expect points[at].real > 0.999 * magnitude(points[at]) }
+}
+
 test "a spectrum with no peaks is left as it was" {
   raw = Sample { multiplets: [], wander: 0.1 }.points()[..each(0, 1, 30, 4096)]
   var points = copy raw

@@ -22,6 +22,10 @@ const slope_penalty = 1e-7
 // what they gain beyond that is believed, so the rough phase stands when the tails are too weak.
 const chance_gain = 6.0
 
+// If the imaginary part is only rounding, the fit can ask for any step at all. No true error is
+// this many degrees, which is as far as the rough search goes.
+const max_step = 720.0
+
 pub fn refine(masked: Masked, binned: [Bin], rough: Phase) -> Phase fails Problem {
   var current = rough
   for _ in 0..rounds {
@@ -42,8 +46,12 @@ pub fn refine(masked: Masked, binned: [Bin], rough: Phase) -> Phase fails Proble
     if gain <= chance_gain * fit.variance { break }
 
     trust = 1.0 - chance_gain * fit.variance / gain
-    current.zero_order += trust * fit.coefficients[first].to_degrees()
-    current.first_order += trust * fit.coefficients[first + 1].to_degrees()
+    zero_step = trust * fit.coefficients[first].to_degrees()
+    first_step = trust * fit.coefficients[first + 1].to_degrees()
+    if not (zero_step.abs() <= max_step and first_step.abs() <= max_step) { break }
+
+    current.zero_order += zero_step
+    current.first_order += first_step
   }
 
   current
