@@ -54,6 +54,9 @@ export fn analyze(
 export fn correct_phase(edit points: [Point], solvent: [Region], hertz_per_point: F64) -> Phase
     fails Problem {
   claim if fails { identical(points, old points) } else { result.turns(old points, points) }
+  claim if succeeds {
+    result.zero_order.abs() <= 180.0 and result.first_order.is_finite()
+  }
 
   masked = Masked.new(points, solvent, hertz_per_point)
   lines = sharp.find(masked)

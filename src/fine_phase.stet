@@ -4,6 +4,8 @@
 // the quiet bins on one side of a peak and lower them on the other. The size of that leak doesn't
 // depend on the shape of the lines, so it's right even when a poor shim makes their centers lean.
 
+must not panic
+
 import ./baseline
 import ./bins { Bin }
 import ./phase { Phase }
@@ -27,8 +29,14 @@ const chance_gain = 6.0
 const max_step = 720.0
 
 pub fn refine(masked: Masked, binned: [Bin], rough: Phase) -> Phase fails Problem {
+  proved require rough.is_within(720.0)
+
+  claim if succeeds { result.is_within(3000.0) }
+
   var current = rough
-  for _ in 0..rounds {
+  for round in 0..rounds {
+    invariant current.is_within(720.0 + 750.0 * F64(round))
+
     var turned = binned.map(bin => {
       Bin { ..bin, mean: phase.rotate(bin.mean, current.radians_at(bin.position)) }
     })

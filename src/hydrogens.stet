@@ -1,5 +1,7 @@
 // Turns the areas of peak groups into whole numbers of hydrogens.
 
+must not panic
+
 import math
 
 // A proposal, with a count for each area.
@@ -58,14 +60,26 @@ pub fn propose(areas: [F64], total: Int?) -> Hydrogens? {
 fn share_out(areas: [F64], total: Int) -> Hydrogens? {
   if total < 1 { return none }
   proposal = try round_areas(areas, math.sum(areas) / F64(total), supplied_tolerance)
+  if sum_up_to(proposal.counts, total) == total { proposal } else { none }
+}
 
-  var left = total
-  for count in proposal.counts {
-    if count > left { return none }
-    left -= count
+// Returns the sum of the counts, or none if it's over the limit.
+fn sum_up_to(counts: [Int], limit: Int) -> Int? {
+  proved require limit >= 0, every count in counts { count >= 0 }
+
+  claim if result is some(sum) {
+    sum == counts.sum() and sum <= limit
+  } else {
+    counts.sum() > limit
   }
 
-  if left == 0 { proposal } else { none }
+  var sum = 0
+  for count in counts {
+    if count > limit - sum { return none }
+    sum += count
+  }
+
+  sum
 }
 
 // Chooses the scale without the traces, and then rounds every area at it. If a trace doesn't fit or
@@ -76,7 +90,7 @@ fn guess(areas: [F64]) -> Hydrogens? {
   trace_area = (try areas.max()) * trace_share
   main_areas = areas.filter(area => area >= trace_area)
   proposal = try round_areas(areas, try best_scale(main_areas), guessed_tolerance)
-  if proposal.counts.sum() <= max_guessed_total { proposal } else { none }
+  if sum_up_to(proposal.counts, max_guessed_total) is not none { proposal } else { none }
 }
 
 // Tries each plausible total, and returns the area per hydrogen of the one that best combines small

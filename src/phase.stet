@@ -6,8 +6,16 @@ import ./spectrum { Point }
 // `zero_order + first_order * i / n`.
 pub data Phase { zero_order: F64, first_order: F64 }
 
+// Whether both angles are numbers, and within this many degrees of zero.
+pub fn Phase.is_within(self, degrees: F64) -> Bool {
+  @zero_order.abs() <= degrees and @first_order.abs() <= degrees
+}
+
 // Returns the same rotation with a zero-order angle from -180 to 180 degrees.
 pub fn Phase.wrapped(self) -> Phase {
+  claim if @is_within(1e6) { result.zero_order.abs() <= 180.0 }
+  claim identical(result.first_order, @first_order)
+
   Phase { ..self, zero_order: (@zero_order + 180.0).floor_mod(360.0) - 180.0 }
 }
 

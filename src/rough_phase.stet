@@ -1,9 +1,11 @@
 // Finds the phase to within a few degrees, from the centers of the sharp lines. It searches the
 // whole range of angles, so it needs no starting point.
 
+must not panic
+
 import ./phase { Phase, rotate }
 import ./sharp { Feature, SharpLines }
-import ./spectrum { Masked, Point, max_coupling_hertz }
+import ./spectrum { Masked, Point, Region, max_coupling_hertz }
 
 // The search for the first-order angle covers this many degrees each way, a degree at a time.
 const max_first_order = 720
@@ -28,6 +30,10 @@ data Vote { position: F64, direction: Point, weight: F64 }
 // A vote's cost grows only with the logarithm of its miss, so that a spike or a folded peak, which
 // has a phase of its own, can be outvoted.
 pub fn find(masked: Masked, lines: SharpLines) -> Phase {
+  proved require lines.are_within(masked.points.size)
+
+  claim result.is_within(720.0)
+
   votes = multiplets(lines.features, masked.points_in(max_coupling_hertz))
     .map(multiplet => Vote.new(multiplet, masked.points.size))
 
@@ -38,9 +44,11 @@ pub fn find(masked: Masked, lines: SharpLines) -> Phase {
     direction = consensus(leveled)
     cost = leveled.sum(vote => vote.weight * vote.squared_miss(direction).log1p())
       + (first_order / usual_first_order).powi(2).log1p()
-    if cost < best_cost {
-      best = Phase { zero_order: direction.angle().to_degrees(), first_order }
-      best_cost = cost
+    candidate = Phase { zero_order: direction.angle().to_degrees(), first_order }
+
+    // Every candidate that has a cost is in range, but the prover can't follow an arctangent.
+    if cost < best_cost and candidate.is_within(F64(max_first_order)) {
+      (best, best_cost) = (candidate, cost)
     }
   }
 
@@ -49,6 +57,10 @@ pub fn find(masked: Masked, lines: SharpLines) -> Phase {
 
 // Adds up each series of features that are less than `gap` points apart.
 fn multiplets(features: [Feature], gap: Int) -> List<Feature> {
+  proved require every feature in features { has_indexes(feature.region) }
+
+  claim every feature in result { has_indexes(feature.region) }
+
   var merged = List<Feature>()
   for feature in features {
     if edit merged.last() is some(last) and feature.region.start - last.region.end < gap {
@@ -65,7 +77,14 @@ fn multiplets(features: [Feature], gap: Int) -> List<Feature> {
   merged
 }
 
+// Whether both ends could be indexes of a list, so that they can be added or subtracted.
+spec fn has_indexes(region: Region) -> Bool {
+  0 <= region.start <= 1 << 56 and 0 <= region.end <= 1 << 56
+}
+
 fn Vote.new(multiplet: Feature, size: Int) -> Vote {
+  proved require has_indexes(multiplet.region)
+
   Vote {
     position: F64(multiplet.region.start + multiplet.region.end) / 2.0 / F64(size),
     direction: unit(-multiplet.direction.angle()),
