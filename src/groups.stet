@@ -1,8 +1,10 @@
 // Gathers peaks into groups, and integrates each group over a range of its own.
 
+must not panic
+
 import math
 import ./peaks { Peak }
-import ./spectrum { Masked, Region, max_coupling_hertz }
+import ./spectrum { Masked, Region, max_coupling_hertz, max_size }
 
 // A multiplet, or several that overlap.
 pub data Group {
@@ -32,6 +34,15 @@ const min_link_share = 0.02
 // The peaks of one group, and how far beyond them it would like to be integrated.
 data Cluster { span: Region, margin: Int }
 
+// Whether the clusters are in order, with their spans inside the stretch.
+spec fn lie_in(clusters: [Cluster], stretch: Region) -> Bool {
+  every index, cluster in clusters {
+    stretch.start <= cluster.span.start < cluster.span.end <= stretch.end
+      and 0 <= cluster.margin <= margin_widths * max_size
+      and (index == 0 or clusters[index - 1].span.end <= cluster.span.start)
+  }
+}
+
 pub fn areas(groups: [Group]) -> List<F64> {
   claim result.size == groups.size
     and every at, group in groups { identical(result[at], group.area) }
@@ -46,7 +57,7 @@ pub spec fn are_apart(groups: [Group]) -> Bool {
   }
 }
 
-pub fn find(masked: Masked, line_width: Int) -> List<Group> {
+pub fn find(masked: Masked, line_width: Size) -> List<Group> {
   claim are_apart(result)
   claim every group in result { masked.is_clear(group.range) }
 
@@ -61,9 +72,7 @@ pub fn find(masked: Masked, line_width: Int) -> List<Group> {
       masked.is_clear(group.range) and number > 0 and group.range.end <= stretches[number - 1].end
     }
 
-    first = all_peaks.partition_point(peak => peak.summit < stretch.start)
-    end = all_peaks.partition_point(peak => peak.summit < stretch.end)
-    clusters = gather(masked, all_peaks[first..end])
+    clusters = gather(masked, peaks.inside(all_peaks, stretch))
     ranges = share_stretch(reals, stretch, clusters)
     for index, range in ranges {
       spec taken = if index == 0 { stretch.start } else { ranges[index - 1].end }
@@ -85,27 +94,70 @@ pub fn find(masked: Masked, line_width: Int) -> List<Group> {
 }
 
 fn gather(masked: Masked, found: [Peak]) -> List<Cluster> {
+  proved require peaks.are_in_order(found, max_size)
+
+  claim if found.is_empty() { result.is_empty() } else { lie_in(result, span_of(found)) }
+
   reach = masked.points_in(max_coupling_hertz)
-  strong = chains(found, reach).flat_map(chain => without_weak_links(chain))
-  chains(strong, reach).map(chain => Cluster.new(chain, masked.points_in(long_margin_hertz)))
+  var strong = List<Peak>()
+  linked = chains(found, reach)
+  for index, chain in linked {
+    spec done = if index == 0 { 0 } else { linked[index - 1].end }
+
+    invariant peaks.are_in_order(strong, max_size)
+    invariant every peak in strong {
+      done > 0 and found[0].summit <= peak.summit <= found[done - 1].summit
+    }
+
+    strong.append(without_weak_links(found[chain.start..chain.end]))
+  }
+
+  long_margin = masked.points_in(long_margin_hertz)
+  chains(strong, reach).map(chain => Cluster.new(strong[chain.start..chain.end], long_margin))
 }
 
 // Splits the peaks wherever two summits are out of reach, and the valley between them is under half
-// height.
-fn chains(found: [Peak], reach: Int) -> List<List<Peak>> {
-  var result = List<List<Peak>>(), chain = List<Peak>(), chain_end = 0
+// height. Each part is returned as a range of indexes in `found`.
+fn chains(found: [Peak], reach: Size) -> List<Region> {
+  proved require peaks.are_in_order(found, max_size)
+
+  claim spectrum.are_in_order(result) and every chain in result {
+    chain.is_within(found.size)
+      and (chain.start == 0 or found[chain.start - 1].summit < found[chain.start].summit)
+  }
+
+  var parts = List<Region>(), start = 0, chain_end = 0
   for index, peak in found {
+    invariant start == 0 or (0 < start < index and found[start - 1].summit < found[start].summit)
+
     is_far = index > 0 and peak.summit - found[index - 1].summit > reach
-    if is_far and chain_end <= peak.core.start { result.push(replace(edit chain, [])) }
-    chain.push(peak)
+    if is_far and chain_end <= peak.core.start {
+      parts.push(Region { start, end: index })
+      start = index
+    }
+
     chain_end = max(chain_end, peak.core.end)
   }
 
-  if not chain.is_empty() { result.push(chain) }
-  result
+  if start < found.size { parts.push(Region { start, end: found.size }) }
+  parts
+}
+
+// Returns the points from the first summit to the last.
+fn span_of(chain: [Peak]) -> Region {
+  proved require chain.size > 0, peaks.are_in_order(chain, max_size)
+
+  Region { start: chain[0].summit, end: chain[chain.size - 1].summit + 1 }
 }
 
 fn without_weak_links(chain: [Peak]) -> List<Peak> {
+  proved require peaks.are_in_order(chain, max_size)
+
+  claim peaks.are_in_order(result, max_size)
+  claim every peak in result {
+    chain.size > 0 and chain[0].summit <= peak.summit <= chain[chain.size - 1].summit
+  }
+
   var tallest_after = List.filled(chain.size, 0.0)
   for at in reverse 1..chain.size {
     tallest_after[at - 1] = max(tallest_after[at], chain[at].height)
@@ -113,6 +165,11 @@ fn without_weak_links(chain: [Peak]) -> List<Peak> {
 
   var kept = List<Peak>(), tallest_before = 0.0
   for at, peak in chain {
+    invariant peaks.are_in_order(kept, max_size)
+    invariant every each in kept {
+      at > 0 and chain[0].summit <= each.summit <= chain[at - 1].summit
+    }
+
     if peak.height >= min_link_share * min(tallest_before, tallest_after[at]) { kept.push(peak) }
     tallest_before = max(tallest_before, peak.height)
   }
@@ -122,10 +179,14 @@ fn without_weak_links(chain: [Peak]) -> List<Peak> {
 
 // The line width is that of the peak with the most area.
 fn Cluster.new(chain: [Peak], long_margin: Int) -> Cluster {
+  proved require chain.size > 0, peaks.are_in_order(chain, max_size)
+
+  claim result.span == span_of(chain) and 0 <= result.margin <= margin_widths * max_size
+
   main = chain.max_by(peak => peak.height * F64(peak.core.size())) else panic("a chain has a peak")
   width = main.core.size()
   Cluster {
-    span: Region { start: chain[0].summit, end: chain[chain.size - 1].summit + 1 },
+    span: span_of(chain),
     margin: min(margin_widths * width, max(long_margin, min_margin_widths * width)),
   }
 }
@@ -133,8 +194,11 @@ fn Cluster.new(chain: [Peak], long_margin: Int) -> Cluster {
 // Gives each cluster its span and its margins. Where two margins meet, the cut is at the lowest
 // point that both want.
 fn share_stretch(reals: [F64], stretch: Region, clusters: [Cluster]) -> List<Region> {
-  claim every index, range in result {
-    range.end <= stretch.end
+  proved require stretch.is_within(reals.size), lie_in(clusters, stretch)
+
+  claim result.size == clusters.size and every index, range in result {
+    range.start <= clusters[index].span.start
+      and clusters[index].span.end <= range.end <= stretch.end
       and range.start >= if index == 0 { stretch.start } else { result[index - 1].end }
   }
 
@@ -158,6 +222,8 @@ fn share_stretch(reals: [F64], stretch: Region, clusters: [Cluster]) -> List<Reg
 }
 
 fn center_of(reals: [F64], span: Region) -> F64 {
+  proved require span.is_within(reals.size)
+
   var mass = 0.0, moment = 0.0
   for at, real in reals[span.start..span.end] {
     mass += real.abs()

@@ -1,13 +1,27 @@
 // Picks the peaks of a corrected spectrum.
 
+must not panic
+
 import ./signal { significance }
-import ./spectrum { Masked, Region }
+import ./spectrum { Masked, Region, max_size }
 
 pub data Peak {
   summit: Int,
   height: F64,
   // The points above half height, as far as the valley on each side.
   core: Region,
+}
+
+// Whether the summit is in the core, and the core is inside a row of `size` points.
+pub spec fn Peak.is_within(self, size: Int) -> Bool {
+  0 <= @core.start <= @summit < @core.end <= size
+}
+
+// Whether the peaks are in order of their summits, and inside a row of `size` points.
+pub spec fn are_in_order(found: [Peak], size: Int) -> Bool {
+  every index, peak in found {
+    peak.is_within(size) and every earlier in 0..index { found[earlier].summit <= peak.summit }
+  }
 }
 
 // A peak has to rise this many standard deviations above the valley on each side. That's more than
@@ -25,13 +39,20 @@ const smoothings = [1, 4, 16]
 const noise_lag = 4
 
 // Returns the peaks outside the solvent, in order of their summits.
-pub fn find(masked: Masked, line_width: Int) -> List<Peak> {
+pub fn find(masked: Masked, line_width: Size) -> List<Peak> {
+  claim are_in_order(result, masked.points.size)
+
   reals = masked.points.map(point => point.real)
   var found = List<Peak>()
   for smoothing in smoothings {
+    invariant are_in_order(found, reals.size)
+
     width = smoothing * max(line_width / 2, 1)
-    added =
-      find_smoothed(reals, masked.stretches(), width).filter(peak => peak.adds_to(found, width))
+    var added = List<Peak>()
+    for peak in find_smoothed(reals, masked.stretches(), width) {
+      if peak.adds_to(found, width) { added.push(peak) }
+    }
+
     found.append(added)
     found.sort_by(peak => peak.summit)
   }
@@ -39,16 +60,34 @@ pub fn find(masked: Masked, line_width: Int) -> List<Peak> {
   found
 }
 
+// Returns the peaks whose summits are in the region.
+pub fn inside(found: [Peak], region: Region) -> [Peak] {
+  proved require are_in_order(found, max_size), region.start <= region.end
+
+  claim are_in_order(result, max_size)
+  claim every peak in result { region.start <= peak.summit < region.end }
+
+  first = found.partition_point(peak => peak.summit < region.start)
+  end = found.partition_point(peak => peak.summit < region.end)
+  found[first..end]
+}
+
 // A smoothed peak is usually just sharper ones blurred. It's kept if none lie under it, or if it's
 // truly broad and those are only the noise on its top.
 fn Peak.adds_to(self, sharper: [Peak], width: Int) -> Bool {
-  first = sharper.partition_point(peak => peak.summit < @core.start - width)
-  end = sharper.partition_point(peak => peak.summit < @core.end + width)
+  proved require @is_within(max_size), are_in_order(sharper, max_size), 1 <= width <= 8 * max_size
+
+  under = inside(sharper, Region { start: @core.start - width, end: @core.end + width })
   is_broad = @core.size() >= 3 * width
-  sharper[first..end].all(peak => is_broad and peak.height < 2.0 * @height)
+  under.all(peak => is_broad and peak.height < 2.0 * @height)
 }
 
 fn find_smoothed(reals: [F64], stretches: [Region], width: Int) -> List<Peak> {
+  proved require 1 <= width <= 8 * max_size,
+    every stretch in stretches { stretch.is_within(reals.size) }
+
+  claim every peak in result { peak.is_within(reals.size) }
+
   wide_enough = stretches.filter(stretch => stretch.size() >= width)
   rows = wide_enough.map(stretch => signal.moving_means(reals[stretch.start..stretch.end], width))
   noise = signal.noise(rows.flat_map(row => jitter(row, noise_lag * width))) else return []
@@ -70,6 +109,8 @@ fn find_smoothed(reals: [F64], stretches: [Region], width: Int) -> List<Peak> {
 // Returns each value's distance from the line between two others, scaled to have the same noise as
 // the values have.
 fn jitter(row: [F64], lag: Int) -> List<F64> {
+  proved require 0 <= lag <= 32 * max_size
+
   List.filled_by(max(row.size - 2 * lag, 0), at => {
     (row[at + lag] - (row[at] + row[at + 2 * lag]) / 2.0) / 1.5.sqrt()
   })
@@ -77,6 +118,8 @@ fn jitter(row: [F64], lag: Int) -> List<F64> {
 
 // Returns the top of each rise that's followed by a fall, where both are more than `prominence`.
 fn summits(row: [F64], prominence: F64) -> List<Int> {
+  claim every summit in result { 0 <= summit < row.size }
+
   var found = List<Int>(), extreme = 0, is_climbing = false
   for at, value in row {
     gain = if is_climbing { value - row[extreme] } else { row[extreme] - value }
@@ -92,14 +135,22 @@ fn summits(row: [F64], prominence: F64) -> List<Int> {
 }
 
 fn core(row: [F64], summit: Int, noise: F64) -> Region {
+  proved require 0 <= summit < row.size
+
   Region { start: foot(row, summit, -1, noise), end: foot(row, summit, 1, noise) + 1 }
 }
 
 // Walks from a summit by `step`, and returns the lowest point before it drops under half height or
 // begins to climb another peak.
 fn foot(row: [F64], summit: Int, step: Int, noise: F64) -> Int {
+  proved require 0 <= summit < row.size, step is -1 | 1
+
+  claim if step < 0 { 0 <= result <= summit } else { summit <= result < row.size }
+
   var lowest = summit, at = summit + step
   while row.get(at) is some(value) and value > row[summit] / 2.0 {
+    decreases if step < 0 { at + 1 } else { row.size - at }
+
     if value > row[lowest] + min_prominence * noise { break }
     if value <= row[lowest] { lowest = at }
     at += step
@@ -108,7 +159,9 @@ fn foot(row: [F64], summit: Int, step: Int, noise: F64) -> Int {
   lowest
 }
 
-fn Peak.moved(self, offset: Int) -> Peak {
+fn Peak.moved(self, offset: Size) -> Peak {
+  proved require @is_within(max_size)
+
   core = Region { start: @core.start + offset, end: @core.end + offset }
   Peak { summit: @summit + offset, height: @height, core }
 }

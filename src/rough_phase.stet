@@ -5,7 +5,7 @@ must not panic
 
 import ./phase { Phase, rotate }
 import ./sharp { Feature, SharpLines }
-import ./spectrum { Masked, Point, Region, max_coupling_hertz }
+import ./spectrum { Masked, Point, Region, max_coupling_hertz, max_size }
 
 // The search for the first-order angle covers this many degrees each way, a degree at a time.
 const max_first_order = 720
@@ -79,7 +79,7 @@ fn multiplets(features: [Feature], gap: Int) -> List<Feature> {
 
 // Whether both ends could be indexes of a list, so that they can be added or subtracted.
 spec fn has_indexes(region: Region) -> Bool {
-  0 <= region.start <= 1 << 56 and 0 <= region.end <= 1 << 56
+  0 <= region.start <= max_size and 0 <= region.end <= max_size
 }
 
 fn Vote.new(multiplet: Feature, size: Int) -> Vote {

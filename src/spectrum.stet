@@ -24,6 +24,9 @@ pub type Problem =
 // Lines that are further apart than this aren't split by an ordinary coupling between protons.
 pub const max_coupling_hertz = 20.0
 
+// No list is longer than this, so a sum of a few indexes or widths can't overflow.
+pub const max_size = 1 << 56
+
 // This leaves room for any rotated point, baseline or area to be finite.
 const max_intensity = 1e200
 
