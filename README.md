@@ -58,25 +58,25 @@ Areas can't always tell a speck from one hydrogen of a large molecule, so two li
   still get the corrected spectrum, the groups and their areas.
 
 ## What's proved
-These hold for every input, for each call that returns.
+These hold for every input.
+- **No call aborts or runs forever,** unless it runs out of memory or stack.
 - **The solvent never affects the fit.** Two spectra that differ only inside the solvent regions get
   the very same phase, groups, counts and corrected points outside those regions, or else both fail.
-- **Integration ranges never overlap,** and hold no solvent point. That each range runs forward is
-  checked on every call.
+- **Integration ranges never overlap,** and hold no solvent point.
 - **Counts are offered only when every area is within 0.2 hydrogens of its count,** at the scale
   that's returned with them, and they **add up exactly to a supplied total.**
 - **Without a total, counts never add up to more than 60.** Every area is then within 0.1 hydrogens
   of its count, and no group of at least 3% of the largest is counted as zero.
-- Phase correction does nothing to a point but rotate it by the phase that it returns. That this
-  phase is finite is checked on every call.
+- Phase correction does nothing to a point but rotate it by the phase that it returns. That phase
+  is finite.
 - A call that fails leaves the spectrum as it was.
 
 ## What's only tested
 - **A rotation keeps each point's magnitude,** to 1 part in 10^15.
 - That without a total, traces have no part in choosing the scale, and a best fit that's refused
   isn't replaced by a poorer one.
-- That the phase, baseline, groups and counts are the right ones, that counts are offered when they
-  should be, and that no input makes a call abort.
+- That the phase, baseline, groups and counts are the right ones, and that counts are offered when
+  they should be.
 
 test/survey.c measures the accuracy on random molecules from a simulated spectrometer. No spectrum
 from a real instrument has been tried. Under each condition below, nine molecules in ten have every

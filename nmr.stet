@@ -1,5 +1,9 @@
 // Cleans up a proton magnetic resonance spectrum, and says how many hydrogens each peak group has.
 
+// A panic would abort the lab's program. These lines cover every module that's imported below.
+must not panic
+must terminate
+
 import ./src/baseline
 import ./src/bins
 import ./src/fine_phase

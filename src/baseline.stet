@@ -5,8 +5,6 @@
 // fitted along with the curve, and aren't subtracted. The solvent's tails are fitted too, from the
 // points outside its regions, and those are subtracted.
 
-must not panic
-
 import ./bins { Bin }
 import ./sharp
 import ./signal

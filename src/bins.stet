@@ -1,8 +1,6 @@
 // A coarse version of the spectrum that says where its quiet parts are. A baseline has no fine
 // detail, so fitting it here is as good as fitting every point, and far quicker.
 
-must not panic
-
 import ./sharp { SharpLines }
 import ./signal { significance }
 import ./spectrum { Masked, Point, Region, max_coupling_hertz }

@@ -4,8 +4,6 @@
 // the quiet bins on one side of a peak and lower them on the other. The size of that leak doesn't
 // depend on the shape of the lines, so it's right even when a poor shim makes their centers lean.
 
-must not panic
-
 import ./baseline
 import ./bins { Bin }
 import ./phase { Phase }

@@ -1,7 +1,5 @@
 // Gathers peaks into groups, and integrates each group over a range of its own.
 
-must not panic
-
 import math
 import ./peaks { Peak }
 import ./spectrum { Masked, Region, max_coupling_hertz, max_size }

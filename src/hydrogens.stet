@@ -1,7 +1,5 @@
 // Turns the areas of peak groups into whole numbers of hydrogens.
 
-must not panic
-
 import math
 
 // A proposal, with a count for each area.

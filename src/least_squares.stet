@@ -1,7 +1,5 @@
 // Linear least squares with penalties, for a few dozen unknowns.
 
-must not panic
-
 import math
 
 // The normal equations of a fit.

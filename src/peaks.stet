@@ -1,7 +1,5 @@
 // Picks the peaks of a corrected spectrum.
 
-must not panic
-
 import ./signal { significance }
 import ./spectrum { Masked, Region, max_size }
 

@@ -1,8 +1,6 @@
 // Finds the phase to within a few degrees, from the centers of the sharp lines. It searches the
 // whole range of angles, so it needs no starting point.
 
-must not panic
-
 import ./phase { Phase, rotate }
 import ./sharp { Feature, SharpLines }
 import ./spectrum { Masked, Point, Region, max_coupling_hertz, max_size }

@@ -1,7 +1,5 @@
 // Fits a smooth curve through scattered values, and lets the values decide how stiff it is.
 
-must not panic
-
 import math
 import ./least_squares { Equations }
 
