@@ -4,6 +4,7 @@
 must not panic
 must terminate
 
+import math
 import ./src/baseline
 import ./src/bins
 import ./src/fine_phase
@@ -84,7 +85,9 @@ export fn correct_baseline(edit points: [Point], solvent: [Region], hertz_per_po
 // Finds and integrates the peak groups of a corrected spectrum, in order from its first point.
 export fn integrate(points: [Point], solvent: [Region], hertz_per_point: F64) -> List<Group>
     fails Problem {
+  claim succeeds == spectrum.is_usable(points, solvent, hertz_per_point)
   claim if succeeds { have_clean_ranges(result, points.size, solvent) }
+  claim if succeeds { have_true_areas(result, points) }
 
   masked = Masked.new(points, solvent, hertz_per_point)
   groups.find(masked, sharp.find(masked).width)
@@ -96,6 +99,17 @@ spec fn have_clean_ranges(found: [Group], size: Int, solvent: [Region]) -> Bool 
     every at in group.range.start..group.range.end {
       0 <= at < size and not spectrum.covers(solvent, at)
     }
+  }
+}
+
+// Whether each range has points in it, and its area is the sum of their real parts.
+spec fn have_true_areas(found: [Group], points: [Point]) -> Bool {
+  every group in found {
+    group.range.is_within(points.size)
+      and identical(
+        group.area,
+        math.sum(points[group.range.start..group.range.end].map(point => point.real)),
+      )
   }
 }
 

@@ -1,6 +1,5 @@
 // Gathers peaks into groups, and integrates each group over a range of its own.
 
-import math
 import ./peaks { Peak }
 import ./spectrum { Masked, Region, max_coupling_hertz, max_size }
 
@@ -55,9 +54,13 @@ pub spec fn are_apart(groups: [Group]) -> Bool {
   }
 }
 
+pub spec fn Group.is_integral_of(self, masked: Masked) -> Bool {
+  masked.is_clear(@range) and identical(@area, masked.area(@range))
+}
+
 pub fn find(masked: Masked, line_width: Size) -> List<Group> {
   claim are_apart(result)
-  claim every group in result { masked.is_clear(group.range) }
+  claim every group in result { group.is_integral_of(masked) }
 
   reals = masked.points.map(point => point.real)
   all_peaks = peaks.find(masked, line_width)
@@ -67,7 +70,7 @@ pub fn find(masked: Masked, line_width: Size) -> List<Group> {
   for number, stretch in stretches {
     invariant are_apart(found)
     invariant every group in found {
-      masked.is_clear(group.range) and number > 0 and group.range.end <= stretches[number - 1].end
+      group.is_integral_of(masked) and number > 0 and group.range.end <= stretches[number - 1].end
     }
 
     clusters = gather(masked, peaks.inside(all_peaks, stretch))
@@ -76,12 +79,12 @@ pub fn find(masked: Masked, line_width: Size) -> List<Group> {
       spec taken = if index == 0 { stretch.start } else { ranges[index - 1].end }
 
       invariant stretch.start <= taken <= stretch.end
-      invariant every group in found { masked.is_clear(group.range) and group.range.end <= taken }
+      invariant every group in found { group.is_integral_of(masked) and group.range.end <= taken }
 
       found.push(Group {
         range,
         center: center_of(reals, clusters[index].span),
-        area: math.sum(reals[range.start..range.end]).ldexp(masked.exponent),
+        area: masked.area(range),
         touches_solvent: (range.start == stretch.start and stretch.start > 0)
           or (range.end == stretch.end and stretch.end < reals.size),
       })

@@ -1,5 +1,7 @@
 // The caller's spectrum, and the checked copy of it that every fit works from.
 
+import math
+
 // One point of a spectrum. It's laid out like C's `double complex`.
 pub data Point { real: F64, imag: F64 }
 
@@ -69,12 +71,23 @@ pub spec fn are_in_order(regions: [Region]) -> Bool {
 pub type Masked {
   // These are scaled so that the largest part is near 1, where squares and cubes are safe to take.
   pub readonly points: List<Point>,
+  // The real parts in the caller's units, which areas are summed from.
+  pub readonly reals: List<F64>,
   pub readonly is_solvent: List<Bool>,
   // A scaled intensity times 2 to this power is in the caller's units.
   pub readonly exponent: Int,
   pub readonly hertz_per_point: F64,
 }
-  claim @is_solvent.size == @points.size
+  claim @reals.size == @points.size and @is_solvent.size == @points.size
+
+// Whether the spacing, the regions and the points outside them are all ones that a call accepts.
+pub spec fn is_usable(points: [Point], solvent: [Region], hertz_per_point: F64) -> Bool {
+  0.0 < hertz_per_point <= F64.max_value()
+    and every region in solvent { 0 <= region.start <= region.end <= points.size }
+    and every at, point in points {
+      covers(solvent, at) or (point.real.abs() <= 1e200 and point.imag.abs() <= 1e200)
+    }
+}
 
 pub fn Masked.new(points: [Point], solvent: [Region], hertz_per_point: F64) -> Masked
     fails Problem {
@@ -83,6 +96,14 @@ pub fn Masked.new(points: [Point], solvent: [Region], hertz_per_point: F64) -> M
       and result.is_solvent.size == points.size
       and every at in 0..points.size { result.is_solvent[at] == covers(solvent, at) }
   }
+
+  claim if succeeds {
+    every at, point in points {
+      covers(solvent, at) or identical(result.reals[at], point.real)
+    }
+  }
+
+  claim succeeds == is_usable(points, solvent, hertz_per_point)
 
   if not (hertz_per_point.is_finite() and hertz_per_point > 0.0) { fail :bad_spacing }
   if solvent.find_where(region => not 0 <= region.start <= region.end <= points.size) is some(at) {
@@ -93,8 +114,9 @@ pub fn Masked.new(points: [Point], solvent: [Region], hertz_per_point: F64) -> M
   var visible = blank(points, is_solvent)
   if visible.find_where(point => not point.is_in_range()) is some(at) { fail :bad_point(at) }
 
+  reals = visible.map(point => point.real)
   exponent = normalize(edit visible)
-  Masked { points: visible, is_solvent, exponent, hertz_per_point }
+  Masked { points: visible, reals, is_solvent, exponent, hertz_per_point }
 }
 
 // Returns the runs of points between the solvent regions, in order.
@@ -109,6 +131,13 @@ pub fn Masked.stretches(self) -> List<Region> {
 pub spec fn Masked.is_clear(self, region: Region) -> Bool {
   region.is_within(@is_solvent.size)
     and every at in region.start..region.end { not @is_solvent[at] }
+}
+
+// Returns the sum of the real parts in the range, in the caller's units.
+pub fn Masked.area(self, range: Region) -> F64 {
+  proved require range.is_within(@reals.size)
+
+  math.sum(@reals[range.start..range.end])
 }
 
 // Returns the solvent regions in order, with any that touch or overlap joined into one.
