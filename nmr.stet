@@ -10,6 +10,7 @@ import ./src/bins
 import ./src/fine_phase
 import ./src/groups { Group }
 import ./src/hydrogens { Hydrogens }
+import ./src/peaks { Peak }
 import ./src/phase { Phase }
 import ./src/rough_phase
 import ./src/sharp
@@ -88,9 +89,18 @@ export fn integrate(points: [Point], solvent: [Region], hertz_per_point: F64) ->
   claim succeeds == spectrum.is_usable(points, solvent, hertz_per_point)
   claim if succeeds { have_clean_ranges(result, points.size, solvent) }
   claim if succeeds { have_true_areas(result, points) }
+  claim if succeeds {
+    groups.account_for(result, peaks_of(points, solvent, hertz_per_point))
+  }
 
   masked = Masked.new(points, solvent, hertz_per_point)
   groups.find(masked, sharp.find(masked).width)
+}
+
+// Returns the peaks that `integrate` gathers into groups.
+fn peaks_of(points: [Point], solvent: [Region], hertz_per_point: F64) -> List<Peak> {
+  masked = Masked.new(points, solvent, hertz_per_point)
+  peaks.find(masked, sharp.find(masked).width)
 }
 
 // Whether the ranges are in order and don't overlap, and hold only points outside the solvent.

@@ -58,46 +58,94 @@ pub spec fn Group.is_integral_of(self, masked: Masked) -> Bool {
   masked.is_clear(@range) and identical(@area, masked.area(@range))
 }
 
+// Whether each group holds a peak, and each major peak is in a group.
+pub spec fn account_for(groups: [Group], picked: [Peak]) -> Bool {
+  every group in groups {
+    any peak in picked { group.range.holds(peak.summit) }
+  }
+    and every peak in picked {
+      if is_major(peak, picked) { is_integrated(peak, groups) }
+    }
+}
+
+// Whether the peak is upright, and at least 2% as tall as each of the others.
+spec fn is_major(peak: Peak, others: [Peak]) -> Bool {
+  peak.height > 0.0 and every other in others { peak.height >= 0.02 * other.height }
+}
+
+spec fn is_integrated(peak: Peak, groups: [Group]) -> Bool {
+  any group in groups { group.range.holds(peak.summit) }
+}
+
 pub fn find(masked: Masked, line_width: Size) -> List<Group> {
   claim are_apart(result)
   claim every group in result { group.is_integral_of(masked) }
+  claim account_for(result, peaks.find(masked, line_width))
 
   reals = masked.points.map(point => point.real)
-  all_peaks = peaks.find(masked, line_width)
+  picked = peaks.find(masked, line_width)
 
   var found = List<Group>()
   stretches = masked.stretches()
   for number, stretch in stretches {
+    spec done = if number == 0 { 0 } else { stretches[number - 1].end }
+
     invariant are_apart(found)
+    invariant every group in found { group.is_integral_of(masked) and group.range.end <= done }
     invariant every group in found {
-      group.is_integral_of(masked) and number > 0 and group.range.end <= stretches[number - 1].end
+      any peak in picked { group.range.holds(peak.summit) }
     }
 
-    clusters = gather(masked, peaks.inside(all_peaks, stretch))
-    ranges = share_stretch(reals, stretch, clusters)
-    for index, range in ranges {
-      spec taken = if index == 0 { stretch.start } else { ranges[index - 1].end }
-
-      invariant stretch.start <= taken <= stretch.end
-      invariant every group in found { group.is_integral_of(masked) and group.range.end <= taken }
-
-      found.push(Group {
-        range,
-        center: center_of(reals, clusters[index].span),
-        area: masked.area(range),
-        touches_solvent: (range.start == stretch.start and stretch.start > 0)
-          or (range.end == stretch.end and stretch.end < reals.size),
-      })
+    invariant every peak in picked {
+      if peak.summit < done and is_major(peak, picked) { is_integrated(peak, found) }
     }
+
+    found.append(find_in(masked, reals, stretch, peaks.inside(picked, stretch)))
   }
 
   found
+}
+
+// Returns the groups of one stretch, given the peaks that are in it.
+fn find_in(masked: Masked, reals: [F64], stretch: Region, picked: [Peak]) -> List<Group> {
+  proved require reals.size == masked.points.size, masked.is_clear(stretch)
+  proved require peaks.are_in_order(picked, max_size),
+    every peak in picked { stretch.holds(peak.summit) }
+
+  claim are_apart(result) and account_for(result, picked)
+  claim every group in result {
+    group.is_integral_of(masked)
+      and stretch.start <= group.range.start
+      and group.range.end <= stretch.end
+  }
+
+  clusters = gather(masked, picked)
+  ranges = share_stretch(reals, stretch, clusters)
+  List.filled_by(ranges.size, index => {
+    range = ranges[index]
+    Group {
+      range,
+      center: center_of(reals, clusters[index].span),
+      area: masked.area(range),
+      touches_solvent: (range.start == stretch.start and stretch.start > 0)
+        or (range.end == stretch.end and stretch.end < reals.size),
+    }
+  })
 }
 
 fn gather(masked: Masked, found: [Peak]) -> List<Cluster> {
   proved require peaks.are_in_order(found, max_size)
 
   claim if found.is_empty() { result.is_empty() } else { lie_in(result, span_of(found)) }
+  claim every cluster in result {
+    any peak in found { cluster.span.start == peak.summit }
+  }
+
+  claim every peak in found {
+    if is_major(peak, found) {
+      any cluster in result { cluster.span.holds(peak.summit) }
+    }
+  }
 
   reach = masked.points_in(max_coupling_hertz)
   var strong = List<Peak>()
@@ -107,7 +155,11 @@ fn gather(masked: Masked, found: [Peak]) -> List<Cluster> {
 
     invariant peaks.are_in_order(strong, max_size)
     invariant every peak in strong {
-      done > 0 and found[0].summit <= peak.summit <= found[done - 1].summit
+      done > 0 and found[0].summit <= peak.summit <= found[done - 1].summit and peak.is_among(found)
+    }
+
+    invariant every peak in found[..done] {
+      if is_major(peak, found) { peak.is_among(strong) }
     }
 
     strong.append(without_weak_links(found[chain.start..chain.end]))
@@ -126,6 +178,8 @@ fn chains(found: [Peak], reach: Size) -> List<Region> {
     chain.is_within(found.size)
       and (chain.start == 0 or found[chain.start - 1].summit < found[chain.start].summit)
   }
+
+  claim every index in 0..found.size { spectrum.covers(result, index) }
 
   var parts = List<Region>(), start = 0, chain_end = 0
   for index, peak in found {
@@ -155,18 +209,29 @@ fn without_weak_links(chain: [Peak]) -> List<Peak> {
   proved require peaks.are_in_order(chain, max_size)
 
   claim peaks.are_in_order(result, max_size)
+  claim every peak in result { peak.is_among(chain) }
+  claim every peak in chain {
+    if is_major(peak, chain) { peak.is_among(result) }
+  }
+
   claim every peak in result {
     chain.size > 0 and chain[0].summit <= peak.summit <= chain[chain.size - 1].summit
   }
 
   var tallest_after = List.filled(chain.size, 0.0)
   for at in reverse 1..chain.size {
+    invariant every height in tallest_after { is_zero_or_a_height(height, chain) }
+
     tallest_after[at - 1] = max(tallest_after[at], chain[at].height)
   }
 
   var kept = List<Peak>(), tallest_before = 0.0
   for at, peak in chain {
-    invariant peaks.are_in_order(kept, max_size)
+    invariant peaks.are_in_order(kept, max_size) and is_zero_or_a_height(tallest_before, chain)
+    invariant every each in chain[..at] {
+      if is_major(each, chain) { each.is_among(kept) }
+    }
+
     invariant every each in kept {
       at > 0 and chain[0].summit <= each.summit <= chain[at - 1].summit
     }
@@ -176,6 +241,10 @@ fn without_weak_links(chain: [Peak]) -> List<Peak> {
   }
 
   kept
+}
+
+spec fn is_zero_or_a_height(height: F64, chain: [Peak]) -> Bool {
+  height == 0.0 or any peak in chain { peak.height == height or peak.height.is_nan() }
 }
 
 // The line width is that of the peak with the most area.
@@ -197,6 +266,7 @@ fn Cluster.new(chain: [Peak], long_margin: Int) -> Cluster {
 fn share_stretch(reals: [F64], stretch: Region, clusters: [Cluster]) -> List<Region> {
   proved require stretch.is_within(reals.size), lie_in(clusters, stretch)
 
+  claim spectrum.are_in_order(result)
   claim result.size == clusters.size and every index, range in result {
     range.start <= clusters[index].span.start
       and clusters[index].span.end <= range.end <= stretch.end

@@ -15,6 +15,10 @@ pub spec fn Peak.is_within(self, size: Int) -> Bool {
   0 <= @core.start <= @summit < @core.end <= size
 }
 
+pub spec fn Peak.is_among(self, found: [Peak]) -> Bool {
+  any peak in found { identical(peak, self) }
+}
+
 // Whether the peaks are in order of their summits, and inside a row of `size` points.
 pub spec fn are_in_order(found: [Peak], size: Int) -> Bool {
   every index, peak in found {
@@ -39,15 +43,18 @@ const noise_lag = 4
 // Returns the peaks outside the solvent, in order of their summits.
 pub fn find(masked: Masked, line_width: Size) -> List<Peak> {
   claim are_in_order(result, masked.points.size)
+  claim every peak in result { spectrum.covers(masked.stretches(), peak.summit) }
 
   reals = masked.points.map(point => point.real)
+  stretches = masked.stretches()
   var found = List<Peak>()
   for smoothing in smoothings {
     invariant are_in_order(found, reals.size)
+    invariant every peak in found { spectrum.covers(stretches, peak.summit) }
 
     width = smoothing * max(line_width / 2, 1)
     var added = List<Peak>()
-    for peak in find_smoothed(reals, masked.stretches(), width) {
+    for peak in find_smoothed(reals, stretches, width) {
       if peak.adds_to(found, width) { added.push(peak) }
     }
 
@@ -63,7 +70,10 @@ pub fn inside(found: [Peak], region: Region) -> [Peak] {
   proved require are_in_order(found, max_size), region.start <= region.end
 
   claim are_in_order(result, max_size)
-  claim every peak in result { region.start <= peak.summit < region.end }
+  claim every peak in result { region.holds(peak.summit) and peak.is_among(found) }
+  claim every peak in found {
+    if region.holds(peak.summit) { peak.is_among(result) }
+  }
 
   first = found.partition_point(peak => peak.summit < region.start)
   end = found.partition_point(peak => peak.summit < region.end)
@@ -84,7 +94,9 @@ fn find_smoothed(reals: [F64], stretches: [Region], width: Int) -> List<Peak> {
   proved require 1 <= width <= 8 * max_size,
     every stretch in stretches { stretch.is_within(reals.size) }
 
-  claim every peak in result { peak.is_within(reals.size) }
+  claim every peak in result {
+    peak.is_within(reals.size) and spectrum.covers(stretches, peak.summit)
+  }
 
   wide_enough = stretches.filter(stretch => stretch.size() >= width)
   rows = wide_enough.map(stretch => signal.moving_means(reals[stretch.start..stretch.end], width))
@@ -94,8 +106,18 @@ fn find_smoothed(reals: [F64], stretches: [Region], width: Int) -> List<Peak> {
 
   var found = List<Peak>()
   for index, row in rows {
+    invariant every peak in found {
+      peak.is_within(reals.size) and spectrum.covers(stretches, peak.summit)
+    }
+
+    prove stretches.has(wide_enough[index])
+    prove row.size == wide_enough[index].size() - width + 1
     offset = wide_enough[index].start + width / 2
     for summit in summits(row, max(min_prominence * noise, floor)) {
+      invariant every peak in found {
+        peak.is_within(reals.size) and spectrum.covers(stretches, peak.summit)
+      }
+
       if row[summit] <= max(significance * noise, floor) { continue }
       found.push(Peak { summit, height: row[summit], core: core(row, summit, noise) }.moved(offset))
     }

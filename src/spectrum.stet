@@ -40,6 +40,8 @@ pub fn Point.squared_magnitude(self) -> F64 { @real * @real + @imag * @imag }
 // Whether the region has at least one point, and lies inside a row of `size` points.
 pub spec fn Region.is_within(self, size: Int) -> Bool { 0 <= @start < @end <= size }
 
+pub spec fn Region.holds(self, at: Int) -> Bool { @start <= at < @end }
+
 pub fn Region.size(self) -> Int {
   proved require 0 <= @start <= @end
 
