@@ -79,8 +79,22 @@ export fn correct_baseline(edit points: [Point], solvent: [Region], hertz_per_po
     fails Problem {
   claim if fails { identical(points, old points) }
   claim every at, point in points { identical(point.imag, (old points)[at].imag) }
+  claim if succeeds {
+    baseline.is_subtracted(baseline_of(old points, solvent, hertz_per_point), old points, points)
+  }
+
+  claim if spectrum.is_usable(old points, solvent, hertz_per_point) {
+    succeeds or fails :no_quiet_parts
+  } else {
+    fails
+  }
 
   baseline.subtract(baseline.find(Masked.new(points, solvent, hertz_per_point)), edit points)
+}
+
+// Returns the baseline that's fitted to a spectrum.
+fn baseline_of(points: [Point], solvent: [Region], hertz_per_point: F64) -> List<F64> {
+  baseline.find(Masked.new(points, solvent, hertz_per_point))
 }
 
 // Finds and integrates the peak groups of a corrected spectrum, in order from its first point.

@@ -40,6 +40,29 @@ test "the baseline is subtracted from the real part alone" {
   }
 }
 
+// The offset, the slope and the bow are each up to some 60% of a singlet's height.
+test "a smooth baseline is taken off and the peaks are left, wherever the solvent is" (
+  offset: i8,
+  slope: i8,
+  bow: i8,
+  solvent_start: u8,
+  solvent_size: u8,
+  seed: u64,
+) {
+  flat = Sample { seed }.points()
+  var points = Sample { seed, wander: 0.05 }.points()
+  for at in 0..points.size {
+    position = F64(at) / F64(points.size)
+    points[at].real += (F64(offset) + F64(slope) * position + F64(bow) * position * position)
+      / 1000.0
+  }
+
+  // This lies between the first two multiplets.
+  start = 1100 + 4 * Int(solvent_start)
+  correct_baseline(edit points, [Region { start, end: start + Int(solvent_size) }], hertz_per_point)
+  for at, point in points { expect (point.real - flat[at].real).abs() < 2e-4 }
+}
+
 test "an area is the sum of the real parts in its range" {
   points = Sample {}.points()
   found = integrate(points, [], hertz_per_point)

@@ -63,12 +63,17 @@ pub fn find(masked: Masked) -> List<F64> fails Problem {
   heights
 }
 
+// Whether each point in `after` is the one in `before`, with its height taken off the real part.
+pub spec fn is_subtracted(heights: [F64], before: [Point], after: [Point]) -> Bool {
+  heights.size == before.size == after.size and every at, point in before {
+    identical(after[at], Point { ..point, real: point.real - heights[at] })
+  }
+}
+
 pub fn subtract(heights: [F64], edit points: [Point]) {
   proved require heights.size == points.size
 
-  claim every at, point in old points {
-    identical(points[at], Point { ..point, real: point.real - heights[at] })
-  }
+  claim is_subtracted(heights, old points, points)
 
   for at in 0..points.size { points[at].real -= heights[at] }
 }
