@@ -33,7 +33,25 @@ export fn analyze(
   total: Int?,
 ) -> Analysis fails Problem {
   claim if fails { identical(points, old points) }
+
+  // The points that it leaves are the caller's, turned by the phase that it returns and then
+  // leveled.
+  claim if succeeds {
+    turned = result.phase.applied_to(old points)
+    baseline.is_subtracted(baseline_of(turned, solvent, hertz_per_point), turned, points)
+  }
+
+  // The groups are those of the points that it leaves.
   claim if succeeds { have_clean_ranges(result.groups, points.size, solvent) }
+  claim if succeeds { have_true_areas(result.groups, points) }
+  claim if succeeds {
+    identical(result.groups, integrate(points, solvent, hertz_per_point))
+  }
+
+  claim if succeeds {
+    identical(result.hydrogens, propose_hydrogens(groups.areas(result.groups), total))
+  }
+
   claim if succeeds and result.hydrogens is some(proposal) {
     proposal.fits(groups.areas(result.groups), 0.2)
       and if total is some(supplied) { proposal.counts.sum() == supplied }

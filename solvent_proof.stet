@@ -1,9 +1,9 @@
 // Proves that the solvent never affects the fit. Each lemma makes the same call on two spectra that
 // differ only inside the solvent. They get the same answer, or both fail.
 
-import ./nmr { Analysis }
-import ./src/phase { Phase }
+import ./nmr
 import ./src/spectrum { Masked, Point, Region }
+import ./steps_proof { analyzed, leveled, phased }
 
 pub spec fn agree_outside(a: [Point], b: [Point], solvent: [Region]) -> Bool {
   a.size == b.size
@@ -85,29 +85,4 @@ pub proof fn analyses_agree(a: [Point], b: [Point], solvent: [Region], spacing: 
       groups_agree(leveled_a, leveled_b, solvent, spacing)
     }
   }
-}
-
-// A claim can't make a call that edits its argument, so these make each call on a copy.
-
-fn phased(points: [Point], solvent: [Region], spacing: F64) -> (Phase, List<Point>) {
-  var edited = copy points
-  rotation = nmr.correct_phase(edit edited, solvent, spacing)
-  (rotation, edited)
-}
-
-fn leveled(points: [Point], solvent: [Region], spacing: F64) -> List<Point> {
-  var edited = copy points
-  nmr.correct_baseline(edit edited, solvent, spacing)
-  edited
-}
-
-fn analyzed(
-  points: [Point],
-  solvent: [Region],
-  spacing: F64,
-  total: Int?,
-) -> (Analysis, List<Point>) {
-  var edited = copy points
-  analysis = nmr.analyze(edit edited, solvent, spacing, total)
-  (analysis, edited)
 }

@@ -24,10 +24,16 @@ pub fn Phase.radians_at(self, position: F64) -> F64 {
   (@zero_order + @first_order * position).to_radians()
 }
 
-// Whether each point in `after` is the one in `before`, rotated by this phase's angle there.
+// Whether each point in `after` is the one in `before`, rotated by this phase's angle there. The
+// formula is written out again, so that a slip in `rotate` or `radians_at` can't change the claims
+// too.
 pub spec fn Phase.turns(self, before: [Point], after: [Point]) -> Bool {
   after.size == before.size and every at, point in before {
-    identical(after[at], rotate(point, @radians_at(F64(at) / F64(before.size))))
+    radians = (@zero_order + @first_order * (F64(at) / F64(before.size))).to_radians()
+    cos = radians.cos_full_range()
+    sin = radians.sin_full_range()
+    identical(after[at].real, point.real * cos - point.imag * sin)
+      and identical(after[at].imag, point.real * sin + point.imag * cos)
   }
 }
 
@@ -39,6 +45,17 @@ pub fn Phase.apply(self, edit points: [Point]) {
 
   size = F64(points.size)
   for at in 0..points.size { points[at] = rotate(points[at], @radians_at(F64(at) / size)) }
+}
+
+// Returns a rotated copy of the points, which a claim can name.
+pub fn Phase.applied_to(self, points: [Point]) -> List<Point> {
+  require @zero_order.is_finite(), @first_order.is_finite()
+
+  claim @turns(points, result)
+
+  var turned = copy points
+  @apply(edit turned)
+  turned
 }
 
 pub fn rotate(point: Point, radians: F64) -> Point {
