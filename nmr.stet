@@ -167,5 +167,14 @@ export fn propose_hydrogens(areas: [F64], total: Int?) -> Hydrogens? {
 
   claim if total is none and result is some(proposal) { proposal.is_fair_guess(areas) }
 
+  // Given a total, counts that fit are always offered. The limit keeps each count exact as a float.
+  claim every fitting: Hydrogens {
+    if total is some(supplied)
+        and 1 <= supplied <= 1_000_000
+        and fitting.shares_out(areas, supplied) {
+      result is some(proposal) and proposal.counts == fitting.counts
+    }
+  }
+
   hydrogens.propose(areas, total)
 }

@@ -33,6 +33,13 @@ pub spec fn Hydrogens.fits(self, areas: [F64], tolerance: F64) -> Bool {
   }
 }
 
+// Whether the counts add up to the total, and fit the areas once those are scaled to add up to it.
+pub spec fn Hydrogens.shares_out(self, areas: [F64], total: Int) -> Bool {
+  @counts.sum() == total
+    and identical(@area_per_hydrogen, math.sum(areas) / F64(total))
+    and @fits(areas, 0.2)
+}
+
 // Whether these counts may be offered when no total was supplied.
 pub spec fn Hydrogens.is_fair_guess(self, areas: [F64]) -> Bool {
   @fits(areas, 0.1) and @counts.sum() <= 60 and every at, count in @counts {
@@ -127,14 +134,35 @@ fn round_areas(areas: [F64], area_per_hydrogen: F64, tolerance: F64) -> Hydrogen
     every at, count in proposal.counts { count > 0 or areas[at] / area_per_hydrogen < 0.5 }
   }
 
+  claim every fitting: Hydrogens {
+    if tolerance <= 0.2
+        and identical(fitting.area_per_hydrogen, area_per_hydrogen)
+        and fitting.fits(areas, tolerance)
+        and fitting.counts.all(count => count <= 1_000_000) {
+      result is some(proposal) and proposal.counts == fitting.counts
+    }
+  }
+
   if not area_per_hydrogen > 0.0 { return none }
 
   var counts = List<Int>()
-  for area in areas {
+  for done, area in areas {
+    invariant counts.size == done
+      and every at, count in counts { (areas[at] / area_per_hydrogen).round().to_int(0) == count }
+
     unrounded = area / area_per_hydrogen
+    proof rounds_to_nearest(unrounded)
     count = try unrounded.round().to_int(0)
     if not (unrounded - F64(count)).abs() <= tolerance { return none }
     counts.push(count)
+  }
+
+  prove every at in 0..counts.size {
+    every near in 0..=1_000_000 {
+      if (areas[at] / area_per_hydrogen - F64(near)).abs() <= 0.2 { counts[at] == near }
+    }
+  } by {
+    rounds_to_nearest(areas[at] / area_per_hydrogen)
   }
 
   Hydrogens { counts, area_per_hydrogen }
@@ -153,4 +181,10 @@ fn worst_miss(areas: [F64], area_per_hydrogen: F64) -> F64 {
 
 proof fn larger_is_half_too(area: F64, smallest: F64, scale: F64) {
   claim if area >= smallest and scale > 0.0 and smallest / scale >= 0.5 { area / scale >= 0.5 }
+}
+
+proof fn rounds_to_nearest(value: F64) {
+  claim every near in 0..=1_000_000 {
+    if (value - F64(near)).abs() <= 0.2 { value.round().to_int(0) == near }
+  }
 }
