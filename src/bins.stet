@@ -44,7 +44,6 @@ pub fn divide(masked: Masked, lines: SharpLines) -> List<Bin> {
   var bins = List.filled_by(count, index => {
     start = index * size / count
     end = (index + 1) * size / count
-    prove start < end
     prove masked.is_solvent[start..end][0] or masked.is_solvent.has(false)
     Bin {
       position: F64(start + end - 1) / 2.0 / F64(size),

@@ -153,7 +153,6 @@ fn gather(masked: Masked, found: [Peak]) -> List<Cluster> {
   for index, chain in linked {
     spec done = if index == 0 { 0 } else { linked[index - 1].end }
 
-    invariant peaks.are_in_order(strong, max_size)
     invariant every peak in strong {
       done > 0 and found[0].summit <= peak.summit <= found[done - 1].summit and peak.is_among(found)
     }

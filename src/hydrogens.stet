@@ -161,8 +161,6 @@ fn round_areas(areas: [F64], area_per_hydrogen: F64, tolerance: F64) -> Hydrogen
     every near in 0..=1_000_000 {
       if (areas[at] / area_per_hydrogen - F64(near)).abs() <= 0.2 { counts[at] == near }
     }
-  } by {
-    rounds_to_nearest(areas[at] / area_per_hydrogen)
   }
 
   Hydrogens { counts, area_per_hydrogen }

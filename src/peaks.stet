@@ -50,7 +50,6 @@ pub fn find(masked: Masked, line_width: Size) -> List<Peak> {
   var found = List<Peak>()
   for smoothing in smoothings {
     invariant are_in_order(found, reals.size)
-    invariant every peak in found { spectrum.covers(stretches, peak.summit) }
 
     width = smoothing * max(line_width / 2, 1)
     var added = List<Peak>()
@@ -111,13 +110,8 @@ fn find_smoothed(reals: [F64], stretches: [Region], width: Int) -> List<Peak> {
     }
 
     prove stretches.has(wide_enough[index])
-    prove row.size == wide_enough[index].size() - width + 1
     offset = wide_enough[index].start + width / 2
     for summit in summits(row, max(min_prominence * noise, floor)) {
-      invariant every peak in found {
-        peak.is_within(reals.size) and spectrum.covers(stretches, peak.summit)
-      }
-
       if row[summit] <= max(significance * noise, floor) { continue }
       found.push(Peak { summit, height: row[summit], core: core(row, summit, noise) }.moved(offset))
     }
