@@ -82,7 +82,6 @@ pub fn find(masked: Masked, line_width: Size) -> List<Group> {
   claim every group in result { group.is_integral_of(masked) }
   claim account_for(result, peaks.find(masked, line_width))
 
-  reals = masked.points.map(point => point.real)
   picked = peaks.find(masked, line_width)
 
   var found = List<Group>()
@@ -100,15 +99,15 @@ pub fn find(masked: Masked, line_width: Size) -> List<Group> {
       if peak.summit < done and is_major(peak, picked) { is_integrated(peak, found) }
     }
 
-    found.append(find_in(masked, reals, stretch, peaks.inside(picked, stretch)))
+    found.append(find_in(masked, stretch, peaks.inside(picked, stretch)))
   }
 
   found
 }
 
 // Returns the groups of one stretch, given the peaks that are in it.
-fn find_in(masked: Masked, reals: [F64], stretch: Region, picked: [Peak]) -> List<Group> {
-  proved require reals.size == masked.points.size, masked.is_clear(stretch)
+fn find_in(masked: Masked, stretch: Region, picked: [Peak]) -> List<Group> {
+  proved require masked.is_clear(stretch)
   proved require peaks.are_in_order(picked, max_size),
     every peak in picked { stretch.holds(peak.summit) }
 
@@ -120,15 +119,15 @@ fn find_in(masked: Masked, reals: [F64], stretch: Region, picked: [Peak]) -> Lis
   }
 
   clusters = gather(masked, picked)
-  ranges = share_stretch(reals, stretch, clusters)
+  ranges = share_stretch(masked.reals, stretch, clusters)
   List.filled_by(ranges.size, index => {
     range = ranges[index]
     Group {
       range,
-      center: center_of(reals, clusters[index].span),
+      center: center_of(masked.reals, clusters[index].span),
       area: masked.area(range),
       touches_solvent: (range.start == stretch.start and stretch.start > 0)
-        or (range.end == stretch.end and stretch.end < reals.size),
+        or (range.end == stretch.end and stretch.end < masked.points.size),
     }
   })
 }
