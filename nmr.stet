@@ -33,6 +33,9 @@ export fn analyze(
   total: Int?,
 ) -> Analysis fails Problem {
   claim if fails { identical(points, old points) }
+  claim if succeeds {
+    result.phase.zero_order.is_finite() and result.phase.first_order.is_finite()
+  }
 
   // The points that it leaves are the caller's, turned by the phase that it returns and then
   // leveled.

@@ -120,6 +120,20 @@ test "a total under 1 is refused" {
   expect points == lopsided().points()
 }
 
+test "a point that phasing takes beyond 1e200 is refused, and the spectrum is left as it was" {
+  var raw =
+    Sample { multiplets: [Multiplet { center: 2500.0, hydrogens: 1.0 }], zero_order: 45.0 }.points()
+  scale = 1.1e200 / magnitude(raw[2500])
+  for edit point in raw {
+    point = Point { real: point.real * scale, imag: point.imag * scale }
+  }
+
+  var points = copy raw
+  expect analyze(edit points, [], hertz_per_point, 8) fails :bad_point(2500)
+  expect points == raw
+  expect correct_phase(edit points, [], hertz_per_point) succeeds
+}
+
 test "nothing in the solvent changes anything outside it" {
   solvent = [Region { start: 2530, end: 2600 }]
   var plain = lopsided().points(), spoiled = lopsided().points()
