@@ -13,6 +13,9 @@ None.
 6. A call that fails leaves my spectrum as it was.
 7. Without a total, I'm never offered counts that add up to more than 60, traces included.
 8. Without a total, no group of at least 3% of the largest is counted as zero.
+9. No spectrum, however odd, makes a call abort my program or run forever.
+10. An area is the sum of its range in the points that I get back, and those are my points, turned
+    by the phase that I'm told, less the baseline.
 
 ## Other rules that a user would notice
 - Solvent regions may overlap, be empty and come in any order.
@@ -20,6 +23,8 @@ None.
   even NaN. One that's near the largest double may overflow.
 - The phase is a zero-order and a first-order angle. The search for the second covers 720° each way,
   and prefers a gentle slope. With one group, the slope isn't determined and may be off.
+- The limit of 1e200 applies before each step, so an analysis also refuses a point that only exceeds
+  it once it's corrected.
 - The baseline is subtracted from the real part alone. So a corrected point's magnitude does change.
 - The tails that a solvent line leaves outside its region are subtracted with the baseline, for the
   eight widest regions. They're fitted from the points outside, so those do affect the fit.
@@ -28,6 +33,8 @@ None.
   sharp line, and less if its range meets another group, the solvent or an end of the spectrum.
 - Lines within 20 Hz of each other are one group, which covers ordinary proton couplings. So the
   caller has to pass the spacing of its points in hertz.
+- A peak that's under 2% of those on both sides of it doesn't join them, and may be in no range.
+- If every point from a group's first summit to its last is zero, its center is midway between them.
 - Only upright peaks make groups. An inverted one isn't reported.
 - Zero is a whole number, so a satellite or a speck of impurity needn't block the counts.
 - A count is never nudged to meet the total. If the rounded counts miss it, none are offered.

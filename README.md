@@ -58,25 +58,47 @@ Areas can't always tell a speck from one hydrogen of a large molecule, so two li
   still get the corrected spectrum, the groups and their areas.
 
 ## What's proved
-These hold for every input.
+These hold for every input, given that Stet's own libraries do what they claim. They don't cover the
+code that passes values to and from C, or a caller's bad pointer.
 - **No call aborts or runs forever,** unless it runs out of memory or stack.
 - **The solvent never affects the fit.** Two spectra that differ only inside the solvent regions get
   the very same phase, groups, counts and corrected points outside those regions, or else both fail.
-- **Integration ranges never overlap,** and hold no solvent point.
+- **Phase correction does nothing to a point but rotate it** by the phase that it returns, which is
+  finite.
+- **Baseline correction subtracts the baseline that it fits** from every real part, and leaves the
+  imaginary parts alone. It refuses valid input only with `no_quiet_parts`.
+- **Integration ranges never overlap,** are never empty, and hold no solvent point. **Each area is
+  the sum of the real parts in its range.** `nmr_integrate` never refuses valid input.
+- **No major peak is left out.** Of the peaks that were picked, each upright one that's at least 2%
+  as tall as the tallest has its summit in some group's range. Every range holds a picked summit.
 - **Counts are offered only when every area is within 0.2 hydrogens of its count,** at the scale
   that's returned with them, and they **add up exactly to a supplied total.**
+- **Counts that fit a supplied total are always offered,** for a total of up to a million. They fit
+  if none is negative, they add up to it, and each is within 0.2 of its group's share of it. The
+  areas have to add up to more than zero.
 - **Without a total, counts never add up to more than 60.** Every area is then within 0.1 hydrogens
   of its count, and no group of at least 3% of the largest is counted as zero.
-- Phase correction does nothing to a point but rotate it by the phase that it returns. That phase
-  is finite.
+- **`nmr_analyze` describes the points that it leaves.** They're your points, rotated by the phase
+  that it returns, less the baseline that's fitted after that. Its groups and areas are those of
+  these points, and its counts are those of these areas. If the single steps succeed in turn, and
+  the total isn't under 1, it succeeds too, with the same results.
 - A call that fails leaves the spectrum as it was.
 
+Input is valid if the spacing is positive and finite, no region is backward or leaves the spectrum,
+and both parts of each point outside the solvent are numbers within 1e200 of zero.
+
 ## What's only tested
-- **A rotation keeps each point's magnitude,** to 1 part in 10^15.
-- That without a total, traces have no part in choosing the scale, and a best fit that's refused
-  isn't replaced by a poorer one.
-- That the phase, baseline, groups and counts are the right ones, and that counts are offered when
-  they should be.
+- **A rotation keeps each point's magnitude,** to 1 part in 10^15. The proof stops at the formula,
+  since it can't follow the rounding of a sine.
+- **That the fits are good.** The proofs would allow a wrong phase, any baseline and any choice of
+  peaks, even none. They'd also allow phasing or the baseline's fit to give up needlessly.
+- Which peaks share a group, how far its range reaches, its center and its `touches_solvent`.
+- That corrected points outside the solvent are finite.
+- That without a total, the right counts are offered, traces have no part in choosing the scale, and
+  a best fit that's refused isn't replaced by a poorer one.
+
+test/odd.c checks the rules from C, on 1,500 odd spectra of up to 20,000 points. It gives each one
+to the whole analysis and to the single steps, with and without noise, solvent and a total.
 
 test/survey.c measures the accuracy on random molecules from a simulated spectrometer. No spectrum
 from a real instrument has been tried. Under each condition below, nine molecules in ten have every
