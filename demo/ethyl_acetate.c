@@ -3,12 +3,15 @@
 
 #include "../test/instrument.h"
 
-// test/hosts.sh also builds a rougher sample, by defining these.
+// test/hosts.sh also builds rougher samples, by defining these.
 #ifndef NOISE
 #define NOISE 1e-3
 #endif
 #ifndef HAS_SATELLITES
 #define HAS_SATELLITES 0
+#endif
+#ifndef WATER
+#define WATER 2.5
 #endif
 
 static const double megahertz = 400, first_ppm = 10, last_ppm = -2;
@@ -27,7 +30,7 @@ int main(void) {
     },
     .count = 4,
     .water_hertz = hertz_at(1.56),
-    .water_hydrogens = 2.5,
+    .water_hydrogens = WATER,
     .zero_order = 70,
     .first_order = -45,
     .noise = NOISE,

@@ -40,6 +40,16 @@ diff - dist/counts.txt <<'END'
 1.26 3
 END
 
+# A solvent region may reach much further on one side of its line than on the other.
+compile demo/ethyl_acetate.c dist/very_wet -DWATER=100
+dist/very_wet | dist/report -f 400 -s 7.2:7.3 -s 1.5:1.8 > dist/printed.txt
+awk 'NR > 2 { print $1, $5 }' dist/printed.txt > dist/counts.txt
+diff - dist/counts.txt <<'END'
+4.12 2
+2.05 3
+1.26 3
+END
+
 # With part of the triplet hidden, nothing fits. With no total, the report names both reasons.
 dist/report -f 400 -s 7.2:7.3 -s 1.5:1.62 -s 1.2:1.25 < dist/raw.txt > dist/printed.txt
 grep -q "or those add up to more than 60" dist/printed.txt
