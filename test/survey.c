@@ -12,6 +12,8 @@ typedef struct {
   double width;    // Of the narrowest line, in hertz.
   double noise, wander, shoulder, broad_width;
   double water, water_margin;  // Its hydrogens, and how far its region reaches in hertz.
+  double max_extra;            // The region reaches up to this much further, on one side.
+  int second_solvent;          // The hydrogens of another line, at the margin from that edge.
   int is_zero_filled, has_satellites;
   double max_degrees, max_hydrogens;  // What nine in ten molecules meet, at their worst multiplet.
   double min_right;                   // The share that get the true counts, given their total.
@@ -38,6 +40,9 @@ static const Condition conditions[] = {
   {"water", USUAL, .water = 100, .water_margin = 80},
   {"tight region", USUAL, .water = 100, .water_margin = 20},
   {"strong water", USUAL, .water = 1e4, .water_margin = 80, .max_degrees = 1},
+  {"off center", USUAL, .water = 100, .water_margin = 20, .max_extra = 300},
+  {"two solvents", USUAL, .water = 100, .water_margin = 20, .max_extra = 300,
+   .second_solvent = 100},
   {"crowded", USUAL, .multiplets = 24},
   {"few points", USUAL, .size = 4096, .width = 2, .max_degrees = 1},
   {"satellites", USUAL, .noise = 1e-4, .is_zero_filled = 1, .has_satellites = 1,
@@ -48,9 +53,12 @@ enum { SWEEP = 4800, WATER_HERTZ = 2900 };
 
 static double half_span(Multiplet m) { return (m.lines - 1) * m.coupling / 2 + 2 * m.width; }
 
+// The solvent region's middle and how far it reaches each way, in hertz.
+typedef struct { double middle, reach; } Band;
+
 // Multiplets are kept far enough apart that the right grouping is beyond doubt.
-static int has_room(const Condition *c, const Sample *s, Multiplet m) {
-  if (c->water && fabs(m.hertz - WATER_HERTZ) < c->water_margin + 60) return 0;
+static int has_room(const Condition *c, Band band, const Sample *s, Multiplet m) {
+  if (c->water && fabs(m.hertz - band.middle) < band.reach + 60) return 0;
   for (int i = 0; i < s->count; i++) {
     Multiplet other = s->multiplets[i];
     if (fabs(m.hertz - other.hertz) < half_span(m) + half_span(other) + 30) return 0;
@@ -62,7 +70,7 @@ static int by_hertz(const void *a, const void *b) {
   return ((const Multiplet *)a)->hertz < ((const Multiplet *)b)->hertz ? -1 : 1;
 }
 
-static Sample random_sample(const Condition *c) {
+static Sample random_sample(const Condition *c, Band band) {
   static const int hydrogens[] = {1, 1, 1, 2, 2, 2, 3, 3, 6, 9};
   Sample s = {.size = c->size, .sweep = SWEEP, .noise = c->noise, .wander = c->wander,
               .shoulder = c->shoulder, .water_hertz = WATER_HERTZ, .water_hydrogens = c->water,
@@ -79,7 +87,7 @@ static Sample random_sample(const Condition *c) {
     m.lines = uniform(1, 6);
     m.hydrogens = hydrogens[(int)uniform(0, 10)];
     if (s.count == 0 && c->broad_width) m = (Multiplet){m.hertz, c->broad_width, 0, 1, 1};
-    if (has_room(c, &s, m)) s.multiplets[s.count++] = m;
+    if (has_room(c, band, &s, m)) s.multiplets[s.count++] = m;
   }
   qsort(s.multiplets, s.count, sizeof *s.multiplets, by_hertz);
   return s;
@@ -186,11 +194,16 @@ static int survey(const Condition *c, int trials) {
   int told[OUTCOMES] = {0}, untold[OUTCOMES] = {0};
   for (int trial = 0; trial < trials; trial++) {
     random_state = 7919 * (uint64_t)trial + 1;
-    Sample s = random_sample(c);
-    double complex *points = record(&s);
+    double extra = c->max_extra ? uniform(-c->max_extra, c->max_extra) : 0;
+    Band band = {WATER_HERTZ + extra / 2, c->water_margin + fabs(extra) / 2};
+    Sample s = random_sample(c, band), with_solvent = s;
+    if (c->second_solvent) {
+      with_solvent.multiplets[with_solvent.count++] =
+          (Multiplet){WATER_HERTZ + extra, 2, 0, 1, c->second_solvent};
+    }
+    double complex *points = record(&with_solvent);
     double spacing = s.sweep / s.size;
-    nmr_Region water = {(WATER_HERTZ - c->water_margin) / spacing,
-                        (WATER_HERTZ + c->water_margin) / spacing};
+    nmr_Region water = {(band.middle - band.reach) / spacing, (band.middle + band.reach) / spacing};
 
     nmr_AnalysisOrProblem result = nmr_analyze(
         (nmr_MutablePointSlice){(nmr_Point *)points, s.size}, (nmr_RegionSlice){&water, c->water > 0},
