@@ -28,6 +28,9 @@ None.
 - The baseline is subtracted from the real part alone. So a corrected point's magnitude does change.
 - The tails that a solvent line leaves outside its region are subtracted with the baseline, for the
   eight widest regions. They're fitted from the points outside, so those do affect the fit.
+- A region needn't be centered on its line, and may hold more than one. The line nearest each edge is
+  found from the quiet stretch beside that edge, which has to span about 0.5% of the spectrum.
+  Without one, the line is taken to be in the middle.
 - A hump that's as broad as the baseline's own wander, some 100 Hz, may be taken for baseline.
 - An area is a plain sum of points, with no factor for their spacing. It takes in about 98% of a
   sharp line, and less if its range meets another group, the solvent or an end of the spectrum.

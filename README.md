@@ -108,6 +108,7 @@ wrong ones.
 | Condition | Nine in ten are phased to within |
 |-|-|
 | Usual, crowded, poorly shimmed, on a strongly wandering baseline, or with water | 0.3° |
+| Water that's off center in its region, or shares it with another solvent | 0.3° |
 | Only 4,096 points, or water of 10,000 hydrogens | 1° |
 | An OH that's 15 Hz wide | 1.5° |
 | Signal to noise of about 100 | 2° |

@@ -39,7 +39,8 @@ const min_gain = 16.0
 pub fn find(masked: Masked) -> List<F64> fails Problem {
   claim if succeeds { result.size == masked.points.size }
 
-  var binned = bins.divide(masked, sharp.find(masked)), tails = solvent_tails.find(masked)
+  var binned = bins.divide(masked, sharp.find(masked))
+  var tails = solvent_tails.find(masked, binned)
   var fit = fit_quiet_parts(masked, edit binned, tails.map(tail => tail.term(binned)))
 
   // A tail that only fits the noise would magnify it on the way in to the solvent.

@@ -31,6 +31,7 @@ pub fn refine(masked: Masked, binned: [Bin], rough: Phase) -> Phase fails Proble
 
   claim if succeeds { result.is_within(3000.0) }
 
+  tails = solvent_tails.find(masked, binned)
   var current = rough
   for round in 0..rounds {
     invariant current.is_within(720.0 + 750.0 * F64(round))
@@ -39,7 +40,7 @@ pub fn refine(masked: Masked, binned: [Bin], rough: Phase) -> Phase fails Proble
       Bin { ..bin, mean: phase.rotate(bin.mean, current.radians_at(bin.position)) }
     })
 
-    var terms = solvent_tails.find(masked).map(tail => tail.term(binned))
+    var terms = tails.map(tail => tail.term(binned))
     first = terms.size
     terms.push(Term { values: turned.map(bin => bin.mean.imag) })
     terms.push(Term {

@@ -4,10 +4,11 @@
 
 import ./bins { Bin }
 import ./signal
+import ./solvent_lines
 import ./spectrum { Masked }
 import ./spline { Term }
 
-// One power of 1 / distance, from the position of the middle of a solvent region.
+// One power of 1 / distance, from the position of a line in a solvent region.
 pub data Tail { center: F64, power: Size }
 
 const max_power = 4
@@ -20,12 +21,14 @@ const max_regions = 8
 // until it has grown this many times over, and is level from there on.
 const max_growth = 10.0
 
-pub fn find(masked: Masked) -> List<Tail> {
+pub fn find(masked: Masked, binned: [Bin]) -> List<Tail> {
+  size = F64(masked.points.size)
   regions = masked.solvent_runs().sorted_by(run => -run.size())
-  regions.first_items(max_regions).flat_map(region => {
-    center = F64(region.start + region.end - 1) / 2.0 / F64(masked.points.size)
-    List.filled_by(max_power, index => Tail { center, power: index + 1 })
+  centers = regions.first_items(max_regions).flat_map(region => {
+    solvent_lines.find(binned, F64(region.start) / size, F64(region.end - 1) / size)
   })
+
+  centers.flat_map(center => List.filled_by(max_power, index => Tail { center, power: index + 1 }))
 }
 
 pub fn Tail.term(self, binned: [Bin]) -> Term {
