@@ -97,6 +97,17 @@ test "the axis may run either way, and the units may be of any size" {
   expect analyze(edit points, [], hertz_per_point, none).hydrogens?.counts == [3, 3, 2]
 }
 
+test "low multiplets between two tall singlets are counted" {
+  quartet = Multiplet { center: 900.0, hydrogens: 2.0, lines: 4 }
+  singlets = [2000.0, 2280.0].map(center => Multiplet { center, hydrogens: 9.0, width: 2.0 })
+  quintets = [2060.0, 2140.0, 2220.0].map(center => {
+    Multiplet { center, hydrogens: 1.0, lines: 5, width: 6.0 }
+  })
+
+  var points = Sample { ..lopsided(), multiplets: singlets + quintets + [quartet] }.points()
+  expect analyze(edit points, [], hertz_per_point, 23).hydrogens?.counts == [2, 9, 3, 9]
+}
+
 test "a total that doesn't fit gets the groups, but no counts" {
   var points = lopsided().points()
   analysis = analyze(edit points, [], hertz_per_point, 7)
