@@ -58,14 +58,11 @@ pub spec fn Group.is_integral_of(self, masked: Masked) -> Bool {
   masked.is_clear(@range) and identical(@area, masked.area(@range))
 }
 
-// Whether each group holds a peak, and each major peak is in a group.
+// Whether each group holds a peak, and each peak is in a group.
 pub spec fn account_for(groups: [Group], picked: [Peak]) -> Bool {
   every group in groups {
     any peak in picked { group.range.holds(peak.summit) }
-  }
-    and every peak in picked {
-      if is_major(peak, picked) { is_integrated(peak, groups) }
-    }
+  } and every peak in picked { is_integrated(peak, groups) }
 }
 
 // Whether the peak is upright, and at least 2% as tall as each of the others.
@@ -96,7 +93,7 @@ pub fn find(masked: Masked, line_width: Size) -> List<Group> {
     }
 
     invariant every peak in picked {
-      if peak.summit < done and is_major(peak, picked) { is_integrated(peak, found) }
+      if peak.summit < done { is_integrated(peak, found) }
     }
 
     found.append(find_in(masked, stretch, peaks.inside(picked, stretch)))
