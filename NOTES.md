@@ -16,6 +16,7 @@ None.
 9. No spectrum, however odd, makes a call abort my program or run forever.
 10. An area is the sum of its range in the points that I get back, and those are my points, turned
     by the phase that I'm told, less the baseline.
+11. Every peak that's picked is in some group's range.
 
 ## Other rules that a user would notice
 - Solvent regions may overlap, be empty and come in any order.
@@ -36,7 +37,8 @@ None.
   sharp line, and less if its range meets another group, the solvent or an end of the spectrum.
 - Lines within 20 Hz of each other are one group, which covers ordinary proton couplings. So the
   caller has to pass the spacing of its points in hertz.
-- A peak that's under 2% of those on both sides of it doesn't join them, and may be in no range.
+- A peak that's under 2% of those on both sides of it doesn't join them. If their ranges don't
+  reach it, the gap between those is a group of its own.
 - If every point from a group's first summit to its last is zero, its center is midway between them.
 - Only upright peaks make groups. An inverted one isn't reported.
 - Zero is a whole number, so a satellite or a speck of impurity needn't block the counts.

@@ -69,8 +69,8 @@ code that passes values to and from C, or a caller's bad pointer.
   imaginary parts alone. It refuses valid input only with `no_quiet_parts`.
 - **Integration ranges never overlap,** are never empty, and hold no solvent point. **Each area is
   the sum of the real parts in its range.** `nmr_integrate` never refuses valid input.
-- **No major peak is left out.** Of the peaks that were picked, each upright one that's at least 2%
-  as tall as the tallest has its summit in some group's range. Every range holds a picked summit.
+- **No peak that's picked is left out.** Each has its summit in some group's range, however low it
+  is, and every range holds such a summit.
 - **Counts are offered only when every area is within 0.2 hydrogens of its count,** at the scale
   that's returned with them, and they **add up exactly to a supplied total.**
 - **Counts that fit a supplied total are always offered,** for a total of up to a million. They fit

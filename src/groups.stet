@@ -65,11 +65,6 @@ pub spec fn account_for(groups: [Group], picked: [Peak]) -> Bool {
   } and every peak in picked { is_integrated(peak, groups) }
 }
 
-// Whether the peak is upright, and at least 2% as tall as each of the others.
-spec fn is_major(peak: Peak, others: [Peak]) -> Bool {
-  peak.height > 0.0 and every other in others { peak.height >= 0.02 * other.height }
-}
-
 spec fn is_integrated(peak: Peak, groups: [Group]) -> Bool {
   any group in groups { group.range.holds(peak.summit) }
 }
@@ -108,25 +103,62 @@ fn find_in(masked: Masked, stretch: Region, picked: [Peak]) -> List<Group> {
   proved require peaks.are_in_order(picked, max_size),
     every peak in picked { stretch.holds(peak.summit) }
 
-  claim are_apart(result) and account_for(result, picked)
-  claim every group in result {
-    group.is_integral_of(masked)
-      and stretch.start <= group.range.start
-      and group.range.end <= stretch.end
-  }
+  claim are_groups_of(result, masked, stretch, picked)
 
   clusters = gather(masked, picked)
   ranges = share_stretch(masked.reals, stretch, clusters)
-  List.filled_by(ranges.size, index => {
-    range = ranges[index]
-    Group {
-      range,
-      center: center_of(masked.reals, clusters[index].span),
-      area: masked.area(range),
-      touches_solvent: (range.start == stretch.start and stretch.start > 0)
-        or (range.end == stretch.end and stretch.end < masked.points.size),
+  var found = List<Group>(), taken = stretch.start
+  for index, range in ranges {
+    invariant taken == if index == 0 { stretch.start } else { ranges[index - 1].end }
+    invariant are_groups_of(found, masked, Region { start: stretch.start, end: taken }, picked)
+
+    found.append(leftovers(masked, Region { start: taken, end: range.start }, picked))
+    found.push(Group.new(masked, range, clusters[index].span))
+    taken = range.end
+  }
+
+  found + leftovers(masked, Region { start: taken, end: stretch.end }, picked)
+}
+
+// Whether the groups are apart and inside the region, each holds a peak, and they hold all of the
+// region's peaks.
+spec fn are_groups_of(groups: [Group], masked: Masked, region: Region, picked: [Peak]) -> Bool {
+  are_apart(groups)
+    and every group in groups {
+      group.is_integral_of(masked)
+        and region.start <= group.range.start
+        and group.range.end <= region.end
+        and any peak in picked { group.range.holds(peak.summit) }
     }
-  })
+    and every peak in picked {
+      if region.holds(peak.summit) { is_integrated(peak, groups) }
+    }
+}
+
+// Returns a group for the gap between two clusters' ranges, if any weak links lie there. They may
+// be satellites, but may as well be broad multiplets of several hydrogens.
+fn leftovers(masked: Masked, gap: Region, picked: [Peak]) -> List<Group> {
+  proved require gap.start == gap.end or masked.is_clear(gap), peaks.are_in_order(picked, max_size)
+
+  claim are_groups_of(result, masked, gap, picked)
+
+  links = peaks.inside(picked, gap)
+  if links.is_empty() { [] } else { [Group.new(masked, gap, span_of(links))] }
+}
+
+// `span` runs from the group's first summit to its last.
+fn Group.new(masked: Masked, range: Region, span: Region) -> Group {
+  proved require masked.is_clear(range), span.is_within(masked.reals.size)
+
+  claim result.range == range and result.is_integral_of(masked)
+
+  Group {
+    range,
+    center: center_of(masked.reals, span),
+    area: masked.area(range),
+    touches_solvent: masked.is_solvent.get(range.start - 1) == true
+      or masked.is_solvent.get(range.end) == true,
+  }
 }
 
 fn gather(masked: Masked, found: [Peak]) -> List<Cluster> {
@@ -137,12 +169,6 @@ fn gather(masked: Masked, found: [Peak]) -> List<Cluster> {
     any peak in found { cluster.span.start == peak.summit }
   }
 
-  claim every peak in found {
-    if is_major(peak, found) {
-      any cluster in result { cluster.span.holds(peak.summit) }
-    }
-  }
-
   reach = masked.points_in(max_coupling_hertz)
   var strong = List<Peak>()
   linked = chains(found, reach)
@@ -151,10 +177,6 @@ fn gather(masked: Masked, found: [Peak]) -> List<Cluster> {
 
     invariant every peak in strong {
       done > 0 and found[0].summit <= peak.summit <= found[done - 1].summit and peak.is_among(found)
-    }
-
-    invariant every peak in found[..done] {
-      if is_major(peak, found) { peak.is_among(strong) }
     }
 
     strong.append(without_weak_links(found[chain.start..chain.end]))
@@ -173,8 +195,6 @@ fn chains(found: [Peak], reach: Size) -> List<Region> {
     chain.is_within(found.size)
       and (chain.start == 0 or found[chain.start - 1].summit < found[chain.start].summit)
   }
-
-  claim every index in 0..found.size { spectrum.covers(result, index) }
 
   var parts = List<Region>(), start = 0, chain_end = 0
   for index, peak in found {
@@ -205,28 +225,18 @@ fn without_weak_links(chain: [Peak]) -> List<Peak> {
 
   claim peaks.are_in_order(result, max_size)
   claim every peak in result { peak.is_among(chain) }
-  claim every peak in chain {
-    if is_major(peak, chain) { peak.is_among(result) }
-  }
-
   claim every peak in result {
     chain.size > 0 and chain[0].summit <= peak.summit <= chain[chain.size - 1].summit
   }
 
   var tallest_after = List.filled(chain.size, 0.0)
   for at in reverse 1..chain.size {
-    invariant every height in tallest_after { is_zero_or_a_height(height, chain) }
-
     tallest_after[at - 1] = max(tallest_after[at], chain[at].height)
   }
 
   var kept = List<Peak>(), tallest_before = 0.0
   for at, peak in chain {
-    invariant peaks.are_in_order(kept, max_size) and is_zero_or_a_height(tallest_before, chain)
-    invariant every each in chain[..at] {
-      if is_major(each, chain) { each.is_among(kept) }
-    }
-
+    invariant peaks.are_in_order(kept, max_size)
     invariant every each in kept {
       at > 0 and chain[0].summit <= each.summit <= chain[at - 1].summit
     }
@@ -236,10 +246,6 @@ fn without_weak_links(chain: [Peak]) -> List<Peak> {
   }
 
   kept
-}
-
-spec fn is_zero_or_a_height(height: F64, chain: [Peak]) -> Bool {
-  height == 0.0 or any peak in chain { peak.height == height or peak.height.is_nan() }
 }
 
 // The line width is that of the peak with the most area.
