@@ -69,6 +69,8 @@ refuses '2 0 0\n1 0\n' 'each line' -f 400
 refuses '2 0 0\n1 nan 0\n' 'a point outside the solvent' -f 400
 refuses '2 0 0\n1 0 0\n' 'the total' -f 400 -t 0
 refuses '2 0 0\n1 0 0\n' 'no peak' -f 400
+refuses '3 0\n2 0\n1 0\n' 'each line' -f 400
+refuses '5 0 0\n4 0 0\n1 0 0\n' 'the shifts have to be evenly spaced' -f 400
 
 compile test/calls.c dist/calls
 dist/calls
