@@ -72,6 +72,38 @@ refuses '2 0 0\n1 0 0\n' 'no peak' -f 400
 refuses '3 0\n2 0\n1 0\n' 'each line' -f 400
 refuses '5 0 0\n4 0 0\n1 0 0\n' 'the shifts have to be evenly spaced' -f 400
 
+# Each of these takes an awk program that rewrites the raw spectrum. A file that still says the same
+# gets the same shifts and counts, and any other is refused.
+report_on() {
+  awk "NR > 32766 { exit } $1" dist/raw.txt | dist/report -f 400 -s 7.2:7.3 -s 1.5:1.62 \
+    > dist/printed.txt 2>&1
+}
+reads() {
+  report_on "$1"
+  [ "$(awk 'NR > 2 { print $1, $5 }' dist/printed.txt | sort | tr '\n' ' ')" = '1.26 3 2.05 3 4.12 2 ' ]
+}
+rejects() {
+  if report_on "$2"; then echo "the report accepted: $2"; exit 1; fi
+  grep -q "^report: $1" dist/printed.txt
+}
+reads '{ printf "%s\r\n", $0 }'
+reads '{ printf " %.3f\t%s  %s \n", $1, $2, $3 }'
+reads '{ print } NR % 10000 == 0 { print "" }'
+reads '{ printf "%s%s", newline, $0; newline = "\n" }'
+reads '{ rows[NR] = $0 } END { for (i = 32766; i > 0; i--) print rows[i] }'
+for columns in '$1' '$1, $2' 'NR, $0' '$0, 0' '$0, $0' '$0, "x"'; do
+  rejects 'each line' "{ print $columns }"
+done
+for first in 2 9000 16000 30000; do
+  for length in 100 2500; do
+    rows="NR >= $first && NR < $first + $length"
+    rejects 'the shifts have' "!($rows)"
+    rejects 'the shifts have' "{ print } $rows { print }"
+    rejects 'the shifts have' "$rows { \$1 += 0.05 } { print }"
+  done
+  rejects 'the shifts have' "NR == $first { \$1 = \"nan\" } { print }"
+done
+
 compile test/calls.c dist/calls
 dist/calls
 
