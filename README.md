@@ -18,8 +18,8 @@ phase: 70 degrees at the first point, and -45 more across the spectrum
    2.05    2.09    2.01   4.82e+04  3 (2.98)
    1.26    1.32    1.20   4.85e+04  3 (3.00)
 ```
-For your own data, give it evenly spaced lines of `ppm real imaginary`. Add `-o FILE` to save the
-corrected spectrum.
+For your own data, give it evenly spaced lines of `ppm real imaginary`. It refuses a file with a
+shift that's more than 0.01 ppm out of step. Add `-o FILE` to save the corrected spectrum.
 
 ## Call it
 ```c

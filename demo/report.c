@@ -28,27 +28,48 @@ static void *resize(void *items, size_t count, size_t item_size) {
   return items;
 }
 
-static Spectrum read_spectrum(FILE *file) {
-  Spectrum s = {0};
-  size_t capacity = 0;
-  double ppm, last_ppm = 0;
-  nmr_Point point;
-  int fields;
-  while ((fields = fscanf(file, "%lf %lf %lf", &ppm, &point.real, &point.imag)) == 3) {
-    if (s.size == capacity) s.points = resize(s.points, capacity += capacity + 1024, sizeof point);
-    if (s.size == 0) s.first_ppm = ppm;
-    s.points[s.size++] = point;
-    last_ppm = ppm;
-  }
-  if (fields != EOF || ferror(file)) quit("each line has to be \"ppm real imaginary\"");
-  if (s.size < 2) quit("the spectrum needs at least two points");
-
-  s.ppm_per_point = (last_ppm - s.first_ppm) / (s.size - 1);
-  return s;
-}
-
 static double ppm_at(const Spectrum *s, double index) {
   return s->first_ppm + index * s->ppm_per_point;
+}
+
+// Sets the spectrum's axis from the shift of each point. A shift may have been rounded, so it may be
+// off that axis by as much as the last digit that's reported.
+static void set_axis(Spectrum *s, const double *shifts) {
+  s->first_ppm = shifts[0];
+  s->ppm_per_point = (shifts[s->size - 1] - shifts[0]) / (s->size - 1);
+  for (size_t i = 0; i < s->size; i++) {
+    if (!(fabs(shifts[i] - ppm_at(s, i)) <= 0.01)) quit("the shifts have to be evenly spaced");
+  }
+}
+
+static Spectrum read_spectrum(FILE *file) {
+  Spectrum s = {0};
+  double *shifts = NULL;
+  char *line = NULL;
+  size_t capacity = 0, line_capacity = 0;
+  while (getline(&line, &line_capacity, file) != -1) {
+    double ppm;
+    nmr_Point point;
+    char extra;
+    int fields = sscanf(line, "%lf %lf %lf %c", &ppm, &point.real, &point.imag, &extra);
+    if (fields == EOF) continue;  // The line is blank.
+    if (fields != 3) quit("each line has to be \"ppm real imaginary\"");
+
+    if (s.size == capacity) {
+      capacity += capacity + 1024;
+      s.points = resize(s.points, capacity, sizeof point);
+      shifts = resize(shifts, capacity, sizeof ppm);
+    }
+    shifts[s.size] = ppm;
+    s.points[s.size++] = point;
+  }
+  if (!feof(file)) quit("can't read the spectrum");
+  if (s.size < 2) quit("the spectrum needs at least two points");
+
+  set_axis(&s, shifts);
+  free(shifts);
+  free(line);
+  return s;
 }
 
 // Returns the points that lie between two shifts, which are written as "7.2:7.3" in either order.
