@@ -54,6 +54,12 @@ END
 dist/report -f 400 -s 7.2:7.3 -s 1.5:1.62 -s 1.2:1.25 < dist/raw.txt > dist/printed.txt
 grep -q "or those add up to more than 60" dist/printed.txt
 
+# A report that can't be written is a failure.
+if [ -w /dev/full ]; then
+  if dist/report -f 400 < dist/raw.txt > /dev/full 2> dist/printed.txt; then exit 1; fi
+  grep -q "^report: can't write the report" dist/printed.txt
+fi
+
 # Takes the input, the start of the complaint, and the options.
 refuses() {
   input=$1 complaint=$2
