@@ -155,6 +155,7 @@ int main(int argc, char **argv) {
   if (result.kind != nmr_AnalysisOrProblem_ok) quit(describe(result.failed));
 
   print_analysis(&s, &result.ok, total.is_some);
+  if (fflush(stdout) || ferror(stdout)) quit("can't write the report");
   if (output) write_spectrum(&s, output);
   nmr_drop_Analysis(&result.ok);
   free(s.points);
