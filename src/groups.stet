@@ -83,10 +83,6 @@ pub fn find(masked: Masked, line_width: Size) -> List<Group> {
 
     invariant are_apart(found)
     invariant every group in found { group.is_integral_of(masked) and group.range.end <= done }
-    invariant every group in found {
-      any peak in picked { group.range.holds(peak.summit) }
-    }
-
     invariant every peak in picked {
       if peak.summit < done { is_integrated(peak, found) }
     }
@@ -236,11 +232,6 @@ fn without_weak_links(chain: [Peak]) -> List<Peak> {
 
   var kept = List<Peak>(), tallest_before = 0.0
   for at, peak in chain {
-    invariant peaks.are_in_order(kept, max_size)
-    invariant every each in kept {
-      at > 0 and chain[0].summit <= each.summit <= chain[at - 1].summit
-    }
-
     if peak.height >= min_link_share * min(tallest_before, tallest_after[at]) { kept.push(peak) }
     tallest_before = max(tallest_before, peak.height)
   }

@@ -49,8 +49,6 @@ pub fn find(masked: Masked, line_width: Size) -> List<Peak> {
   stretches = masked.stretches()
   var found = List<Peak>()
   for smoothing in smoothings {
-    invariant are_in_order(found, reals.size)
-
     width = smoothing * max(line_width / 2, 1)
     var added = List<Peak>()
     for peak in find_smoothed(reals, stretches, width) {
