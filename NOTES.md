@@ -1,7 +1,13 @@
 # Notes
 
 ## Open questions about the spec
-None.
+README.md's "Where it does worse" has the figures for these.
+1. Should counts without a total be withheld when the areas are doubtful, as when a group is broad
+   or touches the solvent? Today they're offered whenever they fit, and a broad OH can make 3 and 4
+   come out as 9 and 11. Withholding them would also lose many right answers.
+2. Should a long run of exact zeros be ignored like a solvent region? Today it's taken as data.
+3. Should a phase that leaves some peaks inverted be refused? Today the best one in range is returned,
+   since some experiments do invert peaks.
 
 ## Rules that must always hold
 1. Phasing turns my points and never resizes them: each keeps its magnitude, within rounding.

@@ -103,7 +103,8 @@ to the whole analysis and to the single steps, with and without noise, solvent a
 test/survey.c measures the accuracy on random molecules from a simulated spectrometer. No spectrum
 from a real instrument has been tried. Under each condition below, nine molecules in ten have every
 area right to 0.1 hydrogens. Given their total, at least 95% get the true counts, and none gets
-wrong ones.
+wrong ones. Where carbon-13 satellites stand clear of the noise, it's about 94%. These molecules keep
+their multiplets 30 Hz apart, and about 60 Hz from a solvent region.
 
 | Condition | Nine in ten are phased to within |
 |-|-|
@@ -115,10 +116,30 @@ wrong ones.
 
 Without their total, the best that areas can give is the true counts in lowest terms, such as 1 and
 3 for 2 and 6. Of the molecules whose lowest terms add up to at most 60, at least 98% get those. That
-falls to 97% with the broad OH, and to 85% where carbon-13 satellites stand clear of the noise. **Up
-to 3% get wrong counts with the broad OH,** such as 2 and 19 for 1 and 9, and up to 1% under the
-other conditions, such as 1 and 4 for 2 and 9. The rest get no counts.
+falls to 97% with the broad OH, and to 85% with the satellites.
+**Up to 3% get wrong counts with the broad OH,** such as 2 and 19 for 1 and 9, and up to 1% under
+the other conditions, such as 1 and 4 for 2 and 9. The rest get no counts.
 
-It does worse with lines that are under a point wide or over about 40 Hz wide, with only a few
-hundred points, and with peaks close beside a very strong solvent. It then mostly offers no counts,
-but can offer wrong ones. If a group touches the solvent, try another width for that region.
+## Where it does worse
+In these cases the areas are off. With a total, that nearly always means right counts or none.
+**Without a total, wrong counts are common, so supply one.** These figures were measured once, on
+simulated spectra, and no test keeps them.
+
+| Case | Wrong counts without a total |
+|-|-|
+| An OH that's 15 Hz wide, with just one other multiplet | 10% |
+| An OH that's 30 Hz wide, which loses about 15% of its area | 13% |
+| An OH that's 60 Hz wide, which loses about 25% | 55% |
+| Lines that are all over 40 Hz wide, or only 256 points | 50% |
+| Lines that are under a point wide | 25% |
+| Multiplets 15 Hz from both edges of a solvent region | 2% |
+| The same, with water of 100 hydrogens that's off center in the region | 40%, and 2% with a total |
+
+- A broad OH that overlaps a sharp group can lose half of its area.
+- If a group touches the solvent, try another width for that region, and center it on its line.
+- Pass any stretch that you've blanked with zeros as a solvent region. Otherwise it makes the noise
+  seem smaller than it is, and noise is taken for peaks.
+- Take out a digital filter's delay first. A first-order error of over 720° gets a wrong phase, with
+  no warning.
+- The baseline may rise and fall up to about 8 times across the spectrum. A faster ripple is taken
+  for peaks.
