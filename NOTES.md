@@ -1,28 +1,28 @@
 # Notes
 
 ## Open questions about the spec
-README.md's "Where it does worse" has the figures for these.
-1. Should counts without a total be withheld when the areas are doubtful, as when a group is broad
-   or touches the solvent? Today they're offered whenever they fit, and a broad OH can make 3 and 4
-   come out as 9 and 11. Withholding them would also lose many right answers.
-2. Should a long run of exact zeros be ignored like a solvent region? Today it's taken as data.
-3. Should a phase that leaves some peaks inverted be refused? Today the best one in range is returned,
-   since some experiments do invert peaks.
+None.
 
 ## Rules that must always hold
+These hold with or without marks. Rules 4, 5, 7 and 8 are about the groups that aren't asides.
 1. Phasing turns my points and never resizes them: each keeps its magnitude, within rounding.
 2. Whatever is inside my solvent regions, I get the same phase, baseline, groups and counts.
 3. No point is integrated twice, and no solvent point is integrated at all.
 4. I'm offered hydrogen counts only when every area is near its whole number: within 0.2 hydrogens
-   with a total, and 0.1 without.
+   with a total or a reference, and 0.1 with neither.
 5. The counts add up to exactly the total that I supplied.
 6. A call that fails leaves my spectrum as it was.
-7. Without a total, I'm never offered counts that add up to more than 60, traces included.
-8. Without a total, no group of at least 3% of the largest is counted as zero.
+7. With neither a total nor a reference, I'm never offered counts that add up to more than 60,
+   traces included.
+8. With neither, no group of at least 3% of the largest is counted as zero.
 9. No spectrum, however odd, makes a call abort my program or run forever.
 10. An area is the sum of its range in the points that I get back, and those are my points, turned
     by the phase that I'm told, less the baseline.
 11. Every peak that's picked is in some group's range.
+12. Every range that I mark comes back as one group of exactly those points.
+13. Marks never change the phase or the points that I get back.
+14. With a reference, any counts that I'm offered give it exactly the hydrogens that I said.
+15. An aside's area has no part in the scale or the counts.
 
 ## Other rules that a user would notice
 - Solvent regions may overlap, be empty and come in any order.
@@ -46,10 +46,29 @@ README.md's "Where it does worse" has the figures for these.
 - A peak that's under 2% of those on both sides of it doesn't join them. If their ranges don't
   reach it, the gap between those is a group of its own.
 - If every point from a group's first summit to its last is zero, its center is midway between them.
-- Only upright peaks make groups. An inverted one isn't reported.
+- Only upright peaks make automatic groups. An inverted one isn't reported, and a phase that leaves
+  some peaks inverted isn't refused.
+- Exact zeros are data, however long their run.
+- Counts that fit are offered even if a group is broad or touches the solvent.
 - Zero is a whole number, so a satellite or a speck of impurity needn't block the counts.
 - A count is never nudged to meet the total. If the rounded counts miss it, none are offered.
-- Without a total, the counts are the smallest that fit well, with at most 6 for the smallest group
-  that isn't a trace. The true counts may be a multiple of them.
+- With neither a total nor a reference, the counts are the smallest that fit well, with at most 6 for
+  the smallest group that isn't a trace. The true counts may be a multiple of them.
 - A trace that isn't near a whole number at the others' scale blocks all the counts, even if another
   scale would suit it. A negative area is a trace too, and can only count as zero.
+- Marks may come in any order and meet end to end. One is refused if it's empty, is backward, leaves
+  the spectrum, holds a solvent point, gives under 1 hydrogen, overlaps another or is a second
+  reference. The first such mark in my list is named, and of two that clash, that's the later one.
+- A bad mark is reported after a bad total, spacing, region or raw point, and before anything's fitted.
+- An automatic group that shares no point with a mark stays as it is. Any other loses the marked
+  points, and each piece that's left is a group only if it holds a picked peak's summit.
+- A marked group with no peak has its center of mass taken over its whole range.
+- A reference sets the scale even if there's a total, which then only checks the sum of the counts.
+- If the area that would set the scale isn't above zero, there's no scale and there are no counts.
+  Nor are there if its share for one hydrogen is too small for a double.
+- A group misses the 0.2 if it's only near a negative number, or one that's too large for 64 bits. A
+  sum that's too large for 64 bits isn't reported. The reference misses if rounding keeps it from its
+  own hydrogens, which takes some 10^15 of them or an area near the smallest double.
+- An aside's amount is per mole of product, and not a share of the mixture, so it can pass 100 mol%.
+- The small caller takes a mark's two shifts in either order. A point that's exactly on the end that
+  comes later in the file is left out, and so is one where the mark just meets a solvent region.
