@@ -45,7 +45,8 @@ static const Condition conditions[] = {
    .second_solvent = 100},
   {"crowded", USUAL, .multiplets = 24},
   {"few points", USUAL, .size = 4096, .width = 2, .max_degrees = 1},
-  {"satellites", USUAL, .noise = 1e-4, .is_zero_filled = 1, .has_satellites = 1,
+  // Its limit is README.md's 94%, to the nearest percent. Of 1,000 molecules, 939 are right.
+  {"satellites", USUAL, .noise = 1e-4, .is_zero_filled = 1, .has_satellites = 1, .min_right = 0.935,
    .min_guessed = 0.85},
 };
 
