@@ -42,6 +42,10 @@ pub spec fn Region.is_within(self, size: Int) -> Bool { 0 <= @start < @end <= si
 
 pub spec fn Region.holds(self, at: Int) -> Bool { @start <= at < @end }
 
+pub spec fn Region.overlaps(self, other: Region) -> Bool {
+  max(@start, other.start) < min(@end, other.end)
+}
+
 pub fn Region.size(self) -> Int {
   proved require 0 <= @start <= @end
 
