@@ -74,7 +74,17 @@ pub fn find(masked: Masked, line_width: Size) -> List<Group> {
   claim every group in result { group.is_integral_of(masked) }
   claim account_for(result, peaks.find(masked, line_width))
 
-  picked = peaks.find(masked, line_width)
+  around(masked, peaks.find(masked, line_width))
+}
+
+// Returns the groups of peaks that have already been picked.
+pub fn around(masked: Masked, picked: [Peak]) -> List<Group> {
+  proved require peaks.are_in_order(picked, max_size),
+    every peak in picked { spectrum.covers(masked.stretches(), peak.summit) }
+
+  claim are_apart(result)
+  claim every group in result { group.is_integral_of(masked) }
+  claim account_for(result, picked)
 
   var found = List<Group>()
   stretches = masked.stretches()
@@ -140,6 +150,16 @@ fn leftovers(masked: Masked, gap: Region, picked: [Peak]) -> List<Group> {
 
   links = peaks.inside(picked, gap)
   if links.is_empty() { [] } else { [Group.new(masked, gap, span_of(links))] }
+}
+
+// Returns the group of exactly this range, whether or not any peak is in it.
+pub fn Group.over(masked: Masked, range: Region, picked: [Peak]) -> Group {
+  proved require masked.is_clear(range), peaks.are_in_order(picked, max_size)
+
+  claim result.range == range and result.is_integral_of(masked)
+
+  held = peaks.inside(picked, range)
+  Group.new(masked, range, if held.is_empty() { range } else { span_of(held) })
 }
 
 // `span` runs from the group's first summit to its last.
