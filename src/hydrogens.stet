@@ -11,7 +11,7 @@ pub data Hydrogens {
 
 // How far an area may be from its count, in hydrogens. A total that we chose ourselves fits by
 // chance more easily than the chemist's does, so it has to fit better.
-const supplied_tolerance = 0.2
+pub const supplied_tolerance = 0.2
 const guessed_tolerance = 0.1
 
 // A group with less than this share of the largest area is a trace, such as a carbon-13 satellite.
@@ -69,7 +69,7 @@ fn share_out(areas: [F64], total: Int) -> Hydrogens? {
 }
 
 // Returns the sum of the counts, or none if it's over the limit.
-fn sum_up_to(counts: [Int], limit: Int) -> Int? {
+pub fn sum_up_to(counts: [Int], limit: Int) -> Int? {
   proved require limit >= 0, every count in counts { count >= 0 }
 
   claim if result is some(sum) {
@@ -152,9 +152,7 @@ fn round_areas(areas: [F64], area_per_hydrogen: F64, tolerance: F64) -> Hydrogen
 
     unrounded = area / area_per_hydrogen
     proof rounds_to_nearest(unrounded)
-    count = try unrounded.round().to_int(0)
-    if not (unrounded - F64(count)).abs() <= tolerance { return none }
-    counts.push(count)
+    counts.push(try nearest_count(unrounded, tolerance))
   }
 
   prove every at in 0..counts.size {
@@ -164,6 +162,12 @@ fn round_areas(areas: [F64], area_per_hydrogen: F64, tolerance: F64) -> Hydrogen
   }
 
   Hydrogens { counts, area_per_hydrogen }
+}
+
+// Returns the nearest whole number, unless that's negative or further off than `tolerance`.
+pub fn nearest_count(unrounded: F64, tolerance: F64) -> Int? {
+  count = try unrounded.round().to_int(0)
+  if (unrounded - F64(count)).abs() <= tolerance { count } else { none }
 }
 
 // Returns the largest distance between an area and a whole number, in hydrogens.
