@@ -14,6 +14,25 @@ pub data Counts {
   area_per_hydrogen: F64,
 }
 
+// What the areas come to at the scale that a reference or a total sets.
+pub data Scale {
+  area_per_hydrogen: F64,
+  // There's one for each group.
+  readings: List<Reading>,
+  // What the counts add up to, if no group misses and that isn't the total. A sum that's too large
+  // for 64 bits is left out.
+  wrong_sum: Int?,
+}
+
+pub data Reading {
+  // The group's unrounded number of hydrogens.
+  hydrogens: F64,
+  // Whether the group is counted, and isn't within 0.2 of a count that it could have.
+  misses: Bool,
+  // For an aside whose hydrogens are known, its moles per mole of product.
+  amount: F64?,
+}
+
 // Proposes a count for each entry that isn't an aside, or returns none if they don't all fit.
 pub fn propose(entries: [Entry], total: Int?) -> Counts? {
   area_per_hydrogen = try if total is none and reference_of(entries) is none {
@@ -25,6 +44,17 @@ pub fn propose(entries: [Entry], total: Int?) -> Counts? {
   counts = try counts_at(entries, area_per_hydrogen)
   if total is some(supplied) and sum_of(counts) != supplied { return none }
   Counts { counts, area_per_hydrogen }
+}
+
+// Reads each entry at the scale that a reference or a total sets, or returns none if neither does.
+pub fn measure(entries: [Entry], total: Int?) -> Scale? {
+  area_per_hydrogen = try known_scale(entries, total)
+  sum = if counts_at(entries, area_per_hydrogen) is some(counts) { sum_of(counts) } else { none }
+  Scale {
+    area_per_hydrogen,
+    readings: entries.map(entry => entry.reading(area_per_hydrogen)),
+    wrong_sum: if total is none or sum == total { none } else { sum },
+  }
 }
 
 // Returns the area per hydrogen that the reference sets, or without one, that the total does.
@@ -51,6 +81,15 @@ pub fn counted_areas(entries: [Entry]) -> List<F64> {
 fn counts_at(entries: [Entry], area_per_hydrogen: F64) -> List<Int?>? {
   if entries.any(entry => entry.misses(area_per_hydrogen)) { return none }
   entries.map(entry => entry.count(area_per_hydrogen))
+}
+
+fn Entry.reading(self, area_per_hydrogen: F64) -> Reading {
+  unrounded = @area / area_per_hydrogen
+  Reading {
+    hydrogens: unrounded,
+    misses: @misses(area_per_hydrogen),
+    amount: if @role is :aside(some(known)) { unrounded / F64(known) } else { none },
+  }
 }
 
 fn Entry.misses(self, area_per_hydrogen: F64) -> Bool {

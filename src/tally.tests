@@ -35,6 +35,39 @@ test "a reference is never given another count than its own" {
   expect counted([reference(1.0, (1 << 53) + 1)], none) == []
 }
 
+test "every group is read, those that miss are named, and a known aside has an amount" {
+  entries = [group(5.0), aside(3.0, 3), group(8.0), aside(2.0), group(-4.0), group(3.0)]
+  scale = each(measure(entries, 3), measure(entries + [reference(8.0, 2)], 99)) else panic("none")
+  expect scale.area_per_hydrogen == 4.0 and scale.wrong_sum is none
+  expect scale.readings[..6] == [
+    Reading { hydrogens: 1.25, misses: true, amount: none },
+    Reading { hydrogens: 0.75, misses: false, amount: 0.25 },
+    Reading { hydrogens: 2.0, misses: false, amount: none },
+    Reading { hydrogens: 0.5, misses: false, amount: none },
+    Reading { hydrogens: -1.0, misses: true, amount: none },
+    Reading { hydrogens: 0.75, misses: true, amount: none },
+  ]
+}
+
+fn wrong_sum(entries: [Entry], total: Int?) -> Int? {
+  (measure(entries, total) else panic("there's a scale")).wrong_sum
+}
+
+test "the sum is told only if it's all that's wrong" {
+  entries = [group(2.0), aside(1.0), reference(3.0, 3)]
+  expect wrong_sum(entries, each(4, 6)) == 5
+  expect wrong_sum(entries, each(5, none)) is none
+  expect wrong_sum(entries + [group(0.5)], 6) is none
+  expect wrong_sum(List.filled(7, group(1.0)), 8) == 7
+  expect wrong_sum([reference(1.0, 1), group(8e18), group(8e18)], 6) is none
+}
+
+test "there's no scale without a total or a reference, or if its area isn't above zero" {
+  expect measure([group(1.0), aside(1.0, 1)], none) is none
+  expect measure([group(1.0), group(each(-1.0, -2.0)), aside(5.0)], 3) is none
+  expect measure([group(3.0), reference(each(0.0, -1.0), 1)], each(3, none)) is none
+}
+
 type Count = Int where 0 <= it <= 9
 type Percent = Int where -22 <= it <= 22
 type Groups = List<(Count, Percent)> where it.size <= 5
