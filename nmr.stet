@@ -10,11 +10,14 @@ import ./src/bins
 import ./src/fine_phase
 import ./src/groups { Group }
 import ./src/hydrogens { Hydrogens }
+import ./src/marked_groups { MarkedGroup }
+import ./src/marks { BadMark, Mark }
 import ./src/peaks { Peak }
 import ./src/phase { Phase }
 import ./src/rough_phase
 import ./src/sharp
 import ./src/spectrum { Masked, Point, Problem, Region }
+import ./src/tally { Counts, Scale }
 
 pub data Analysis {
   // The rotation that was applied.
@@ -22,6 +25,16 @@ pub data Analysis {
   groups: List<Group>,
   // A count for each group, or none if `propose_hydrogens` offers none.
   hydrogens: Hydrogens?,
+}
+
+// The groups of a marked spectrum, and their hydrogens.
+pub data Integration {
+  groups: List<MarkedGroup>,
+  // A count for each group that isn't an aside, or none if they don't all fit.
+  hydrogens: Counts?,
+  // With or without counts, this is given if a reference sets the scale, or else a total does. The
+  // area that sets it has to be above zero.
+  scale: Scale?,
 }
 
 // Corrects the phase and the baseline in place, integrates the peak groups and proposes hydrogen
@@ -180,4 +193,39 @@ export fn propose_hydrogens(areas: [F64], total: Int?) -> Hydrogens? {
   }
 
   hydrogens.propose(areas, total)
+}
+
+// Integrates and counts a corrected spectrum, with a group for each of the marks. They may come in
+// any order. Asides aren't counted, so `total` leaves them out. Without a reference, the other
+// groups get what `propose_hydrogens` gives their areas. With one, they get counts if each is
+// within 0.2 of one at the reference's scale, and those add up to any total.
+export fn integrate_marked(
+  points: [Point],
+  solvent: [Region],
+  hertz_per_point: F64,
+  total: Int?,
+  marked: [Mark],
+) -> Integration fails Problem | BadMark {
+  masked = checked(points, solvent, hertz_per_point, total, marked)
+  found = marked_groups.find(masked, sharp.find(masked).width, marked)
+  entries = marked_groups.entries(found, marked)
+  Integration {
+    groups: found,
+    hydrogens: tally.propose(entries, total),
+    scale: tally.measure(entries, total),
+  }
+}
+
+// Checks all that a marked call is given, and returns the spectrum with its solvent blanked out.
+fn checked(
+  points: [Point],
+  solvent: [Region],
+  hertz_per_point: F64,
+  total: Int?,
+  marked: [Mark],
+) -> Masked fails Problem | BadMark {
+  if total is some(supplied) and supplied < 1 { fail Problem.bad_total }
+  masked = Masked.new(points, solvent, hertz_per_point)
+  marks.check(marked, masked)
+  masked
 }

@@ -1,3 +1,4 @@
+import ./src/marks { Fault, mark }
 import ./src/synthetic { Multiplet, Sample, hertz_per_point }
 
 fn magnitude(point: Point) -> F64 { point.real.hypot(point.imag) }
@@ -213,4 +214,63 @@ test "an odd spectrum gives finite answers, or is left alone" (
   }
 
   expect uses.all(count => count <= 1)
+}
+
+// A corrected spectrum of 3,000 points that are 1 Hz apart, and all but three of them zero.
+fn spikes(middle: F64 = 144.75) -> List<Point> {
+  var points = List.filled(3000, Point.zero())
+  for (at, real) in [(500, 8.0), (1500, middle), (2500, 216.0)] { points[at].real = real }
+  points
+}
+
+test "a reference sets the scale, and allows 0.2 hydrogens and more than 60" {
+  found = integrate_marked(spikes(), [], 1.0, none, [mark(480, 520, :reference(2))])
+  expect found.groups.map(it => it.mark) == [0, none, none]
+  expect found.hydrogens == Counts { counts: [2, 36, 54], area_per_hydrogen: 4.0 }
+  expect found.scale?.area_per_hydrogen == 4.0
+}
+
+test "a group that misses the 0.2 is named" {
+  found = integrate_marked(spikes(145.0), [], 1.0, none, [mark(480, 520, :reference(2))])
+  readings = found.scale?.readings else panic("there's a scale")
+  expect found.hydrogens is none
+  expect readings.map(it => (it.hydrogens, it.misses))
+    == [(2.0, false), (36.25, true), (54.0, false)]
+}
+
+test "a reference with no area gives the groups, but no scale or counts" {
+  found = integrate_marked(spikes(), [], 1.0, each(none, 92), [mark(100, 120, :reference(2))])
+  expect found.groups.map(it => it.group.area) == [0.0, 8.0, 144.75, 216.0]
+  expect found.scale is none and found.hydrogens is none
+}
+
+test "an aside over every point leaves nothing to share a total" {
+  found = integrate_marked(spikes(), [], 1.0, 5, [mark(0, 3000, :aside(none))])
+  expect found.groups.size == 1 and found.scale is none and found.hydrogens is none
+}
+
+const blanked = [Region { start: 1000, end: 1100 }]
+
+test "a mark may touch the solvent" {
+  group = integrate_marked(spikes(), blanked, 1.0, none, [mark(990, 1000)]).groups[1].group
+  expect group.range == Region { start: 990, end: 1000 } and group.touches_solvent
+}
+
+test "bad marks are refused" {
+  (marked, index, fault): (List<Mark>, Int, Fault) = each(
+    ([mark(990, 1001)], 0, :holds_solvent),
+    ([mark(480, 520), mark(519, 531)], 1, :overlaps),
+    ([mark(2990, 3001)], 0, :leaves_spectrum),
+    ([mark(480, 480)], 0, :empty),
+    ([mark(480, 520, :reference(2)), mark(2480, 2520, :reference(54))], 1, :second_reference),
+    ([mark(480, 520, :reference(0))], 0, :bad_hydrogens),
+    ([mark(480, 520, :aside(0))], 0, :bad_hydrogens),
+  )
+
+  expect integrate_marked(spikes(), blanked, 1.0, none, marked) fails BadMark { mark: index, fault }
+}
+
+test "a marked step refuses a bad total or spacing too" {
+  expect integrate_marked(spikes(), [], 1.0, 0, []) fails Problem.bad_total
+  expect integrate_marked(spikes(), [], 0.0, 1, []) fails Problem.bad_spacing
 }

@@ -4,6 +4,7 @@ import ./groups { Group }
 import ./marks { Mark }
 import ./peaks { Peak }
 import ./spectrum { Masked, Region, max_size }
+import ./tally { Entry }
 
 pub data MarkedGroup {
   group: Group,
@@ -54,4 +55,18 @@ fn unmarked(masked: Masked, gap: Region, automatic: [Group], picked: [Peak]) -> 
   }
 
   found
+}
+
+// Returns each group's area and role. An automatic group is part of the product.
+pub fn entries(found: [MarkedGroup], marked: [Mark]) -> List<Entry> {
+  proved require every it in found {
+    if it.mark is some(index) { 0 <= index < marked.size }
+  }
+
+  found.map(it => {
+    Entry {
+      area: it.group.area,
+      role: if it.mark is some(index) { marked[index].role } else { :group },
+    }
+  })
 }
