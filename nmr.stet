@@ -37,6 +37,12 @@ pub data Integration {
   scale: Scale?,
 }
 
+pub data MarkedAnalysis {
+  // The rotation that was applied.
+  phase: Phase,
+  integration: Integration,
+}
+
 // Corrects the phase and the baseline in place, integrates the peak groups and proposes hydrogen
 // counts. `total` is the molecule's number of hydrogens outside the solvent, if that's known.
 export fn analyze(
@@ -193,6 +199,26 @@ export fn propose_hydrogens(areas: [F64], total: Int?) -> Hydrogens? {
   }
 
   hydrogens.propose(areas, total)
+}
+
+// Corrects the phase and the baseline in place, just as `analyze` does, and then integrates and
+// counts as `integrate_marked` does.
+export fn analyze_marked(
+  edit points: [Point],
+  solvent: [Region],
+  hertz_per_point: F64,
+  total: Int?,
+  marked: [Mark],
+) -> MarkedAnalysis fails Problem | BadMark {
+  // A bad mark is named even if the spectrum couldn't be corrected.
+  _ = checked(points, solvent, hertz_per_point, total, marked)
+
+  var draft = copy points
+  rotation = correct_phase(edit draft, solvent, hertz_per_point)
+  correct_baseline(edit draft, solvent, hertz_per_point)
+  integration = integrate_marked(draft, solvent, hertz_per_point, total, marked)
+  points.copy_from(draft)
+  MarkedAnalysis { phase: rotation, integration }
 }
 
 // Integrates and counts a corrected spectrum, with a group for each of the marks. They may come in

@@ -147,6 +147,7 @@ test "a point that phasing takes beyond 1e200 is refused, and the spectrum is le
 
   var points = copy raw
   expect analyze(edit points, [], hertz_per_point, 8) fails :bad_point(2500)
+  expect analyze_marked(edit points, [], hertz_per_point, 8, []) fails Problem.bad_point(2500)
   expect points == raw
   expect correct_phase(edit points, [], hertz_per_point) succeeds
 }
@@ -256,7 +257,7 @@ test "a mark may touch the solvent" {
   expect group.range == Region { start: 990, end: 1000 } and group.touches_solvent
 }
 
-test "bad marks are refused" {
+test "both calls refuse bad marks, and leave the spectrum as it was" {
   (marked, index, fault): (List<Mark>, Int, Fault) = each(
     ([mark(990, 1001)], 0, :holds_solvent),
     ([mark(480, 520), mark(519, 531)], 1, :overlaps),
@@ -268,9 +269,51 @@ test "bad marks are refused" {
   )
 
   expect integrate_marked(spikes(), blanked, 1.0, none, marked) fails BadMark { mark: index, fault }
+  var points = spikes()
+  expect analyze_marked(edit points, blanked, 1.0, none, marked) fails BadMark {
+    mark: index,
+    fault,
+  }
+
+  expect points == spikes()
 }
 
 test "a marked step refuses a bad total or spacing too" {
   expect integrate_marked(spikes(), [], 1.0, 0, []) fails Problem.bad_total
   expect integrate_marked(spikes(), [], 0.0, 1, []) fails Problem.bad_spacing
+}
+
+test "a bad mark is named even if there's no peak to phase" {
+  var points = List.filled(100, Point.zero())
+  expect analyze_marked(edit points, [], 1.0, none, [mark(5, 5)]) fails BadMark {
+    fault: :empty,
+    ..,
+  }
+
+  expect analyze_marked(edit points, [], 1.0, none, [mark(5, 6)]) fails Problem.no_peaks
+}
+
+test "with no marks, the groups and the counts are those of a plain analysis" {
+  total: Int? = each(none, 7, 8)
+  var plain = lopsided().points(), points = lopsided().points()
+  expected = analyze(edit plain, [], hertz_per_point, total)
+  found = analyze_marked(edit points, [], hertz_per_point, total, []).integration
+  expect found.groups == expected.groups.map(group => MarkedGroup { group, mark: none })
+  expect found.hydrogens.map(it => it.counts.filter_map(n => n)) == expected.hydrogens?.counts
+}
+
+test "an impurity that's set aside lets the rest be counted, and changes no point" {
+  var sample = lopsided()
+  sample.multiplets.push(Multiplet { center: 1700.0, hydrogens: 0.6 })
+  var plain = sample.points(), points = sample.points()
+  expected = analyze(edit plain, [], hertz_per_point, 8)
+  expect expected.hydrogens is none
+
+  marked = [mark(2450, 2550, each(:group, :reference(3))), mark(1650, 1750, :aside(3))]
+  analysis = analyze_marked(edit points, [], hertz_per_point, 8, marked)
+  expect analysis.phase == expected.phase and points == plain
+  expect analysis.integration.hydrogens?.counts == [2, none, 3, 3]
+
+  scale = analysis.integration.scale else panic("there's a scale")
+  expect scale.readings[1].amount is some(amount) and (amount - 0.2).abs() < 0.01
 }
