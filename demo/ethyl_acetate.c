@@ -1,7 +1,7 @@
 // Prints a simulated raw spectrum for report.c to read: ethyl acetate in wet chloroform, at 400 MHz.
-#include <stdio.h>
-
-#include "../test/instrument.h"
+#define FIRST_PPM 10.0
+#define LAST_PPM -2.0
+#include "raw.h"
 
 // test/hosts.sh also builds rougher samples, by defining these.
 #ifndef NOISE
@@ -14,14 +14,10 @@
 #define WATER 2.5
 #endif
 
-static const double megahertz = 400, first_ppm = 10, last_ppm = -2;
-
-static double hertz_at(double ppm) { return (first_ppm - ppm) * megahertz; }
-
 int main(void) {
   Sample s = {
     .size = 32768,
-    .sweep = hertz_at(last_ppm),
+    .sweep = hertz_at(LAST_PPM),
     .multiplets = {
       {.hertz = hertz_at(7.26), .width = 0.8, .lines = 1, .hydrogens = 1},  // The chloroform.
       {.hertz = hertz_at(4.12), .width = 1, .lines = 4, .coupling = 7.1, .hydrogens = 2},
@@ -37,11 +33,5 @@ int main(void) {
     .wander = 0.1,
     .has_satellites = HAS_SATELLITES,
   };
-
-  double complex *points = record(&s);
-  for (size_t i = 0; i < s.size; i++) {
-    double ppm = first_ppm + (last_ppm - first_ppm) * i / s.size;
-    printf("%.7f %.6g %.6g\n", ppm, creal(points[i]), cimag(points[i]));
-  }
-  free(points);
+  print_raw(&s);
 }

@@ -96,26 +96,50 @@ static const char *describe(nmr_Problem problem) {
   abort();
 }
 
-static void print_analysis(const Spectrum *s, const nmr_Analysis *analysis, bool has_total) {
-  const nmr_Hydrogens *hydrogens = analysis->hydrogens.is_some ? &analysis->hydrogens.value : NULL;
+// Prints a group's count and its unrounded hydrogens, as far as they're known.
+static void print_hydrogens(const nmr_Integration *found, size_t i) {
+  nmr_IntOrNone count = {0};
+  if (found->hydrogens.is_some) count = found->hydrogens.value.counts.data[i];
+
+  if (count.is_some) {
+    printf("  %" PRId64 " (%.2f)", count.value,
+           found->groups.data[i].group.area / found->hydrogens.value.area_per_hydrogen);
+  } else if (found->scale.is_some) {
+    nmr_Reading reading = found->scale.value.readings.data[i];
+    printf("  - (%.2f)%s", reading.hydrogens, reading.misses ? "  misses by over 0.2" : "");
+  }
+}
+
+// `expects_scale` says whether a total or a reference was given.
+static void explain_no_counts(nmr_ScaleOrNone scale, bool expects_scale) {
+  if (!expects_scale) {
+    puts("The areas aren't near whole numbers of hydrogens, or those add up to more than 60. "
+         "If you know the total, give it with -t.");
+  } else if (!scale.is_some) {
+    puts("The area that would set the scale isn't above zero.");
+  } else if (scale.value.wrong_sum.is_some) {
+    printf("The counts add up to %" PRId64 ", which isn't the total.\n", scale.value.wrong_sum.value);
+  } else {
+    puts("The areas aren't near whole numbers of hydrogens.");
+  }
+}
+
+static void print_analysis(const Spectrum *s, const nmr_MarkedAnalysis *analysis,
+                           bool expects_scale) {
+  const nmr_Integration *found = &analysis->integration;
   printf("phase: %.0f degrees at the first point, and %.0f more across the spectrum\n",
          analysis->phase.zero_order, analysis->phase.first_order);
-  printf("%7s %7s %7s %10s%s\n", "ppm", "from", "to", "area", hydrogens ? "  hydrogens" : "");
+  printf("%7s %7s %7s %10s%s\n", "ppm", "from", "to", "area",
+         found->hydrogens.is_some || found->scale.is_some ? "  hydrogens" : "");
 
-  for (size_t i = 0; i < analysis->groups.size; i++) {
-    nmr_Group group = analysis->groups.data[i];
+  for (size_t i = 0; i < found->groups.size; i++) {
+    nmr_Group group = found->groups.data[i].group;
     printf("%7.2f %7.2f %7.2f %10.3g", ppm_at(s, group.center), ppm_at(s, group.range.start),
            ppm_at(s, group.range.end - 1), group.area);
-    if (hydrogens) {
-      printf("  %" PRId64 " (%.2f)", hydrogens->counts.data[i],
-             group.area / hydrogens->area_per_hydrogen);
-    }
+    print_hydrogens(found, i);
     puts(group.touches_solvent ? "  touches the solvent" : "");
   }
-  if (hydrogens) return;
-  puts(has_total ? "The areas aren't near whole numbers of hydrogens."
-                 : "The areas aren't near whole numbers of hydrogens, or those add up to more than "
-                   "60. If you know the total, give it with -t.");
+  if (!found->hydrogens.is_some) explain_no_counts(found->scale, expects_scale);
 }
 
 static void write_spectrum(const Spectrum *s, const char *path) {
@@ -149,14 +173,14 @@ int main(int argc, char **argv) {
   nmr_Region solvent[argc];
   for (size_t i = 0; i < regions; i++) solvent[i] = parse_region(&s, shifts[i]);
 
-  nmr_AnalysisOrProblem result =
-      nmr_analyze((nmr_MutablePointSlice){s.points, s.size}, (nmr_RegionSlice){solvent, regions},
-                  fabs(s.ppm_per_point) * megahertz, total);
-  if (result.kind != nmr_AnalysisOrProblem_ok) quit(describe(result.failed));
+  nmr_MarkedAnalysisOrBadMarkOrProblem result = nmr_analyze_marked(
+      (nmr_MutablePointSlice){s.points, s.size}, (nmr_RegionSlice){solvent, regions},
+      fabs(s.ppm_per_point) * megahertz, total, (nmr_MarkSlice){0});
+  if (result.kind != nmr_MarkedAnalysisOrBadMarkOrProblem_ok) quit(describe(result.failed.Problem));
 
   print_analysis(&s, &result.ok, total.is_some);
   if (fflush(stdout) || ferror(stdout)) quit("can't write the report");
   if (output) write_spectrum(&s, output);
-  nmr_drop_Analysis(&result.ok);
+  nmr_drop_MarkedAnalysis(&result.ok);
   free(s.points);
 }

@@ -12,7 +12,7 @@ typedef struct {
   double width;     // At half height, in hertz.
   double coupling;  // In hertz.
   int lines;
-  int hydrogens;
+  double hydrogens;
 } Multiplet;
 
 typedef struct {
