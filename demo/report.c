@@ -1,5 +1,6 @@
 // A small caller of the library. It reads a raw spectrum from standard input, as evenly spaced lines
 // of "ppm real imaginary", and prints its peak groups.
+#include <errno.h>
 #include <inttypes.h>
 #include <math.h>
 #include <stdio.h>
@@ -9,13 +10,20 @@
 #include "nmr.h"
 
 static const char usage[] =
-    "usage: report -f MEGAHERTZ [-t TOTAL_HYDROGENS] [-s PPM:PPM]... [-o CORRECTED] < SPECTRUM";
+    "usage: report -f MEGAHERTZ [-t TOTAL_HYDROGENS] [-s PPM:PPM]... [-o CORRECTED]\n"
+    "         [-g PPM:PPM]... [-r PPM:PPM:HYDROGENS] [-x PPM:PPM[:HYDROGENS]]... < SPECTRUM";
 
 typedef struct {
   nmr_Point *points;
   size_t size;
   double first_ppm, ppm_per_point;
 } Spectrum;
+
+// A stretch of the axis, whose ends are fractional indexes of points.
+typedef struct { double low, high; } Span;
+
+// A mark as it was typed, such as 'r' and "3.36:3.46:3".
+typedef struct { char letter; const char *text; } MarkOption;
 
 static _Noreturn void quit(const char *message) {
   fprintf(stderr, "report: %s\n", message);
@@ -72,16 +80,52 @@ static Spectrum read_spectrum(FILE *file) {
   return s;
 }
 
-// Returns the points that lie between two shifts, which are written as "7.2:7.3" in either order.
-static nmr_Region parse_region(const Spectrum *s, const char *text) {
+// Reads two shifts, which are written as "7.2:7.3" in either order, and moves `text` past them.
+static Span parse_span(const Spectrum *s, const char **text) {
   double a, b;
-  char extra;
-  if (sscanf(text, "%lf:%lf%c", &a, &b, &extra) != 2 || !isfinite(a - b)) quit(usage);
+  int length;
+  if (sscanf(*text, "%lf:%lf%n", &a, &b, &length) != 2 || !isfinite(a - b)) quit(usage);
+  *text += length;
 
   a = (a - s->first_ppm) / s->ppm_per_point;
   b = (b - s->first_ppm) / s->ppm_per_point;
-  return (nmr_Region){.start = fmin(fmax(ceil(fmin(a, b)), 0), s->size),
-                      .end = fmin(fmax(floor(fmax(a, b)) + 1, 0), s->size)};
+  return (Span){fmin(a, b), fmax(a, b)};
+}
+
+// Returns the spectrum's points that lie in the span, with both of its ends.
+static nmr_Region solvent_region(const Spectrum *s, Span span) {
+  return (nmr_Region){.start = fmin(fmax(ceil(span.low), 0), s->size),
+                      .end = fmin(fmax(floor(span.high) + 1, 0), s->size)};
+}
+
+// Returns the points of a mark. Its high end is left out, so that marks that meet share no point,
+// and so is its low end if a solvent region ends there.
+static nmr_Region mark_region(Span span, const Span *solvent, size_t regions) {
+  double start = ceil(span.low), end = ceil(span.high);
+  for (size_t i = 0; i < regions; i++) {
+    if (solvent[i].high == span.low && start < end) start = floor(span.low) + 1;
+  }
+
+  // A mark isn't cut to fit the spectrum, since the library refuses one that leaves it. But its ends
+  // have to be numbers that a region can hold.
+  if (!(fabs(start) < 1e18 && fabs(end) < 1e18)) return (nmr_Region){-1, 0};
+  return (nmr_Region){start, end};
+}
+
+// Reads what follows a mark's shifts, which is nothing or its hydrogens, as in ":3".
+static nmr_Role parse_role(char letter, const char *text) {
+  nmr_IntOrNone hydrogens = {.is_some = *text};
+  if (hydrogens.is_some) {
+    char *rest;
+    errno = 0;
+    hydrogens.value = strtoll(text + 1, &rest, 10);
+    if (*text != ':' || rest == text + 1 || *rest || errno) quit(usage);
+  }
+
+  if (letter == 'x') return (nmr_Role){.kind = nmr_Role_aside, .aside = hydrogens};
+  if (hydrogens.is_some != (letter == 'r')) quit(usage);
+  if (letter == 'r') return (nmr_Role){.kind = nmr_Role_reference, .reference = hydrogens.value};
+  return (nmr_Role){.kind = nmr_Role_group};
 }
 
 static const char *describe(nmr_Problem problem) {
@@ -96,7 +140,28 @@ static const char *describe(nmr_Problem problem) {
   abort();
 }
 
-// Prints a group's count and its unrounded hydrogens, as far as they're known.
+static const char *describe_fault(nmr_Fault fault) {
+  switch (fault) {
+    case nmr_Fault_empty: return "holds no point";
+    case nmr_Fault_backward: return "is backward";
+    case nmr_Fault_leaves_spectrum: return "leaves the spectrum";
+    case nmr_Fault_holds_solvent: return "holds a solvent point";
+    case nmr_Fault_bad_hydrogens: return "has to give at least 1 hydrogen";
+    case nmr_Fault_overlaps: return "overlaps an earlier mark";
+    case nmr_Fault_second_reference: return "is a second reference";
+  }
+  abort();
+}
+
+static _Noreturn void refuse(nmr_BadMarkOrProblem why, const MarkOption *typed) {
+  if (why.kind == nmr_BadMarkOrProblem_Problem) quit(describe(why.Problem));
+  MarkOption mark = typed[why.BadMark.mark];
+  fprintf(stderr, "report: the mark -%c %s %s\n", mark.letter, mark.text,
+          describe_fault(why.BadMark.fault));
+  exit(1);
+}
+
+// Prints a group's count, its unrounded hydrogens and its amount, as far as they're known.
 static void print_hydrogens(const nmr_Integration *found, size_t i) {
   nmr_IntOrNone count = {0};
   if (found->hydrogens.is_some) count = found->hydrogens.value.counts.data[i];
@@ -107,6 +172,9 @@ static void print_hydrogens(const nmr_Integration *found, size_t i) {
   } else if (found->scale.is_some) {
     nmr_Reading reading = found->scale.value.readings.data[i];
     printf("  - (%.2f)%s", reading.hydrogens, reading.misses ? "  misses by over 0.2" : "");
+    if (reading.amount.is_some) printf("  %.1f mol%%", 100 * reading.amount.value);
+  } else if (found->hydrogens.is_some) {
+    printf("  -");
   }
 }
 
@@ -125,7 +193,7 @@ static void explain_no_counts(nmr_ScaleOrNone scale, bool expects_scale) {
 }
 
 static void print_analysis(const Spectrum *s, const nmr_MarkedAnalysis *analysis,
-                           bool expects_scale) {
+                           const MarkOption *typed, bool expects_scale) {
   const nmr_Integration *found = &analysis->integration;
   printf("phase: %.0f degrees at the first point, and %.0f more across the spectrum\n",
          analysis->phase.zero_order, analysis->phase.first_order);
@@ -137,6 +205,8 @@ static void print_analysis(const Spectrum *s, const nmr_MarkedAnalysis *analysis
     printf("%7.2f %7.2f %7.2f %10.3g", ppm_at(s, group.center), ppm_at(s, group.range.start),
            ppm_at(s, group.range.end - 1), group.area);
     print_hydrogens(found, i);
+    nmr_IntOrNone mark = found->groups.data[i].mark;
+    if (mark.is_some) printf("  -%c %s", typed[mark.value].letter, typed[mark.value].text);
     puts(group.touches_solvent ? "  touches the solvent" : "");
   }
   if (!found->hydrogens.is_some) explain_no_counts(found->scale, expects_scale);
@@ -155,14 +225,16 @@ int main(int argc, char **argv) {
   double megahertz = 0;
   nmr_IntOrNone total = {0};
   const char *output = NULL, *shifts[argc];
-  size_t regions = 0;
-  for (int option; (option = getopt(argc, argv, ":f:t:s:o:")) != -1;) {
+  MarkOption typed[argc];
+  size_t regions = 0, marked = 0;
+  for (int option; (option = getopt(argc, argv, ":f:t:s:o:g:r:x:")) != -1;) {
     char *rest = "";
     switch (option) {
       case 'f': megahertz = strtod(optarg, &rest); break;
       case 't': total = (nmr_IntOrNone){.is_some = true, .value = strtoll(optarg, &rest, 10)}; break;
       case 's': shifts[regions++] = optarg; break;
       case 'o': output = optarg; break;
+      case 'g': case 'r': case 'x': typed[marked++] = (MarkOption){option, optarg}; break;
       default: quit(usage);
     }
     if (*rest) quit(usage);
@@ -170,15 +242,29 @@ int main(int argc, char **argv) {
   if (!(megahertz > 0) || optind != argc) quit(usage);
 
   Spectrum s = read_spectrum(stdin);
+  Span spans[argc];
   nmr_Region solvent[argc];
-  for (size_t i = 0; i < regions; i++) solvent[i] = parse_region(&s, shifts[i]);
+  for (size_t i = 0; i < regions; i++) {
+    spans[i] = parse_span(&s, &shifts[i]);
+    if (*shifts[i]) quit(usage);
+    solvent[i] = solvent_region(&s, spans[i]);
+  }
+
+  nmr_Mark marks[argc];
+  bool expects_scale = total.is_some;
+  for (size_t i = 0; i < marked; i++) {
+    const char *text = typed[i].text;
+    marks[i].range = mark_region(parse_span(&s, &text), spans, regions);
+    marks[i].role = parse_role(typed[i].letter, text);
+    expects_scale |= marks[i].role.kind == nmr_Role_reference;
+  }
 
   nmr_MarkedAnalysisOrBadMarkOrProblem result = nmr_analyze_marked(
       (nmr_MutablePointSlice){s.points, s.size}, (nmr_RegionSlice){solvent, regions},
-      fabs(s.ppm_per_point) * megahertz, total, (nmr_MarkSlice){0});
-  if (result.kind != nmr_MarkedAnalysisOrBadMarkOrProblem_ok) quit(describe(result.failed.Problem));
+      fabs(s.ppm_per_point) * megahertz, total, (nmr_MarkSlice){marks, marked});
+  if (result.kind != nmr_MarkedAnalysisOrBadMarkOrProblem_ok) refuse(result.failed, typed);
 
-  print_analysis(&s, &result.ok, total.is_some);
+  print_analysis(&s, &result.ok, typed, expects_scale);
   if (fflush(stdout) || ferror(stdout)) quit("can't write the report");
   if (output) write_spectrum(&s, output);
   nmr_drop_MarkedAnalysis(&result.ok);
