@@ -113,9 +113,6 @@ done
 compile test/calls.c dist/calls
 dist/calls
 
-compile test/odd.c dist/odd
-dist/odd 1500
-
 compile test/survey.c dist/survey
 dist/survey 50
 

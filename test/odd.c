@@ -8,7 +8,7 @@
 #include "instrument.h"
 #include "nmr.h"
 
-enum { MAX_SIZE = 20000, MAX_REGIONS = 12 };
+enum { MAX_SIZE = 20000, MAX_REGIONS = 12, MAX_MARKS = 6 };
 
 // One drawn input. `points` is what the calls work on, and `before` is what the last one was given.
 static long number;
@@ -19,9 +19,11 @@ static nmr_RegionSlice solvent = {regions, 0};
 static bool is_solvent[MAX_SIZE];
 static double spacing;
 static nmr_IntOrNone total;
+static nmr_Mark marks[MAX_MARKS];
+static nmr_MarkSlice marked = {marks, 0};
 
 // How many calls gave an answer to check.
-static long phased, leveled, integrated, counted, analyzed;
+static long phased, leveled, integrated, counted, analyzed, counted_with_marks, referenced;
 
 #define CHECK(rule) ((rule) ? (void)0 : broken(#rule, __LINE__))
 
@@ -102,6 +104,39 @@ static void draw_solvent(void) {
   }
 }
 
+// Whether a call should accept this mark, given that it accepts those before it.
+static bool is_good_mark(size_t m) {
+  nmr_Region range = marks[m].range;
+  nmr_Role role = marks[m].role;
+  bool is_good = 0 <= range.start && range.start < range.end && range.end <= (int64_t)size;
+  if (role.kind == nmr_Role_reference) is_good &= role.reference >= 1;
+  if (role.kind == nmr_Role_aside && role.aside.is_some) is_good &= role.aside.value >= 1;
+  for (int64_t i = range.start; is_good && i < range.end; i++) is_good = !is_solvent[i];
+  for (size_t earlier = 0; earlier < m; earlier++) {
+    is_good &= marks[earlier].range.end <= range.start || range.end <= marks[earlier].range.start;
+    is_good &= role.kind != nmr_Role_reference || marks[earlier].role.kind != nmr_Role_reference;
+  }
+  return is_good;
+}
+
+// Only the last mark may be a bad one.
+static void draw_marks(void) {
+  marked.size = 0;
+  for (int tries = below(MAX_MARKS + 1); tries > 0; tries--) {
+    size_t m = marked.size++;
+    int64_t start = m > 0 && !below(3) ? marks[m - 1].range.end : below(size + 1) - !below(10);
+    int64_t known = below(10) ? below(7) : INT64_MAX >> below(63);
+    nmr_Role roles[] = {{.kind = nmr_Role_group},
+                        {.kind = nmr_Role_reference, .reference = known},
+                        {.kind = nmr_Role_aside, .aside = {below(2), known}}};
+    marks[m].range = (nmr_Region){start, start + below(below(2) ? size / 2 : 20) - !below(10)};
+    marks[m].role = roles[below(3)];
+    if (is_good_mark(m)) continue;
+    if (!below(10)) return;
+    marked.size--;
+  }
+}
+
 static void draw(void) {
   random_state = number * 0x9e3779b97f4a7c15u;
   draw_spectrum();
@@ -109,6 +144,7 @@ static void draw(void) {
   spacing = below(10) ? ten_to(-2.5, 2) : ten_to(-320, 308);
   total.is_some = below(2);
   total.value = below(10) ? below(13) : INT64_MAX >> below(63);
+  draw_marks();
 }
 
 static bool are_same(const void *a, const void *b, size_t bytes) { return !memcmp(a, b, bytes); }
@@ -212,16 +248,111 @@ static void try_integration(void) {
   nmr_drop_GroupList(&result.ok);
 }
 
+static nmr_Role role_of(nmr_MarkedGroup group) {
+  return group.mark.is_some ? marks[group.mark.value].role : (nmr_Role){.kind = nmr_Role_group};
+}
+
+static void check_marked_groups(nmr_MarkedGroupList found) {
+  static nmr_Group groups[MAX_SIZE];
+  int uses[MAX_MARKS] = {0};
+  for (size_t g = 0; g < found.size; g++) {
+    groups[g] = found.data[g].group;
+    if (!found.data[g].mark.is_some) continue;
+    size_t m = found.data[g].mark.value;
+    CHECK(m < marked.size && are_same(&groups[g].range, &marks[m].range, sizeof(nmr_Region)));
+    uses[m]++;
+  }
+  for (size_t m = 0; m < marked.size; m++) CHECK(uses[m] == 1 && is_good_mark(m));
+  check_groups((nmr_GroupList){groups, found.size, 0});
+}
+
+static void check_marked_counts(const nmr_Integration *found) {
+  if (!found->hydrogens.is_some) return;
+  nmr_Counts proposal = found->hydrogens.value;
+  CHECK(proposal.counts.size == found->groups.size);
+
+  bool has_reference = false;
+  for (size_t m = 0; m < marked.size; m++) has_reference |= marks[m].role.kind == nmr_Role_reference;
+  bool is_guess = !total.is_some && !has_reference;
+  CHECK(found->scale.is_some == !is_guess);
+
+  __int128 sum = 0;
+  for (size_t g = 0; g < found->groups.size; g++) {
+    nmr_Role role = role_of(found->groups.data[g]);
+    nmr_IntOrNone count = proposal.counts.data[g];
+    CHECK(count.is_some == (role.kind != nmr_Role_aside));
+    if (!count.is_some) continue;
+    double unrounded = found->groups.data[g].group.area / proposal.area_per_hydrogen;
+    CHECK(count.value >= 0 && fabs(unrounded - count.value) <= (is_guess ? 0.1 : 0.2));
+    CHECK(role.kind != nmr_Role_reference || count.value == role.reference);
+    sum += count.value;
+  }
+  CHECK(total.is_some ? sum == total.value : has_reference || sum <= 60);
+  counted_with_marks++;
+  referenced += has_reference;
+}
+
+// `plain_kind` is the problem that the same call had without marks, if it had one.
+static void check_refusal(nmr_BadMarkOrProblem why, int plain_kind) {
+  if (why.kind == nmr_BadMarkOrProblem_BadMark) {
+    CHECK(why.BadMark.mark == (int64_t)marked.size - 1 && !is_good_mark(why.BadMark.mark));
+  } else if (why.Problem.kind == nmr_Problem_bad_total) {
+    CHECK(total.is_some && total.value < 1);
+  } else {
+    CHECK(why.Problem.kind == plain_kind);
+  }
+}
+
+static void try_marked_integration(void) {
+  nmr_PointSlice lent = {points, size};
+  nmr_IntegrationOrBadMarkOrProblem result =
+      nmr_integrate_marked(lent, solvent, spacing, total, marked);
+  if (result.kind != nmr_IntegrationOrBadMarkOrProblem_ok) {
+    nmr_GroupListOrProblem plain = nmr_integrate(lent, solvent, spacing);
+    bool is_ok = plain.kind == nmr_GroupListOrProblem_ok;
+    check_refusal(result.failed, is_ok ? -1 : plain.failed.kind);
+    if (is_ok) nmr_drop_GroupList(&plain.ok);
+    return;
+  }
+
+  check_marked_groups(result.ok.groups);
+  check_marked_counts(&result.ok);
+  nmr_drop_Integration(&result.ok);
+}
+
+// Takes what the plain analysis gave, whose points are still in `points`.
+static void try_marked_analysis(nmr_AnalysisOrProblem plain) {
+  static nmr_Point corrected[MAX_SIZE];
+  memcpy(corrected, points, size * sizeof *points);
+  start_again();
+  bool is_ok = plain.kind == nmr_AnalysisOrProblem_ok;
+  nmr_MarkedAnalysisOrBadMarkOrProblem result =
+      nmr_analyze_marked(lend_points(), solvent, spacing, total, marked);
+  if (result.kind != nmr_MarkedAnalysisOrBadMarkOrProblem_ok) {
+    CHECK(is_unchanged());
+    check_refusal(result.failed, is_ok ? -1 : plain.failed.kind);
+    return;
+  }
+
+  CHECK(is_ok && are_same(&result.ok.phase, &plain.ok.phase, sizeof(nmr_Phase)));
+  CHECK(are_same(points, corrected, size * sizeof *points));
+  check_marked_groups(result.ok.integration.groups);
+  check_marked_counts(&result.ok.integration);
+  nmr_drop_MarkedAnalysis(&result.ok);
+}
+
 static void try_analysis(void) {
   nmr_AnalysisOrProblem result = nmr_analyze(lend_points(), solvent, spacing, total);
   if (result.kind != nmr_AnalysisOrProblem_ok) {
     CHECK(is_unchanged());
+    try_marked_analysis(result);
     return;
   }
 
   check_groups(result.ok.groups);
   check_counts(result.ok.groups, result.ok.hydrogens);
   analyzed++;
+  try_marked_analysis(result);
   nmr_drop_Analysis(&result.ok);
 }
 
@@ -233,6 +364,7 @@ int main(int argc, char **argv) {
     // Each step gets the raw spectrum, and then whatever the steps leave in the wrong order.
     start_again();
     try_integration();
+    try_marked_integration();
     if (try_phase()) try_integration();
     start_again();
     if (try_baseline()) {
@@ -245,9 +377,10 @@ int main(int argc, char **argv) {
 
   printf("%ld phased, %ld leveled, %ld integrated, %ld counted and %ld analyzed\n", phased, leveled,
          integrated, counted, analyzed);
+  printf("%ld counted with marks, %ld of them by a reference\n", counted_with_marks, referenced);
 
   // A library that refused everything would keep every rule above.
   long least = trials < 100 ? 0 : trials / 3;
   return phased < least || leveled < least || integrated < least || counted < least ||
-         analyzed < least;
+         analyzed < least || counted_with_marks < least / 2 || referenced < least / 20;
 }
