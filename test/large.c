@@ -33,6 +33,28 @@ static void expect_counts(nmr_Analysis analysis, size_t size, int64_t first, int
   nmr_drop_Analysis(&analysis);
 }
 
+// Marks every `step`th point, in a scattered order, and returns how many groups that gives.
+static size_t count_marked_groups(const char *name, const double complex *raw, size_t step) {
+  static nmr_Point points[SIZE];
+  static nmr_Mark marks[SIZE];
+  memcpy(points, raw, sizeof points);
+  size_t count = SIZE / step;
+  for (size_t i = 0; i < count; i++) {
+    int64_t at = i * 7919 % count * step;
+    marks[i] = (nmr_Mark){{at, at + 1}, {.kind = i % 2 ? nmr_Role_aside : nmr_Role_group}};
+  }
+
+  clock_t start = clock();
+  nmr_MarkedAnalysisOrBadMarkOrProblem result =
+      nmr_analyze_marked((nmr_MutablePointSlice){points, SIZE}, no_solvent, 1,
+                         (nmr_IntOrNone){true, MANY}, (nmr_MarkSlice){marks, count});
+  printf("%-22s %5.1f s\n", name, (double)(clock() - start) / CLOCKS_PER_SEC);
+  assert(result.kind == nmr_MarkedAnalysisOrBadMarkOrProblem_ok);
+  size_t groups = result.ok.integration.groups.size;
+  nmr_drop_MarkedAnalysis(&result.ok);
+  return groups;
+}
+
 int main(void) {
   Sample s = {.size = SIZE, .sweep = 4800, .count = 3, .zero_order = 70, .first_order = -45,
               .noise = 1e-3, .wander = 0.1,
@@ -55,6 +77,11 @@ int main(void) {
       comb[SIZE / 4 + 25 * line + offset] += 1e4 * exp(-offset * offset / 4.0);
     }
   }
+  assert(count_marked_groups("every point marked", comb, 1) == SIZE);
+
+  // One line in 32 has its summit marked. Each of the others leaves one piece.
+  assert(count_marked_groups("many groups cut", comb, 32) == SIZE / 32 + MANY - MANY / 32);
+
   double complex *same_comb = malloc(SIZE * sizeof *comb);
   assert(same_comb);
   memcpy(same_comb, comb, SIZE * sizeof *comb);
