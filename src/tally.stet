@@ -108,5 +108,7 @@ fn Entry.count(self, area_per_hydrogen: F64) -> Int? {
 
 // Returns none if the sum is too large for an Int.
 fn sum_of(counts: [Int?]) -> Int? {
+  proved require every count in counts { (count else 0) >= 0 }
+
   hydrogens.sum_up_to(counts.filter_map(count => count), Int.max_value())
 }
