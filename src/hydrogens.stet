@@ -47,6 +47,19 @@ pub spec fn Hydrogens.is_fair_guess(self, areas: [F64]) -> Bool {
   }
 }
 
+// Whether each count is what its area rounds to, at the proposal's scale.
+pub spec fn Hydrogens.rounds(self, areas: [F64]) -> Bool {
+  @counts.size == areas.size
+    and every at, count in @counts { nearest_count(areas[at] / @area_per_hydrogen, 0.2) == count }
+}
+
+// Whether every area is within `tolerance` of a count at this scale.
+pub spec fn are_near_counts(areas: [F64], area_per_hydrogen: F64, tolerance: F64) -> Bool {
+  every area in areas {
+    nearest_count(area / area_per_hydrogen, tolerance) is not none
+  }
+}
+
 // Proposes a count for each area, or returns none if the areas aren't near whole numbers.
 pub fn propose(areas: [F64], total: Int?) -> Hydrogens? {
   claim if result is some(proposal) {
@@ -90,7 +103,7 @@ pub fn sum_up_to(counts: [Int], limit: Int) -> Int? {
 // Chooses the scale without the traces, and then rounds every area at it. If a trace doesn't fit or
 // the sum is too large, no other scale is tried, since a poorer fit would give wrong counts.
 fn guess(areas: [F64]) -> Hydrogens? {
-  claim if result is some(proposal) { proposal.is_fair_guess(areas) }
+  claim if result is some(proposal) { proposal.is_fair_guess(areas) and proposal.rounds(areas) }
 
   trace_area = (try areas.max()) * trace_share
   main_areas = areas.filter(area => area >= trace_area)
@@ -128,8 +141,14 @@ fn best_scale(areas: [F64]) -> F64? {
   best
 }
 
-fn round_areas(areas: [F64], area_per_hydrogen: F64, tolerance: F64) -> Hydrogens? {
+pub fn round_areas(areas: [F64], area_per_hydrogen: F64, tolerance: F64) -> Hydrogens? {
   claim if result is some(proposal) { area_per_hydrogen > 0.0 and proposal.fits(areas, tolerance) }
+  claim (result is not none)
+    == (area_per_hydrogen > 0.0 and are_near_counts(areas, area_per_hydrogen, tolerance))
+  claim if tolerance <= 0.2 and result is some(proposal) {
+    identical(proposal.area_per_hydrogen, area_per_hydrogen) and proposal.rounds(areas)
+  }
+
   claim if tolerance < 0.5 and result is some(proposal) {
     every at, count in proposal.counts { count > 0 or areas[at] / area_per_hydrogen < 0.5 }
   }
@@ -166,6 +185,11 @@ fn round_areas(areas: [F64], area_per_hydrogen: F64, tolerance: F64) -> Hydrogen
 
 // Returns the nearest whole number, unless that's negative or further off than `tolerance`.
 pub fn nearest_count(unrounded: F64, tolerance: F64) -> Int? {
+  claim every near in 0..=1_000_000 {
+    if tolerance <= 0.2 and (unrounded - F64(near)).abs() <= tolerance { result == near }
+  }
+
+  proof rounds_to_nearest(unrounded)
   count = try unrounded.round().to_int(0)
   if (unrounded - F64(count)).abs() <= tolerance { count } else { none }
 }
