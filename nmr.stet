@@ -210,6 +210,11 @@ export fn analyze_marked(
   total: Int?,
   marked: [Mark],
 ) -> MarkedAnalysis fails Problem | BadMark {
+  claim if fails { identical(points, old points) }
+  claim if succeeds {
+    identical(result.integration, integrate_marked(points, solvent, hertz_per_point, total, marked))
+  }
+
   // A bad mark is named even if the spectrum couldn't be corrected.
   _ = checked(points, solvent, hertz_per_point, total, marked)
 
@@ -232,6 +237,46 @@ export fn integrate_marked(
   total: Int?,
   marked: [Mark],
 ) -> Integration fails Problem | BadMark {
+  claim if (total else 1) >= 1 and Masked.new(points, solvent, hertz_per_point) returns masked {
+    succeeds == marks.are_usable(marked, masked)
+      and if fails BadMark { mark, fault } {
+        marks.has_fault(marked, mark, fault, masked.is_solvent)
+      }
+  } else {
+    fails
+  }
+
+  claim if succeeds {
+    plain = result.groups.map(it => it.group)
+    have_clean_ranges(plain, points.size, solvent) and have_true_areas(plain, points)
+  }
+
+  claim if succeeds { marked_groups.honor(result.groups, marked) }
+  claim if succeeds {
+    marked_groups.account_for(result.groups, peaks_of(points, solvent, hertz_per_point))
+  }
+
+  claim if succeeds {
+    marked_groups.keep(result.groups, integrate(points, solvent, hertz_per_point), marked)
+  }
+
+  // The counts and the scale are those of these groups.
+  claim if succeeds {
+    identical(result.hydrogens, tally.propose(marked_groups.entries(result.groups, marked), total))
+      and identical(
+        result.scale,
+        tally.measure(marked_groups.entries(result.groups, marked), total),
+      )
+  }
+
+  claim if succeeds and result.hydrogens is some(proposal) {
+    proposal.counts.size == result.groups.size and every at, it in result.groups {
+      if it.mark is some(index) and marked[index].role is :reference(known) {
+        proposal.counts[at] == known
+      }
+    }
+  }
+
   masked = checked(points, solvent, hertz_per_point, total, marked)
   found = marked_groups.find(masked, sharp.find(masked).width, marked)
   entries = marked_groups.entries(found, marked)

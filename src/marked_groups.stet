@@ -172,6 +172,15 @@ pub fn entries(found: [MarkedGroup], marked: [Mark]) -> List<Entry> {
     if it.mark is some(index) { 0 <= index < marked.size }
   }
 
+  claim result.size == found.size and every at, it in found {
+    identical(result[at].area, it.group.area)
+      and if it.mark is some(index) {
+        result[at].role == marked[index].role
+      } else {
+        result[at].role is :group
+      }
+  }
+
   found.map(it => {
     Entry {
       area: it.group.area,

@@ -68,6 +68,27 @@ pub spec fn are_same(marked: Counts?, plain: Hydrogens?) -> Bool {
   }
 }
 
+// Whether this is the area per hydrogen that a reference sets, or without one, that the total does.
+pub spec fn is_known_scale(scale: F64?, entries: [Entry], total: Int?) -> Bool {
+  if has_reference(entries) {
+    any entry in entries {
+      entry.role is :reference(known) and is_share(scale, entry.area, known)
+    }
+  } else if total is some(supplied) {
+    is_share(scale, math.sum(counted_areas(entries)), supplied)
+  } else {
+    scale is none
+  }
+}
+
+spec fn is_share(scale: F64?, area: F64, count: Int) -> Bool {
+  if count >= 1 and area / F64(count) > 0.0 {
+    scale is some(share) and identical(share, area / F64(count))
+  } else {
+    scale is none
+  }
+}
+
 // Whether each entry's hydrogens and amount are what its area gives. One that isn't named is an
 // aside or is near a count, and one that's named is near none of up to a million.
 pub spec fn Scale.reads(self, entries: [Entry]) -> Bool {
@@ -128,6 +149,7 @@ pub fn propose(entries: [Entry], total: Int?) -> Counts? {
 
 // Reads each entry at the scale that a reference or a total sets, or returns none if neither does.
 pub fn measure(entries: [Entry], total: Int?) -> Scale? {
+  claim is_known_scale(result?.area_per_hydrogen, entries, total)
   claim if result is some(scale) { scale.reads(entries) }
 
   area_per_hydrogen = try known_scale(entries, total)
