@@ -2,8 +2,9 @@
 // differ only inside the solvent. They get the same answer, or both fail.
 
 import ./nmr
+import ./src/marks { Mark }
 import ./src/spectrum { Masked, Point, Region }
-import ./steps_proof { analyzed, leveled, phased }
+import ./steps_proof { analyzed, analyzed_with, leveled, phased }
 
 pub spec fn agree_outside(a: [Point], b: [Point], solvent: [Region]) -> Bool {
   a.size == b.size
@@ -83,6 +84,58 @@ pub proof fn analyses_agree(a: [Point], b: [Point], solvent: [Region], spacing: 
     if leveled(phased_a, solvent, spacing) returns leveled_a
         and leveled(phased_b, solvent, spacing) returns leveled_b {
       groups_agree(leveled_a, leveled_b, solvent, spacing)
+    }
+  }
+}
+
+pub proof fn marked_groups_agree(
+  a: [Point],
+  b: [Point],
+  solvent: [Region],
+  spacing: F64,
+  total: Int?,
+  marked: [Mark],
+) {
+  require agree_outside(a, b, solvent)
+
+  claim if nmr.integrate_marked(a, solvent, spacing, total, marked) returns found {
+    identical(nmr.integrate_marked(b, solvent, spacing, total, marked), found)
+  }
+
+  claim if nmr.integrate_marked(b, solvent, spacing, total, marked) returns _ {
+    not (nmr.integrate_marked(a, solvent, spacing, total, marked) fails)
+  }
+
+  masks_agree(a, b, solvent, spacing)
+}
+
+pub proof fn marked_analyses_agree(
+  a: [Point],
+  b: [Point],
+  solvent: [Region],
+  spacing: F64,
+  total: Int?,
+  marked: [Mark],
+) {
+  require agree_outside(a, b, solvent)
+
+  claim if analyzed_with(marked, a, solvent, spacing, total) returns (analysis_a, new_a)
+      and analyzed_with(marked, b, solvent, spacing, total) returns (analysis_b, new_b) {
+    identical(analysis_a, analysis_b) and agree_outside(new_a, new_b, solvent)
+  }
+
+  claim if analyzed_with(marked, b, solvent, spacing, total) returns _ {
+    not (analyzed_with(marked, a, solvent, spacing, total) fails)
+  }
+
+  masks_agree(a, b, solvent, spacing)
+  phases_agree(a, b, solvent, spacing)
+  if phased(a, solvent, spacing) returns (_, phased_a)
+      and phased(b, solvent, spacing) returns (_, phased_b) {
+    baselines_agree(phased_a, phased_b, solvent, spacing)
+    if leveled(phased_a, solvent, spacing) returns leveled_a
+        and leveled(phased_b, solvent, spacing) returns leveled_b {
+      marked_groups_agree(leveled_a, leveled_b, solvent, spacing, total, marked)
     }
   }
 }

@@ -1,8 +1,10 @@
-// Proves that the whole analysis is the same as its steps, called one after another.
+// Proves that the whole analysis is the same as its steps, called one after another, and that marks
+// don't change how it corrects the spectrum.
 
-import ./nmr { Analysis }
+import ./nmr { Analysis, MarkedAnalysis }
+import ./src/marks { Mark }
 import ./src/phase { Phase }
-import ./src/spectrum { Point, Region }
+import ./src/spectrum { Masked, Point, Region }
 
 // The groups and the counts follow from the points, by the claims on `analyze`.
 pub proof fn analysis_follows_the_steps(
@@ -18,6 +20,31 @@ pub proof fn analysis_follows_the_steps(
       and nmr.integrate(corrected, solvent, spacing) returns _ {
     (analysis, left) = analyzed(points, solvent, spacing, total)
     identical(analysis.phase, rotation) and identical(left, corrected)
+  }
+}
+
+// The rest of a marked analysis follows from the points, by the claims on `analyze_marked`.
+pub proof fn marks_change_no_point(
+  points: [Point],
+  solvent: [Region],
+  spacing: F64,
+  total: Int?,
+  marked: [Mark],
+) {
+  claim if analyzed_with(marked, points, solvent, spacing, total) returns (analysis, left)
+      and analyzed(points, solvent, spacing, total) returns (plain, corrected) {
+    identical(analysis.phase, plain.phase) and identical(left, corrected)
+  }
+
+  claim if analyzed_with(marked, points, solvent, spacing, total) returns _ {
+    not (analyzed(points, solvent, spacing, total) fails)
+  }
+
+  // Good marks are never a reason to fail.
+  claim if analyzed(points, solvent, spacing, total) returns _
+      and Masked.new(points, solvent, spacing) returns masked
+      and marks.are_usable(marked, masked) {
+    not (analyzed_with(marked, points, solvent, spacing, total) fails)
   }
 }
 
@@ -43,5 +70,17 @@ pub fn analyzed(
 ) -> (Analysis, List<Point>) {
   var edited = copy points
   analysis = nmr.analyze(edit edited, solvent, spacing, total)
+  (analysis, edited)
+}
+
+pub fn analyzed_with(
+  marked: [Mark],
+  points: [Point],
+  solvent: [Region],
+  spacing: F64,
+  total: Int?,
+) -> (MarkedAnalysis, List<Point>) {
+  var edited = copy points
+  analysis = nmr.analyze_marked(edit edited, solvent, spacing, total, marked)
   (analysis, edited)
 }
