@@ -169,10 +169,12 @@ fn known_scale(entries: [Entry], total: Int?) -> F64? {
 }
 
 // Returns the reference's area and its hydrogens.
-fn reference_of(entries: [Entry]) -> (F64, Int)? {
+pub fn reference_of(entries: [Entry]) -> (F64, Int)? {
   claim if result is some((area, known)) {
-    any entry in entries {
-      entry.role == :reference(known) and identical(entry.area, area)
+    any at, entry in entries {
+      entry.role == :reference(known)
+        and identical(entry.area, area)
+        and every earlier in 0..at { entries[earlier].role is not :reference(_) }
     }
   } else {
     not has_reference(entries)
@@ -190,7 +192,15 @@ pub fn counted_areas(entries: [Entry]) -> List<F64> {
 }
 
 // Returns each entry's count, or none if any of them misses.
-fn counts_at(entries: [Entry], area_per_hydrogen: F64) -> List<Int?>? {
+pub fn counts_at(entries: [Entry], area_per_hydrogen: F64) -> List<Int?>? {
+  claim every fitting: Counts {
+    if identical(fitting.area_per_hydrogen, area_per_hydrogen)
+        and fitting.fits(entries, 0.2)
+        and fitting.counts.all(count => (count else 0) <= 1_000_000) {
+      result is some(counts) and counts == fitting.counts
+    }
+  }
+
   if entries.any(entry => entry.misses(area_per_hydrogen)) { return none }
   entries.map(entry => entry.count(area_per_hydrogen))
 }
