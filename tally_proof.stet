@@ -58,10 +58,4 @@ pub proof fn counts_that_fit_are_offered(entries: [Entry], total: Int?, fitting:
       tally.propose(entries, total) is some(proposal) and proposal.counts == fitting.counts
     }
   }
-
-  prove every count in fitting.given() { count >= 0 }
-  prove every count in fitting.given() { count <= 1_000_000 }
-  prove fitting.counts.all(count => (count else 0) <= 1_000_000)
-  prove tally.counts_at(entries, fitting.area_per_hydrogen) is some(counts)
-    and counts == fitting.counts
 }

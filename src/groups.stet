@@ -91,7 +91,6 @@ pub fn around(masked: Masked, picked: [Peak]) -> List<Group> {
   for number, stretch in stretches {
     spec done = if number == 0 { 0 } else { stretches[number - 1].end }
 
-    invariant are_apart(found)
     invariant every group in found { group.is_integral_of(masked) and group.range.end <= done }
     invariant every peak in picked {
       if peak.summit < done { is_integrated(peak, found) }

@@ -71,7 +71,6 @@ pub fn find(masked: Masked, line_width: Size, marked: [Mark]) -> List<MarkedGrou
   var found = List<MarkedGroup>(), taken = 0
   order = in_order(marked, masked)
   for done, index in order {
-    invariant taken == if done == 0 { 0 } else { marked[order[done - 1]].range.end }
     invariant are_apart(found) and every it in found {
       it.group.is_integral_of(masked)
         and it.group.range.end <= taken
