@@ -215,6 +215,14 @@ export fn analyze_marked(
     identical(result.integration, integrate_marked(points, solvent, hertz_per_point, total, marked))
   }
 
+  claim if (total else 1) >= 1 and Masked.new(old points, solvent, hertz_per_point) returns masked {
+    if fails BadMark { mark, fault } {
+      marks.has_fault(marked, mark, fault, masked.is_solvent)
+    } else {
+      marks.are_usable(marked, masked)
+    }
+  }
+
   // A bad mark is named even if the spectrum couldn't be corrected.
   _ = checked(points, solvent, hertz_per_point, total, marked)
 

@@ -131,6 +131,8 @@ pub fn propose(entries: [Entry], total: Int?) -> Counts? {
   }
 
   counts = try counts_at(entries, area_per_hydrogen)
+
+  // These are the counts of a plain proposal, and have the same sum even where that refuses them.
   prove if not has_reference(entries)
       and hydrogens.propose(counted_areas(entries), total) is some(plain) {
     identical(plain.area_per_hydrogen, area_per_hydrogen)
