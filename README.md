@@ -1,6 +1,7 @@
 # nmr
 A library for C programs that cleans up a proton magnetic resonance spectrum. It corrects the phase
 and the baseline in place, integrates the peak groups, and proposes whole-number hydrogen counts.
+You can mark ranges by hand, as groups, as a reference, or as impurities to leave out.
 
 ## Try it
 This builds the library, simulates raw ethyl acetate in wet chloroform at 400 MHz, and reports on
@@ -20,6 +21,39 @@ phase: 70 degrees at the first point, and -45 more across the spectrum
 ```
 For your own data, give it evenly spaced lines of `ppm real imaginary`. It refuses a file with a
 shift that's more than 0.01 ppm out of step. Add `-o FILE` to save the corrected spectrum.
+
+## An impure sample
+This caffeine holds 20 mol% of ethyl acetate, so even with `-t 10` it gets no counts. Give the singlet
+at 3.41 ppm as a reference of 3 hydrogens, and the report names the three groups that then miss a
+whole number. Set those aside, and the rest are counted.
+```sh
+cc -O2 demo/caffeine.c -lm -o out/caffeine
+out/caffeine | out/report -f 400 -r 3.36:3.46:3
+out/caffeine | out/report -f 400 -r 3.36:3.46:3 -x 4.06:4.18 -x 2.00:2.10:3 -x 1.20:1.32
+```
+The second report is:
+```text
+phase: 70 degrees at the first point, and -45 more across the spectrum
+    ppm    from      to       area  hydrogens
+   7.51    7.55    7.47   3.21e+04  1 (0.99)
+   4.12    4.18    4.06   1.35e+04  - (0.42)  -x 4.06:4.18
+   4.00    4.04    3.96   9.64e+04  3 (2.98)
+   3.59    3.63    3.55   9.66e+04  3 (2.99)
+   3.41    3.46    3.36   9.69e+04  3 (3.00)  -r 3.36:3.46:3
+   2.05    2.10    2.00   1.93e+04  - (0.60)  19.9 mol%  -x 2.00:2.10:3
+   1.26    1.32    1.20   1.95e+04  - (0.60)  -x 1.20:1.32
+```
+
+| Mark | What it is |
+|-|-|
+| `-g PPM:PPM` | A group of the product. Use it to split or join automatic groups, or to add one. |
+| `-r PPM:PPM:H` | The reference, a group of H hydrogens. It sets the scale, and there can be only one. |
+| `-x PPM:PPM[:H]` | An aside, such as an impurity or a broad OH. It's integrated but not counted, so leave it out of the total. With its hydrogens per molecule, you get its mol% of the product. |
+
+Each mark becomes one group of exactly its range. Marks may meet end to end, but can't overlap, hold
+solvent or leave the spectrum. With a reference, you get counts if every counted group is within 0.2
+of a whole number, and those add up to any total. Unrounded hydrogens for every group, amounts, and
+the reason for having no counts all need a total or a reference.
 
 ## Call it
 ```c
@@ -45,12 +79,34 @@ that lie under the solvent. To run one step at a time, call `nmr_correct_phase`,
 `nmr_correct_baseline`, `nmr_integrate` and `nmr_propose_hydrogens`. The built `nmr.h` describes each
 call, field and problem, and NOTES.md has the finer rules.
 
-32,768 points take about 0.03 s, and a million take about 1 s and 100 MB. Running out of memory
-aborts the process, unless the call is inside `nmr_TRY`.
+To pass marks, call `nmr_analyze_marked`, or `nmr_integrate_marked` on a corrected spectrum.
+```c
+void print_amounts(nmr_Point *points, size_t size, double hertz_per_point) {
+  nmr_Mark marks[] = {
+      {.range = {37815, 38142}, .role = {.kind = nmr_Role_reference, .reference = 3}},
+      {.range = {42271, 42599}, .role = {.kind = nmr_Role_aside, .aside = {true, 3}}},
+  };
+  nmr_MarkedAnalysisOrBadMarkOrProblem result =
+      nmr_analyze_marked((nmr_MutablePointSlice){points, size}, (nmr_RegionSlice){0},
+                         hertz_per_point, (nmr_IntOrNone){0}, (nmr_MarkSlice){marks, 2});
+  // For a bad mark, result.failed.BadMark has its position and its fault.
+  if (result.kind != nmr_MarkedAnalysisOrBadMarkOrProblem_ok) return;
 
-## Without a total
+  nmr_Integration found = result.ok.integration;  // Any counts are in found.hydrogens.
+  for (size_t i = 0; found.scale.is_some && i < found.groups.size; i++) {
+    nmr_F64OrNone amount = found.scale.value.readings.data[i].amount;
+    if (amount.is_some) printf("mark %d: %.2f\n", (int)found.groups.data[i].mark.value, amount.value);
+  }
+  nmr_drop_MarkedAnalysis(&result.ok);
+}
+```
+
+32,768 points take about 0.03 s, and a million take about 1 s and 100 MB. A mark on each of those
+adds about 150 MB. Running out of memory aborts the process, unless the call is inside `nmr_TRY`.
+
+## Without a total or a reference
 Areas can't always tell a speck from one hydrogen of a large molecule, so two limits apply.
-**Supplying the total gets past both.**
+**Supplying the total or a reference gets past both.** Asides have no part in either.
 - **A group under 3% of the largest group's area is a trace,** and has no part in choosing the scale.
   It's rounded at that scale like any other group, and only a trace may count as zero. So areas of
   2, 3, 3 and 0.04 give 2, 3, 3 and 0, but areas of 1 and 34 give 0 and 1.
@@ -59,7 +115,8 @@ Areas can't always tell a speck from one hydrogen of a large molecule, so two li
 
 ## What's proved
 These hold for every input, given that Stet's own libraries do what they claim. They don't cover the
-code that passes values to and from C, or a caller's bad pointer.
+code that passes values to and from C, a caller's bad pointer, or the small caller. The first two
+points and the last cover every call, and the others are about the calls without marks.
 - **No call aborts or runs forever,** unless it runs out of memory or stack.
 - **The solvent never affects the fit.** Two spectra that differ only inside the solvent regions get
   the very same phase, groups, counts and corrected points outside those regions, or else both fail.
@@ -84,6 +141,25 @@ code that passes values to and from C, or a caller's bad pointer.
   the total isn't under 1, it succeeds too, with the same results.
 - A call that fails leaves the spectrum as it was.
 
+With marks:
+- **Marks never change the phase or the points.** `nmr_analyze_marked` leaves those of `nmr_analyze`,
+  and returns what `nmr_integrate_marked` gives for them.
+- **Bad marks are refused, and good ones aren't.** The mark that's named has the fault that's given.
+- **Each mark comes back as one group of exactly its points.** The groups are in order, never overlap,
+  are never empty and hold no solvent point, and each area is the sum of its range.
+- **No picked peak is left out,** and every group that isn't from a mark holds one's summit. An
+  automatic group that shares no point with a mark stays just as it is.
+- **Counts are offered only when every counted group is within 0.2 of its count,** and they add up
+  exactly to a supplied total. Asides get none, and **a reference gets exactly its hydrogens.**
+- **Without a reference, the counts are those of `nmr_propose_hydrogens`** for the areas that aren't
+  asides, so all that's proved of those holds too.
+- **An aside's area has no part in the scale or the counts,** given the other groups' areas.
+- **The scale is the reference's area over its hydrogens,** or else the counted area over the total,
+  and is given just when that's above zero. Unrounded hydrogens and amounts are worked out from it.
+- **Counts that fit at that scale are always offered if they meet any total, and otherwise their sum
+  is told,** for sums of up to a million. A counted group that isn't named as missing is within 0.2
+  of a count. One that's named is within 0.2 of no count of up to a million that it could have.
+
 Input is valid if the spacing is positive and finite, no region is backward or leaves the spectrum,
 and both parts of each point outside the solvent are numbers within 1e200 of zero.
 
@@ -93,12 +169,16 @@ and both parts of each point outside the solvent are numbers within 1e200 of zer
 - **That the fits are good.** The proofs would allow a wrong phase, any baseline and any choice of
   peaks, even none. They'd also allow phasing or the baseline's fit to give up needlessly.
 - Which peaks share a group, how far its range reaches, its center and its `touches_solvent`.
+- Where the pieces of an automatic group that a mark cuts begin and end. They're compared with a
+  plain search.
+- That the bad mark that's named is the first, and that no sum is told if a group misses.
 - That corrected points outside the solvent are finite.
 - That without a total, the right counts are offered, traces have no part in choosing the scale, and
   a best fit that's refused isn't replaced by a poorer one.
 
 test/odd.c checks the rules from C, on 1,500 odd spectra of up to 20,000 points. It gives each one
-to the whole analysis and to the single steps, with and without noise, solvent and a total.
+to the whole analysis and to the single steps, with and without noise, solvent, a total and marks.
+test/marks.sh runs the small caller on the caffeine and on two close singlets.
 
 test/survey.c measures the accuracy on random molecules from a simulated spectrometer. No spectrum
 from a real instrument has been tried. Under each condition below, nine molecules in ten have every
@@ -135,7 +215,8 @@ simulated spectra, and no test keeps them.
 | Multiplets 15 Hz from both edges of a solvent region | 2% |
 | The same, with water of 100 hydrogens that's off center in the region | 40%, and 2% with a total |
 
-- A broad OH that overlaps a sharp group can lose half of its area.
+- A broad OH that overlaps a sharp group can lose half of its area. One that stands alone can be
+  marked as an aside, which keeps it out of the counts.
 - If a group touches the solvent, try another width for that region, and center it on its line.
 - Pass any stretch that you've blanked with zeros as a solvent region. Otherwise it makes the noise
   seem smaller than it is, and noise is taken for peaks.
