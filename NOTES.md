@@ -1,10 +1,14 @@
 # Notes
 
 ## Open questions about the spec
-None.
+- **What should become of a satellite that its parent can't reach?** Solvent or an unrelated group
+  may lie between them, and a range that grew over it would break rule 3 or swallow that group. For
+  now, such a satellite stays listed. It isn't given to a smaller group that could also be its
+  parent, since its area most likely isn't that group's.
 
 ## Rules that must always hold
-These hold with or without marks. Rules 4, 5, 7 and 8 are about the groups that aren't asides.
+These hold with or without marks or joining. Rules 4, 5, 7 and 8 are about the groups that aren't
+asides.
 1. Phasing turns my points and never resizes them: each keeps its magnitude, within rounding.
 2. Whatever is inside my solvent regions, I get the same phase, baseline, groups and counts.
 3. No point is integrated twice, and no solvent point is integrated at all.
@@ -23,6 +27,9 @@ These hold with or without marks. Rules 4, 5, 7 and 8 are about the groups that 
 13. Marks never change the phase or the points that I get back.
 14. With a reference, any counts that I'm offered give it exactly the hydrogens that I said.
 15. An aside's area has no part in the scale or the counts.
+16. Nothing is joined unless I ask, and then only satellites are.
+17. If my spectrum has no satellite, asking to join them changes nothing.
+18. Joining never changes the phase or the corrected spectrum that I save.
 
 ## Other rules that a user would notice
 - Solvent regions may overlap, be empty and come in any order.
@@ -72,3 +79,14 @@ These hold with or without marks. Rules 4, 5, 7 and 8 are about the groups that 
 - An aside's amount is per mole of product, and not a share of the mixture, so it can pass 100 mol%.
 - The small caller takes a mark's two shifts in either order. A point that's exactly on the end that
   comes later in the file is left out, and so is one where the mark just meets a solvent region.
+- An automatic group is a satellite of another, its parent, if its area is above zero and at most
+  1.5% of the parent's, and their centers are 55 to 110 Hz apart, both ends included. Of several
+  parents it takes the largest, and of equal ones the earliest. It needs no twin.
+- Satellites are judged before any group is joined or marked. So a parent may be one that I set aside.
+- A joined group reaches the far end of each satellite, and of their own satellites. Its area takes in
+  the points between them, its center stays, and it touches the solvent if its new range does.
+- A satellite is joined unless solvent, or a group that doesn't end up in the same joined group, lies
+  between it and its parent. So two that have each passed the other on the way from their parents both
+  stay listed. One that stays still takes in those of its own satellites that it can reach.
+- Marks cut a joined group like any other. So a mark on just the parent's own lines leaves its
+  satellites as groups again, and a piece's center is that of all its peaks.
