@@ -161,6 +161,13 @@ pub fn Group.over(masked: Masked, range: Region, picked: [Peak]) -> Group {
   Group.new(masked, range, if held.is_empty() { range } else { span_of(held) })
 }
 
+// Returns the group with a range that takes in its own, and with the same center.
+pub fn Group.grown_to(self, range: Region, masked: Masked) -> Group {
+  proved require masked.is_clear(range)
+
+  if range == @range { self } else { Group { ..Group.new(masked, range, range), center: @center } }
+}
+
 // `span` runs from the group's first summit to its last.
 fn Group.new(masked: Masked, range: Region, span: Region) -> Group {
   proved require masked.is_clear(range), span.is_within(masked.reals.size)
