@@ -15,6 +15,7 @@ import ./src/marks { BadMark, Mark }
 import ./src/peaks { Peak }
 import ./src/phase { Phase }
 import ./src/rough_phase
+import ./src/satellites
 import ./src/sharp
 import ./src/spectrum { Masked, Point, Problem, Region }
 import ./src/tally { Counts, Scale }
@@ -286,7 +287,29 @@ export fn integrate_marked(
   }
 
   masked = checked(points, solvent, hertz_per_point, total, marked)
-  found = marked_groups.find(masked, sharp.find(masked).width, marked)
+  counted(marked_groups.find(masked, sharp.find(masked).width, marked), total, marked)
+}
+
+// Does what `integrate_marked` does, but first joins carbon-13 satellites to their groups. An
+// automatic group is a satellite of the largest one that's 55 to 110 Hz away, if its area is above
+// zero and at most 1.5% of that one's. The parent keeps its center, and its range grows to take the
+// satellite in. A satellite stays listed if solvent or an unrelated group lies between the two.
+export fn integrate_joined(
+  points: [Point],
+  solvent: [Region],
+  hertz_per_point: F64,
+  total: Int?,
+  marked: [Mark],
+) -> Integration fails Problem | BadMark {
+  masked = checked(points, solvent, hertz_per_point, total, marked)
+  picked = peaks.find(masked, sharp.find(masked).width)
+  joined = satellites.join(masked, groups.around(masked, picked))
+  counted(marked_groups.among(masked, joined, picked, marked), total, marked)
+}
+
+fn counted(take found: List<MarkedGroup>, total: Int?, marked: [Mark]) -> Integration {
+  proved require marked_groups.honor(found, marked)
+
   entries = marked_groups.entries(found, marked)
   Integration {
     groups: found,

@@ -217,11 +217,15 @@ test "an odd spectrum gives finite answers, or is left alone" (
   expect uses.all(count => count <= 1)
 }
 
-// A corrected spectrum of 3,000 points that are 1 Hz apart, and all but three of them zero.
-fn spikes(middle: F64 = 144.75) -> List<Point> {
+// A corrected spectrum of 3,000 points, which are all zero but for these real parts.
+fn zero_but(reals: [(Int, F64)]) -> List<Point> {
   var points = List.filled(3000, Point.zero())
-  for (at, real) in [(500, 8.0), (1500, middle), (2500, 216.0)] { points[at].real = real }
+  for (at, real) in reals { points[at].real = real }
   points
+}
+
+fn spikes(middle: F64 = 144.75) -> List<Point> {
+  zero_but([(500, 8.0), (1500, middle), (2500, 216.0)])
 }
 
 test "a reference sets the scale, and allows 0.2 hydrogens and more than 60" {
@@ -257,7 +261,7 @@ test "a mark may touch the solvent" {
   expect group.range == Region { start: 990, end: 1000 } and group.touches_solvent
 }
 
-test "both calls refuse bad marks, and leave the spectrum as it was" {
+test "each call refuses bad marks, and leaves the spectrum as it was" {
   (marked, index, fault): (List<Mark>, Int, Fault) = each(
     ([mark(990, 1001)], 0, :holds_solvent),
     ([mark(480, 520), mark(519, 531)], 1, :overlaps),
@@ -269,6 +273,7 @@ test "both calls refuse bad marks, and leave the spectrum as it was" {
   )
 
   expect integrate_marked(spikes(), blanked, 1.0, none, marked) fails BadMark { mark: index, fault }
+  expect integrate_joined(spikes(), blanked, 1.0, none, marked) fails BadMark { mark: index, fault }
   var points = spikes()
   expect analyze_marked(edit points, blanked, 1.0, none, marked) fails BadMark {
     mark: index,
@@ -281,6 +286,8 @@ test "both calls refuse bad marks, and leave the spectrum as it was" {
 test "a marked step refuses a bad total or spacing too" {
   expect integrate_marked(spikes(), [], 1.0, 0, []) fails Problem.bad_total
   expect integrate_marked(spikes(), [], 0.0, 1, []) fails Problem.bad_spacing
+  expect integrate_joined(spikes(), [], 1.0, 0, []) fails Problem.bad_total
+  expect integrate_joined(spikes(), [], 0.0, 1, []) fails Problem.bad_spacing
 }
 
 test "a bad mark is named even if there's no peak to phase" {
@@ -316,4 +323,80 @@ test "an impurity that's set aside lets the rest be counted, and changes no poin
 
   scale = analysis.integration.scale else panic("there's a scale")
   expect scale.readings[1].amount is some(amount) and (amount - 0.2).abs() < 0.01
+}
+
+// Returns each group's first point, its last point and its area.
+fn rows(found: Integration) -> List<(Int, Int, F64)> {
+  found.groups.map(it => (it.group.range.start, it.group.range.end - 1, it.group.area))
+}
+
+fn joined(reals: [(Int, F64)], spacing: F64 = 1.0) -> Integration {
+  integrate_joined(zero_but(reals), [], spacing, none, [])
+}
+
+fn two_signals() -> List<Point> {
+  zero_but([(437, 2.0), (500, 196.0), (563, 2.0), (1437, 3.0), (1500, 294.0), (1563, 3.0)])
+}
+
+test "satellites are joined to their groups, but only on request" {
+  expect integrate_marked(two_signals(), [], 1.0, 5, []).groups.size == 6
+
+  found = integrate_joined(two_signals(), [], 1.0, 5, [])
+  expect rows(found) == [(421, 579, 200.0), (1421, 1579, 300.0)]
+  expect found.groups.map(it => it.group.center) == [500.0, 1500.0]
+  expect found.hydrogens == Counts { counts: [2, 3], area_per_hydrogen: 100.0 }
+}
+
+test "a large group needs its satellites to get a count" {
+  points =
+    zero_but([(437, 1.0), (500, 98.0), (563, 1.0), (1437, 28.0), (1500, 2744.0), (1563, 28.0)])
+  expect integrate_marked(points, [], 1.0, 29, []).hydrogens is none
+  expect integrate_joined(points, [], 1.0, 29, []).hydrogens?.counts == [1, 28]
+}
+
+test "satellites are joined from 55 to 110 Hz away" {
+  found = joined([(945, 2.0), (1000, 200.0), (1110, 2.0)])
+  expect rows(found) == [(929, 1126, 204.0)] and found.groups[0].group.center == 1000.0
+  expect rows(joined([(890, 2.0), (1000, 200.0), (1220, 2.0)], 0.5)) == [(874, 1236, 204.0)]
+
+  outside = [(946, 2.0), (1000, 200.0), (1111, 2.0)]
+  expect joined(outside).groups.size == 3
+  expect joined(outside) == integrate_marked(zero_but(outside), [], 1.0, none, [])
+}
+
+test "a group of over 1.5% isn't joined, though its twin is" {
+  expect rows(joined([(930, 3.0), (1000, 200.0), (1070, 3.03125)]))
+    == [(914, 1016, 203.0), (1054, 1086, 3.03125)]
+}
+
+test "a satellite joins the larger group, or else the earlier" {
+  expect rows(joined([(1000, 200.0), (1060, 2.0), (1160, 300.0)]))
+    == [(984, 1016, 200.0), (1044, 1176, 302.0)]
+  expect rows(joined([(1000, 200.0), (1100, 2.0), (1160, 200.0)]))
+    == [(984, 1116, 202.0), (1144, 1176, 200.0)]
+}
+
+test "an aside keeps a speck out of a joined group" {
+  found = integrate_joined(two_signals(), [], 1.0, 5, [mark(1550, 1580, :aside(none))])
+  expect rows(found) == [(421, 579, 200.0), (1421, 1549, 297.0), (1550, 1579, 3.0)]
+  expect found.hydrogens?.counts == [2, 3, none]
+}
+
+test "a mark cuts a joined group like any other" {
+  found = integrate_joined(two_signals(), [], 1.0, none, [mark(480, 520, :reference(2))])
+  expect rows(found) == [(421, 479, 2.0), (480, 519, 196.0), (520, 579, 2.0), (1421, 1579, 300.0)]
+  expect found.groups.map(it => it.mark) == [none, 0, none, none]
+  expect found.hydrogens?.counts == [0, 2, 0, 3]
+  expect integrate_joined(two_signals(), [], 1.0, none, [mark(480, 480)]) fails BadMark {
+    mark: 0,
+    fault: :empty,
+  }
+}
+
+test "joining never takes in solvent or another signal" {
+  points =
+    zero_but([(437, 2.0), (500, 200.0), (563, 2.0), (1500, 300.0), (1540, 100.0), (1580, 2.0)])
+  found = integrate_joined(points, [Region { start: 525, end: 535 }], 1.0, 6, [])
+  expect found.groups.map(it => it.group.area) == [202.0, 2.0, 300.0, 100.0, 2.0]
+  expect found.hydrogens?.counts == [2, 0, 3, 1, 0]
 }

@@ -66,7 +66,25 @@ pub fn find(masked: Masked, line_width: Size, marked: [Mark]) -> List<MarkedGrou
   claim keep(result, groups.find(masked, line_width), marked)
 
   picked = peaks.find(masked, line_width)
-  automatic = groups.around(masked, picked)
+  among(masked, groups.around(masked, picked), picked, marked)
+}
+
+// Returns the marks' groups among automatic ones that have already been found.
+pub fn among(
+  masked: Masked,
+  automatic: [Group],
+  picked: [Peak],
+  marked: [Mark],
+) -> List<MarkedGroup> {
+  proved require marks.are_usable(marked, masked), peaks.are_in_order(picked, max_size)
+  proved require groups.are_apart(automatic),
+    every group in automatic { group.is_integral_of(masked) }
+  proved require groups.account_for(automatic, picked)
+
+  claim are_apart(result) and every it in result { it.group.is_integral_of(masked) }
+  claim honor(result, marked)
+  claim account_for(result, picked)
+  claim keep(result, automatic, marked)
 
   var found = List<MarkedGroup>(), taken = 0
   order = in_order(marked, masked)
