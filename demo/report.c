@@ -10,7 +10,7 @@
 #include "nmr.h"
 
 static const char usage[] =
-    "usage: report -f MEGAHERTZ [-t TOTAL_HYDROGENS] [-s PPM:PPM]... [-o CORRECTED]\n"
+    "usage: report -f MEGAHERTZ [-t TOTAL_HYDROGENS] [-s PPM:PPM]... [-o CORRECTED] [-j]\n"
     "         [-g PPM:PPM]... [-r PPM:PPM:HYDROGENS] [-x PPM:PPM[:HYDROGENS]]... < SPECTRUM";
 
 typedef struct {
@@ -224,16 +224,18 @@ static void write_spectrum(const Spectrum *s, const char *path) {
 int main(int argc, char **argv) {
   double megahertz = 0;
   nmr_IntOrNone total = {0};
+  bool joins_satellites = false;
   const char *output = NULL, *shifts[argc];
   MarkOption typed[argc];
   size_t regions = 0, marked = 0;
-  for (int option; (option = getopt(argc, argv, ":f:t:s:o:g:r:x:")) != -1;) {
+  for (int option; (option = getopt(argc, argv, ":f:t:s:o:jg:r:x:")) != -1;) {
     char *rest = "";
     switch (option) {
       case 'f': megahertz = strtod(optarg, &rest); break;
       case 't': total = (nmr_IntOrNone){.is_some = true, .value = strtoll(optarg, &rest, 10)}; break;
       case 's': shifts[regions++] = optarg; break;
       case 'o': output = optarg; break;
+      case 'j': joins_satellites = true; break;
       case 'g': case 'r': case 'x': typed[marked++] = (MarkOption){option, optarg}; break;
       default: quit(usage);
     }
@@ -259,10 +261,21 @@ int main(int argc, char **argv) {
     expects_scale |= marks[i].role.kind == nmr_Role_reference;
   }
 
+  double hertz_per_point = fabs(s.ppm_per_point) * megahertz;
   nmr_MarkedAnalysisOrBadMarkOrProblem result = nmr_analyze_marked(
       (nmr_MutablePointSlice){s.points, s.size}, (nmr_RegionSlice){solvent, regions},
-      fabs(s.ppm_per_point) * megahertz, total, (nmr_MarkSlice){marks, marked});
+      hertz_per_point, total, (nmr_MarkSlice){marks, marked});
   if (result.kind != nmr_MarkedAnalysisOrBadMarkOrProblem_ok) refuse(result.failed, typed);
+
+  // This step only reads the corrected points, so the phase and what's saved don't depend on it.
+  if (joins_satellites) {
+    nmr_IntegrationOrBadMarkOrProblem joined = nmr_integrate_joined(
+        (nmr_PointSlice){s.points, s.size}, (nmr_RegionSlice){solvent, regions}, hertz_per_point,
+        total, (nmr_MarkSlice){marks, marked});
+    if (joined.kind != nmr_IntegrationOrBadMarkOrProblem_ok) refuse(joined.failed, typed);
+    nmr_drop_Integration(&result.ok.integration);
+    result.ok.integration = joined.ok;
+  }
 
   print_analysis(&s, &result.ok, typed, expects_scale);
   if (fflush(stdout) || ferror(stdout)) quit("can't write the report");

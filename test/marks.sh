@@ -1,5 +1,6 @@
 #!/bin/sh
-# Runs the small caller on impure and crowded samples. It runs in the package's folder.
+# Runs the small caller on impure and crowded samples, and on ones with satellites. It runs in the
+# package's folder.
 set -e
 
 # This has a folder of its own, since it runs beside hosts.sh.
@@ -12,9 +13,13 @@ compile() {
 
 compile demo/report.c
 compile demo/caffeine.c
+compile demo/dry_ethyl_acetate.c
 compile test/close_singlets.c
+compile test/methyl_stearate.c
 $out/caffeine > $out/caffeine.txt
 $out/close_singlets > $out/singlets.txt
+$out/dry_ethyl_acetate > $out/acetate.txt
+$out/methyl_stearate > $out/stearate.txt
 
 # Takes the sample's name and the options.
 report() {
@@ -110,6 +115,38 @@ for sign in 1 -1; do
   [ "$(grep -c 'touches the solvent' $out/printed.txt)" = 2 ]
 done
 
+# Satellites are joined only on request, and that changes neither the phase nor what's saved.
+report acetate -t 8 -o $out/apart.txt
+counts '0 2 0 0 3 0 0 3 0'
+grep -qx 'phase: 70 degrees at the first point, and -45 more across the spectrum' $out/printed.txt
+report acetate -t 8 -j -o $out/joined.txt
+cmp $out/apart.txt $out/joined.txt
+diff - $out/printed.txt <<'END'
+phase: 70 degrees at the first point, and -45 more across the spectrum
+    ppm    from      to       area  hydrogens
+   4.12    4.35    3.89   6.54e+04  2 (2.00)
+   2.05    2.25    1.85   9.79e+04  3 (3.00)
+   1.26    1.48    1.04    9.8e+04  3 (3.00)
+END
+
+# An aside keeps its range out of a joined group, and solvent keeps out a satellite beyond it.
+report acetate -t 8 -j -x 2.17:2.25
+counts '2 - 3 3'
+report acetate -t 8 -j -s 2.12:2.14
+counts '2 0 3 3'
+
+# The chain's 28 hydrogens only get a count with their satellites.
+report stearate -t 38
+misses '. . . . . . . x . . . .'
+report stearate -t 38 -j
+counts '3 2 2 28 3'
+
+# With no satellite to join, the report is the same.
+report caffeine $reference $asides
+mv $out/printed.txt $out/others.txt
+report caffeine $reference $asides -j
+diff $out/others.txt $out/printed.txt
+
 # Takes the start of the complaint, and the options.
 refuses() {
   complaint=$1
@@ -120,6 +157,7 @@ refuses() {
   grep -q "^report: $complaint" $out/complaint.txt
 }
 refuses 'the mark -g 5:5 holds no point' -g 1:2 -g 5:5
+refuses 'the mark -g 5:5 holds no point' -j -g 5:5
 refuses 'the mark -g 14:16 leaves the spectrum' -g 14:16
 refuses 'the mark -x -6:-7 leaves the spectrum' -x -6:-7
 refuses 'the mark -g 1e300:1e299 leaves the spectrum' -g 1e300:1e299
