@@ -55,6 +55,23 @@ static size_t count_marked_groups(const char *name, const double complex *raw, s
   return groups;
 }
 
+// Joins the satellites of spikes that are 32 points apart, of which every third is a large one.
+// It returns how many groups that gives.
+static size_t count_joined_groups(const char *name, nmr_RegionSlice solvent, double hertz_per_point) {
+  static nmr_Point points[SIZE];
+  memset(points, 0, sizeof points);
+  for (size_t i = 0; i < SIZE / 32; i++) points[32 * i + 16].real = i % 3 == 1 ? 200 : 2;
+
+  clock_t start = clock();
+  nmr_IntegrationOrBadMarkOrProblem result = nmr_integrate_joined(
+      (nmr_PointSlice){points, SIZE}, solvent, hertz_per_point, no_total, (nmr_MarkSlice){0});
+  printf("%-22s %5.1f s\n", name, (double)(clock() - start) / CLOCKS_PER_SEC);
+  assert(result.kind == nmr_IntegrationOrBadMarkOrProblem_ok);
+  size_t groups = result.ok.groups.size;
+  nmr_drop_Integration(&result.ok);
+  return groups;
+}
+
 int main(void) {
   Sample s = {.size = SIZE, .sweep = 4800, .count = 3, .zero_order = 70, .first_order = -45,
               .noise = 1e-3, .wander = 0.1,
@@ -90,4 +107,12 @@ int main(void) {
   nmr_Analysis uncounted = timed("many groups, no total", same_comb, no_solvent, 1, no_total);
   assert(uncounted.groups.size == MANY && !uncounted.hydrogens.is_some);
   nmr_drop_Analysis(&uncounted);
+
+  assert(count_joined_groups("many satellites", no_solvent, 2) == SIZE / 32 / 3 + 1);
+
+  // A score of groups could be each small one's parent, but solvent parts them all.
+  static nmr_Region walls[SIZE / 32];
+  for (int i = 0; i < SIZE / 32; i++) walls[i] = (nmr_Region){32 * i, 32 * i + 1};
+  solvent = (nmr_RegionSlice){walls, SIZE / 32};
+  assert(count_joined_groups("satellites cut off", solvent, 0.05) == SIZE / 32);
 }

@@ -23,7 +23,7 @@ static nmr_Mark marks[MAX_MARKS];
 static nmr_MarkSlice marked = {marks, 0};
 
 // How many calls gave an answer to check.
-static long phased, leveled, integrated, counted, analyzed, counted_with_marks, referenced;
+static long phased, leveled, integrated, counted, analyzed, counted_with_marks, referenced, joined;
 
 #define CHECK(rule) ((rule) ? (void)0 : broken(#rule, __LINE__))
 
@@ -266,7 +266,7 @@ static void check_marked_groups(nmr_MarkedGroupList found) {
   check_groups((nmr_GroupList){groups, found.size, 0});
 }
 
-static void check_marked_counts(const nmr_Integration *found) {
+static void check_marked_counts(const nmr_Integration *found, bool is_joined) {
   if (!found->hydrogens.is_some) return;
   nmr_Counts proposal = found->hydrogens.value;
   CHECK(proposal.counts.size == found->groups.size);
@@ -288,6 +288,7 @@ static void check_marked_counts(const nmr_Integration *found) {
     sum += count.value;
   }
   CHECK(total.is_some ? sum == total.value : has_reference || sum <= 60);
+  if (is_joined) return;  // These would make up for a marked call that counted too seldom.
   counted_with_marks++;
   referenced += has_reference;
 }
@@ -316,7 +317,64 @@ static void try_marked_integration(void) {
   }
 
   check_marked_groups(result.ok.groups);
-  check_marked_counts(&result.ok);
+  check_marked_counts(&result.ok, false);
+  nmr_drop_Integration(&result.ok);
+}
+
+// Adds a faint copy of the spectrum on each side, at about a satellite's size and distance.
+static void add_echoes(void) {
+  for (int side = -1; side <= 1; side += 2) {
+    double share = uniform(0, 0.02), offset = side * round(uniform(45, 120) / spacing);
+    for (size_t i = 0; i < size; i++) {
+      if (is_solvent[i] || !(0 <= i + offset && i + offset < size)) continue;
+      points[(size_t)(i + offset)].real += share * raw[i].real;
+    }
+  }
+}
+
+// Whether some automatic group is as small beside another, and as far from it, as a satellite is.
+static bool has_satellite(void) {
+  nmr_GroupListOrProblem found = nmr_integrate((nmr_PointSlice){points, size}, solvent, spacing);
+  CHECK(found.kind == nmr_GroupListOrProblem_ok);
+  bool has_one = false;
+  for (size_t g = 0; g < found.ok.size; g++) {
+    for (size_t p = 0; p < found.ok.size; p++) {
+      nmr_Group group = found.ok.data[g], parent = found.ok.data[p];
+      double hertz = fabs(group.center - parent.center) * spacing;
+      bool is_small = 0 < group.area && 200 * group.area <= 3 * parent.area;
+      has_one |= is_small && 55 <= hertz && hertz <= 110;
+    }
+  }
+  nmr_drop_GroupList(&found.ok);
+  return has_one;
+}
+
+static bool have_same_ranges(nmr_MarkedGroupList a, nmr_MarkedGroupList b) {
+  bool is_same = a.size == b.size;
+  for (size_t g = 0; is_same && g < a.size; g++) {
+    is_same = are_same(&a.data[g].group.range, &b.data[g].group.range, sizeof(nmr_Region));
+  }
+  return is_same;
+}
+
+static void try_joining(void) {
+  nmr_PointSlice lent = {points, size};
+  nmr_IntegrationOrBadMarkOrProblem
+      apart = nmr_integrate_marked(lent, solvent, spacing, total, marked),
+      result = nmr_integrate_joined(lent, solvent, spacing, total, marked);
+  CHECK(result.kind == apart.kind);
+  if (result.kind != nmr_IntegrationOrBadMarkOrProblem_ok) {
+    CHECK(result.failed.kind == apart.failed.kind);
+    return;
+  }
+
+  check_marked_groups(result.ok.groups);
+  check_marked_counts(&result.ok, true);
+  if (!have_same_ranges(result.ok.groups, apart.ok.groups)) {
+    CHECK(has_satellite());
+    joined++;
+  }
+  nmr_drop_Integration(&apart.ok);
   nmr_drop_Integration(&result.ok);
 }
 
@@ -337,7 +395,7 @@ static void try_marked_analysis(nmr_AnalysisOrProblem plain) {
   CHECK(is_ok && are_same(&result.ok.phase, &plain.ok.phase, sizeof(nmr_Phase)));
   CHECK(are_same(points, corrected, size * sizeof *points));
   check_marked_groups(result.ok.integration.groups);
-  check_marked_counts(&result.ok.integration);
+  check_marked_counts(&result.ok.integration, false);
   nmr_drop_MarkedAnalysis(&result.ok);
 }
 
@@ -373,14 +431,19 @@ int main(int argc, char **argv) {
     }
     start_again();
     try_analysis();
+    start_again();
+    add_echoes();
+    try_joining();
   }
 
   printf("%ld phased, %ld leveled, %ld integrated, %ld counted and %ld analyzed\n", phased, leveled,
          integrated, counted, analyzed);
   printf("%ld counted with marks, %ld of them by a reference\n", counted_with_marks, referenced);
+  printf("%ld had satellites joined\n", joined);
 
   // A library that refused everything would keep every rule above.
   long least = trials < 100 ? 0 : trials / 3;
   return phased < least || leveled < least || integrated < least || counted < least ||
-         analyzed < least || counted_with_marks < least / 2 || referenced < least / 20;
+         analyzed < least || counted_with_marks < least / 2 || referenced < least / 20 ||
+         joined < least / 20;
 }
