@@ -178,6 +178,16 @@ spec fn have_true_areas(found: [Group], points: [Point]) -> Bool {
   }
 }
 
+proof fn integrals_are_true(found: [Group], points: [Point], masked: Masked) {
+  require masked.reals.size == points.size and every at, point in points {
+    masked.is_solvent[at] or identical(masked.reals[at], point.real)
+  }
+
+  require every group in found { group.is_integral_of(masked) }
+
+  claim have_true_areas(found, points)
+}
+
 // Proposes a number of hydrogens for each area, or returns none if some area isn't near a whole
 // number. `total` is the molecule's number of hydrogens, if that's known. Without it, the counts
 // are the smallest that fit well, and the true ones may be a multiple of them. Two limits then
@@ -301,10 +311,78 @@ export fn integrate_joined(
   total: Int?,
   marked: [Mark],
 ) -> Integration fails Problem | BadMark {
+  claim if (total else 1) >= 1 and Masked.new(points, solvent, hertz_per_point) returns masked {
+    succeeds == marks.are_usable(marked, masked)
+      and if fails BadMark { mark, fault } {
+        marks.has_fault(marked, mark, fault, masked.is_solvent)
+      }
+  } else {
+    fails
+  }
+
+  claim if succeeds {
+    plain = result.groups.map(it => it.group)
+    have_clean_ranges(plain, points.size, solvent) and have_true_areas(plain, points)
+  }
+
+  claim if succeeds { marked_groups.honor(result.groups, marked) }
+  claim if succeeds {
+    marked_groups.account_for(result.groups, peaks_of(points, solvent, hertz_per_point))
+  }
+
+  claim if succeeds {
+    marked_groups.keep(result.groups, joined_of(points, solvent, hertz_per_point), marked)
+  }
+
+  claim if succeeds {
+    satellites.reach_no_further(
+      joined_of(points, solvent, hertz_per_point),
+      integrate(points, solvent, hertz_per_point),
+    )
+  }
+
+  claim if succeeds {
+    satellites.are_all_that_go(
+      joined_of(points, solvent, hertz_per_point),
+      integrate(points, solvent, hertz_per_point),
+      hertz_per_point,
+    )
+  }
+
+  // The counts and the scale are those of these groups.
+  claim if succeeds {
+    identical(result.hydrogens, tally.propose(marked_groups.entries(result.groups, marked), total))
+      and identical(
+        result.scale,
+        tally.measure(marked_groups.entries(result.groups, marked), total),
+      )
+  }
+
+  claim if succeeds and result.hydrogens is some(proposal) {
+    proposal.counts.size == result.groups.size and every at, it in result.groups {
+      if it.mark is some(index) and marked[index].role is :reference(known) {
+        proposal.counts[at] == known
+      }
+    }
+  }
+
+  claim if succeeds
+      and satellites.are_absent(integrate(points, solvent, hertz_per_point), hertz_per_point) {
+    identical(result, integrate_marked(points, solvent, hertz_per_point, total, marked))
+  }
+
   masked = checked(points, solvent, hertz_per_point, total, marked)
   picked = peaks.find(masked, sharp.find(masked).width)
   joined = satellites.join(masked, groups.around(masked, picked))
-  counted(marked_groups.among(masked, joined, picked, marked), total, marked)
+  found = marked_groups.among(masked, joined, picked, marked)
+  proof integrals_are_true(found.map(it => it.group), points, masked)
+  counted(found, total, marked)
+}
+
+// Returns the groups that `integrate_joined` has before it takes in the marks.
+fn joined_of(points: [Point], solvent: [Region], hertz_per_point: F64) -> List<Group> {
+  masked = Masked.new(points, solvent, hertz_per_point)
+  satellites.join(masked, groups.find(masked, sharp.find(masked).width))
 }
 
 fn counted(take found: List<MarkedGroup>, total: Int?, marked: [Mark]) -> Integration {

@@ -139,3 +139,24 @@ pub proof fn marked_analyses_agree(
     }
   }
 }
+
+pub proof fn joined_groups_agree(
+  a: [Point],
+  b: [Point],
+  solvent: [Region],
+  spacing: F64,
+  total: Int?,
+  marked: [Mark],
+) {
+  require agree_outside(a, b, solvent)
+
+  claim if nmr.integrate_joined(a, solvent, spacing, total, marked) returns found {
+    identical(nmr.integrate_joined(b, solvent, spacing, total, marked), found)
+  }
+
+  claim if nmr.integrate_joined(b, solvent, spacing, total, marked) returns _ {
+    not (nmr.integrate_joined(a, solvent, spacing, total, marked) fails)
+  }
+
+  masks_agree(a, b, solvent, spacing)
+}

@@ -1,5 +1,5 @@
-// Proves that the whole analysis is the same as its steps, called one after another, and that marks
-// don't change how it corrects the spectrum.
+// Proves that the whole analysis is the same as its steps, called one after another, that marks
+// don't change how it corrects the spectrum, and that joining doesn't change what's refused.
 
 import ./nmr { Analysis, MarkedAnalysis }
 import ./src/marks { Mark }
@@ -45,6 +45,22 @@ pub proof fn marks_change_no_point(
       and Masked.new(points, solvent, spacing) returns masked
       and marks.are_usable(marked, masked) {
     not (analyzed_with(marked, points, solvent, spacing, total) fails)
+  }
+}
+
+pub proof fn joining_refuses_the_same(
+  points: [Point],
+  solvent: [Region],
+  spacing: F64,
+  total: Int?,
+  marked: [Mark],
+) {
+  claim if nmr.integrate_marked(points, solvent, spacing, total, marked) fails why {
+    nmr.integrate_joined(points, solvent, spacing, total, marked) fails why
+  }
+
+  claim if nmr.integrate_marked(points, solvent, spacing, total, marked) returns _ {
+    not (nmr.integrate_joined(points, solvent, spacing, total, marked) fails)
   }
 }
 
