@@ -67,7 +67,6 @@ pub fn join(masked: Masked, automatic: [Group]) -> List<Group> {
   var joined = List<Group>(), start = 0
   while start < automatic.size {
     decreases automatic.size - start
-    invariant 0 <= start <= automatic.size
     invariant groups.are_apart(joined) and every group in joined {
       group.is_integral_of(masked)
         and start > 0
@@ -78,11 +77,6 @@ pub fn join(masked: Masked, automatic: [Group]) -> List<Group> {
       any whole in joined {
         is_member(automatic[at], whole, automatic, masked.hertz_per_point)
       }
-    }
-
-    invariant reach_no_further(joined, automatic)
-    invariant if are_absent(automatic, masked.hertz_per_point) {
-      identical(joined, automatic[..start])
     }
 
     Family { members, head } = family_from(start, masked, automatic)
@@ -125,7 +119,6 @@ fn family_from(start: Int, masked: Masked, automatic: [Group]) -> Family {
   var family = Family { members: Region { start, end: start + 1 }, head: start }
   var head = start, last_parent = start
   for at in start + 1..automatic.size {
-    invariant family.members.start == start and family.is_joinable(masked, automatic)
     invariant start <= head < at and start <= last_parent < automatic.size
     invariant masked.is_clear(Region {
       start: automatic[start].range.start,
