@@ -82,7 +82,8 @@ asides.
 - An automatic group is a satellite of another, its parent, if its area is above zero and at most
   1.5% of the parent's, and their centers are 55 to 110 Hz apart, both ends included. Of several
   parents it takes the largest, and of equal ones the earliest. It needs no twin.
-- Satellites are judged before any group is joined or marked. So a parent may be one that I set aside.
+- Satellites are judged before any group is joined or marked. So one that I set aside may be a parent
+  or a satellite, and bear on how far its neighbor's range reaches. Rule 15 is about what follows.
 - A joined group reaches the far end of each satellite, and of their own satellites. Its area takes in
   the points between them, its center stays, and it touches the solvent if its new range does.
 - A satellite is joined unless solvent, or a group that doesn't end up in the same joined group, lies

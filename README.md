@@ -1,7 +1,8 @@
 # nmr
 A library for C programs that cleans up a proton magnetic resonance spectrum. It corrects the phase
 and the baseline in place, integrates the peak groups, and proposes whole-number hydrogen counts.
-You can mark ranges by hand, as groups, as a reference, or as impurities to leave out.
+You can mark ranges by hand, as groups, as a reference, or as impurities to leave out, and you can
+have carbon-13 satellites joined to their groups.
 
 ## Try it
 This builds the library, simulates raw ethyl acetate in wet chloroform at 400 MHz, and reports on
@@ -55,6 +56,31 @@ solvent or leave the spectrum. With a reference, you get counts if every counted
 of a whole number, and those add up to any total. Unrounded hydrogens for every group, amounts, and
 the reason for having no counts all need a total or a reference.
 
+## Carbon-13 satellites
+In a good spectrum, each signal has a small satellite on each side. Those are listed as groups of 0
+hydrogens, and hold about 1% of the signal's area, which can keep a large group from its count. So
+this dry ethyl acetate fills nine rows, until `-j` joins the satellites to their groups.
+```sh
+cc -O2 demo/dry_ethyl_acetate.c -lm -o out/dry_ethyl_acetate
+out/dry_ethyl_acetate | out/report -f 400 -t 8 -j
+```
+```text
+phase: 70 degrees at the first point, and -45 more across the spectrum
+    ppm    from      to       area  hydrogens
+   4.12    4.35    3.89   6.54e+04  2 (2.00)
+   2.05    2.25    1.85   9.79e+04  3 (3.00)
+   1.26    1.48    1.04    9.8e+04  3 (3.00)
+```
+A group is a satellite of one that's 55 to 110 Hz away, if its area is above zero and at most 1.5% of
+that one's. It joins the largest such parent, whose range grows to take it in, and whose center stays.
+The phase and the spectrum that `-o` saves are the same with or without `-j`.
+- **A speck of impurity in a satellite's place is joined too,** since shifts and areas can't tell
+  them apart. An aside keeps it out, as `-x 2.17:2.25` would here. The same goes for one hydrogen of
+  your product beside 67 or more, which `-g` keeps apart.
+- A satellite stays listed if solvent or an unrelated group lies between it and its parent.
+- Marks apply after joining. So make a reference wide enough to hold its satellites, as
+  `-r 1.85:2.25:3` is. A narrower one leaves them out, and the other groups then read 1 to 2% high.
+
 ## Call it
 ```c
 #include <stdio.h>
@@ -98,6 +124,23 @@ void print_amounts(nmr_Point *points, size_t size, double hertz_per_point) {
     if (amount.is_some) printf("mark %d: %.2f\n", (int)found.groups.data[i].mark.value, amount.value);
   }
   nmr_drop_MarkedAnalysis(&result.ok);
+}
+```
+
+To join satellites, call `nmr_integrate_joined` on a corrected spectrum, such as the one that
+`nmr_analyze` leaves. It takes, returns and refuses what `nmr_integrate_marked` does.
+```c
+void print_joined(const nmr_Point *corrected, size_t size, double hertz_per_point) {
+  nmr_IntegrationOrBadMarkOrProblem result =
+      nmr_integrate_joined((nmr_PointSlice){corrected, size}, (nmr_RegionSlice){0}, hertz_per_point,
+                           (nmr_IntOrNone){true, 8}, (nmr_MarkSlice){0});
+  if (result.kind != nmr_IntegrationOrBadMarkOrProblem_ok) return;
+
+  for (size_t i = 0; i < result.ok.groups.size; i++) {
+    nmr_Group group = result.ok.groups.data[i].group;
+    printf("%g at point %.0f\n", group.area, group.center);
+  }
+  nmr_drop_Integration(&result.ok);
 }
 ```
 
@@ -160,6 +203,14 @@ With marks:
   is told,** for sums of up to a million. A counted group that isn't named as missing is within 0.2
   of a count. One that's named is within 0.2 of no count of up to a million that it could have.
 
+With satellites joined:
+- **All but the first of those points hold for `nmr_integrate_joined` too,** with the joined groups
+  as the automatic ones. It refuses just what `nmr_integrate_marked` does, for the same reason.
+- **If there's no satellite, it gives exactly what `nmr_integrate_marked` gives.**
+- **Only satellites are joined.** Before marks apply, each automatic group lies inside a joined one.
+  That has its center, or else holds a group that it's small enough and at the right distance to be
+  a satellite of. Each joined range starts where an automatic one does, and ends where one does.
+
 Input is valid if the spacing is positive and finite, no region is backward or leaves the spectrum,
 and both parts of each point outside the solvent are numbers within 1e200 of zero.
 
@@ -171,6 +222,9 @@ and both parts of each point outside the solvent are numbers within 1e200 of zer
 - Which peaks share a group, how far its range reaches, its center and its `touches_solvent`.
 - Where the pieces of an automatic group that a mark cuts begin and end. They're compared with a
   plain search.
+- **That satellites do get joined,** to the largest parent, and which ones stay because they're cut
+  off. The proofs would allow joining none. The groups are compared with a plain search.
+- That `-j` changes neither the phase nor the saved spectrum.
 - That the bad mark that's named is the first, and that no sum is told if a group misses.
 - That corrected points outside the solvent are finite.
 - That without a total, the right counts are offered, traces have no part in choosing the scale, and
@@ -178,13 +232,15 @@ and both parts of each point outside the solvent are numbers within 1e200 of zer
 
 test/odd.c checks the rules from C, on 1,500 odd spectra of up to 20,000 points. It gives each one
 to the whole analysis and to the single steps, with and without noise, solvent, a total and marks.
-test/marks.sh runs the small caller on the caffeine and on two close singlets.
+The joining step gets each with faint echoes added. test/marks.sh runs the small caller on the
+caffeine, on two close singlets, and on ethyl acetate and methyl stearate with their satellites.
 
 test/survey.c measures the accuracy on random molecules from a simulated spectrometer. No spectrum
 from a real instrument has been tried. Under each condition below, nine molecules in ten have every
 area right to 0.1 hydrogens. Given their total, at least 95% get the true counts, and none gets
-wrong ones. Where carbon-13 satellites stand clear of the noise, it's about 94%. These molecules keep
-their multiplets 30 Hz apart, and about 60 Hz from a solvent region.
+wrong ones. Where carbon-13 satellites stand clear of the noise, it's about 94%. (With them joined, it
+was 999 of 1,000 when measured once, and no test keeps that.) These molecules keep their multiplets
+30 Hz apart, and about 60 Hz from a solvent region.
 
 | Condition | Nine in ten are phased to within |
 |-|-|
