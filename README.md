@@ -158,19 +158,27 @@ Areas can't always tell a speck from one hydrogen of a large molecule, so two li
 
 ## What's proved
 These hold for every input, given that Stet's own libraries do what they claim. They don't cover the
-code that passes values to and from C, a caller's bad pointer, or the small caller. The first two
-points and the last cover every call, and the others are about the calls without marks.
+code that passes values to and from C, a caller's bad pointer, or the small caller.
+
+**It isn't proved that every signal is found.** The rules are about the peaks that the library picks
+out, and picking them is only tested. A peak under about 1/5,000 of the height of the tallest one
+outside the solvent isn't picked, even if that one is an aside. Counts may then be offered without it.
+
+For every call:
 - **No call aborts or runs forever,** unless it runs out of memory or stack.
 - **The solvent never affects the fit.** Two spectra that differ only inside the solvent regions get
   the very same phase, groups, counts and corrected points outside those regions, or else both fail.
+- **A call that fails leaves the spectrum as it was.**
+
+Without marks:
 - **Phase correction does nothing to a point but rotate it** by the phase that it returns, which is
   finite.
 - **Baseline correction subtracts the baseline that it fits** from every real part, and leaves the
   imaginary parts alone. It refuses valid input only with `no_quiet_parts`.
 - **Integration ranges never overlap,** are never empty, and hold no solvent point. **Each area is
   the sum of the real parts in its range.** `nmr_integrate` never refuses valid input.
-- **No peak that's picked is left out.** Each has its summit in some group's range, however low it
-  is, and every range holds such a summit.
+- **No peak that's picked is left out.** Each has its summit in some group's range, and every range
+  holds such a summit.
 - **Counts are offered only when every area is within 0.2 hydrogens of its count,** at the scale
   that's returned with them, and they **add up exactly to a supplied total.**
 - **Counts that fit a supplied total are always offered,** for a total of up to a million. They fit
@@ -182,7 +190,6 @@ points and the last cover every call, and the others are about the calls without
   that it returns, less the baseline that's fitted after that. Its groups and areas are those of
   these points, and its counts are those of these areas. If the single steps succeed in turn, and
   the total isn't under 1, it succeeds too, with the same results.
-- A call that fails leaves the spectrum as it was.
 
 With marks:
 - **Marks never change the phase or the points.** `nmr_analyze_marked` leaves those of `nmr_analyze`,
@@ -196,20 +203,23 @@ With marks:
   exactly to a supplied total. Asides get none, and **a reference gets exactly its hydrogens.**
 - **Without a reference, the counts are those of `nmr_propose_hydrogens`** for the areas that aren't
   asides, so all that's proved of those holds too.
-- **An aside's area has no part in the scale or the counts,** given the other groups' areas.
+- **An aside's area has no part in the scale or the counts.** That's proved from the point where the
+  groups and their areas are set. Before that, its peaks still bear on the phase, the baseline, which
+  peaks are picked and where satellites are joined. Only a solvent region keeps a line out of those.
 - **The scale is the reference's area over its hydrogens,** or else the counted area over the total,
   and is given just when that's above zero. Unrounded hydrogens and amounts are worked out from it.
-- **Counts that fit at that scale are always offered if they meet any total, and otherwise their sum
-  is told,** for sums of up to a million. A counted group that isn't named as missing is within 0.2
-  of a count. One that's named is within 0.2 of no count of up to a million that it could have.
+- **Counts that fit at that scale are always offered, unless they miss your total.** Then you're told
+  their sum. A counted group is said to miss just when it isn't within 0.2 of a count that it could
+  have. All this is proved for up to a million hydrogens.
 
 With satellites joined:
-- **All but the first of those points hold for `nmr_integrate_joined` too,** with the joined groups
-  as the automatic ones. It refuses just what `nmr_integrate_marked` does, for the same reason.
+- **The rules for marked groups and their counts hold for `nmr_integrate_joined` too,** with the joined
+  groups as the automatic ones. It refuses just what `nmr_integrate_marked` does, for the same reason.
 - **If there's no satellite, it gives exactly what `nmr_integrate_marked` gives.**
-- **Only satellites are joined.** Before marks apply, each automatic group lies inside a joined one.
-  That has its center, or else holds a group that it's small enough and at the right distance to be
-  a satellite of. Each joined range starts where an automatic one does, and ends where one does.
+- **Only satellites are joined.** Before marks apply, each automatic group ends up whole in a joined
+  group, alone or with others. The joined group keeps one member's center, and each other member has
+  the size and distance of some member's satellite. Its range runs from its first member to its last,
+  so its area also takes in whatever lies between them, even an inverted peak.
 
 Input is valid if the spacing is positive and finite, no region is backward or leaves the spectrum,
 and both parts of each point outside the solvent are numbers within 1e200 of zero.
