@@ -83,3 +83,95 @@ made-up points.
   over 1.4 s.
 
 No spectrum from a real instrument was at hand.
+
+## 2027-01-08, a second look, at 57b8a72
+Four more bugs were found. Three give wrong counts with no warning, and one refuses a good file.
+Bugs 1 and 2 are still open. The samples are printed by the program above, unless another axis is given.
+
+### Bug 3: pivalic acid's broad line is left 84° out of phase, and is counted as 0 hydrogens
+This looks like bug 1, but it happens at the survey's usual noise and with a modest slope.
+
+**Input.** Pivalic acid, whose COOH is 8 Hz wide and over 100 times as high as the noise. Set
+`FIRST_PPM` to 14.0, `LAST_PPM` to -2.0 and `.sweep` to 6400. Run `report -f 400 -t 10`.
+```c
+.first_order = 140, .noise = 1e-3, .count = 2,
+.multiplets = {{hertz_at(11.5), 8, 0, 1, 1}, {hertz_at(1.23), 1, 0, 1, 9}}
+```
+**Right answer.** Both lines upright, as SPEC.md asks, and counts of 1, 9. The program gives those if
+the line is 5 Hz wide, or with `.first_order = 90`. README.md warns of a broad OH with one other
+multiplet, but only of its area, and says that a total nearly always means right counts or none.
+
+**What it did.** It reports a slope of 10°, and offers `0 (0.03)` and `10 (9.97)`. 17 of 20 noise seeds
+give 0, 10. With `.first_order = 120` the phase is wrong too: there are no counts with the total, and
+without it they're 1, 28. Of 400 random molecules of one multiplet and an 8 Hz line, under the
+survey's usual settings, 39 were phased over 10° wrong. With three or more multiplets, none was.
+
+### Bug 4: with a tall aside, a group that's marked by hand gets a negative area and a count of 0
+Unlike bug 2, this is in the saved spectrum, so marking the group doesn't get it back.
+
+**Input.** A product of 1, 2 and 6 H, whose 1 H is an NH that's 8 Hz wide. It's 1,720 Hz from water of
+3,000 H. Run `report -f 400 -r 1.1:1.3:6 -g 8.7:9.3 -x 4.2:5.2`.
+```c
+.first_order = 60, .noise = 1e-3, .count = 4,
+.multiplets = {{hertz_at(9.0), 8, 0, 1, 1}, {hertz_at(7.3), 2, 7, 3, 2},
+               {hertz_at(4.7), 1, 0, 1, 3000}, {hertz_at(1.2), 1, 7, 2, 6}}
+```
+**Right answer.** A slope of 60°, a level baseline under the NH, and counts of 1, 2, 6. The program
+gives those counts with water of 2,000 H, or with `-s` in place of `-x`. README.md says that an aside's
+peaks bear on the phase and the baseline, but a clear line over 100 times the noise isn't 0 hydrogens.
+
+**What it did.** It reports a slope of 10°, and offers 0, 2, 6, on all 20 seeds. The NH reads
+`0 (-0.11)`, though it still stands in the saved spectrum, on a baseline that's sunk below zero.
+
+### Bug 5: strong water that's passed as solvent turns the phase of a multiplet near it
+**Input.** A quartet of 1 H and a doublet of 3 H. Water of 10,000 H is in the middle of its region,
+whose edge is 60 Hz from the quartet. Run `report -f 400 -s 4.7:4.9`.
+```c
+.first_order = -45, .noise = 1e-3, .water_hertz = hertz_at(4.8), .water_hydrogens = 10000, .count = 2,
+.multiplets = {{hertz_at(5.05), 1.3, 3.5, 4, 1}, {hertz_at(1.4), 1.3, 7, 2, 3}}
+```
+**Right answer.** A slope of -45° and counts of 1, 3, which all 20 seeds get with water of 3,000 H.
+README.md says that with water of 10,000 H, nine molecules in ten are phased to within 1° if they keep
+about 60 Hz from its region. It gives no width for the region. The survey's is twice as wide as this.
+
+**What it did.** It reports a slope of -128°, which leaves the quartet 25° out, and offers 2, 5. No
+group touches the solvent. 15 of 20 seeds get wrong counts, such as 1, 7 or 3, 14, and in only 4 of those
+does a group touch the solvent. With `-t 4`, 9 of 20 get no counts, and the rest get the right ones.
+
+### Bug 6: `-s` can leave out the point that's exactly on its end, and then refuse the file
+**Input.** A spectrum whose solvent is blanked with NaN from 4.65 to 4.85 ppm.
+```sh
+awk 'BEGIN { for (p = 10000; p >= 0; p--) { x = (p - 1200) / 2; y = 300 / (1 + x * x)
+  print p / 1000, (p >= 4650 && p <= 4850 ? "nan nan" : y " " (-x * y)) } }' | report -f 400 -s 4.65:4.85
+```
+**Right answer.** One group at 1.20 ppm, as `-s 4.6499:4.85` gives. demo/report.c says that a region
+holds both of its ends, and NOTES.md lets the solvent hold NaN. The same file blanked from 4.6 to 4.8
+works with `-s 4.6:4.8`.
+
+**What it did.** It fails with "a point outside the solvent is huge, or isn't a number". So did 4 of 20
+such regions with round ends.
+
+### For the owner to decide
+- **A marked group's center isn't its center of mass,** though nmr.h calls it that. For a singlet of 2 H
+  at 8.10 ppm and a triplet of 2 H at 7.30, `-g 7.2:8.2` reports 7.60, and not 7.70.
+- **A file that has lost a few rows is read without warning,** as the limit of 0.01 ppm allows. Drop the
+  27 rows between 2.045 and 2.055 ppm from README.md's first example, and leave out `-t`. The counts
+  are then 18, 4, 27.
+- **A solvent region that's wholly outside the spectrum is ignored,** though such a mark is refused. With
+  `-s 72:73` for `-s 7.2:7.3` in that example and no total, the chloroform is counted as 1 H.
+- **A spike of one point can turn the phase.** With one in the middle, 0.3 times as high as a singlet of
+  1 H, 2 of 100 molecules were phased about 15° wrong. Both had just two multiplets, and kept their counts.
+
+### What else was tried, with no other bug found
+- Over 30,000 simulated molecules, given their total. They had sweeps of 250 Hz to 100 kHz, a far-off
+  hydride, sizes that aren't powers of two, a crop with the solvent just outside it, or solvent at
+  either end. Others had a true delay before the decay, line broadening, resolution enhancement,
+  eightfold zero filling, the other sign of the imaginary part, single precision or a scale of 1e-300.
+  Besides cases like those above, the only wrong counts came from a multiplet that runs off the
+  spectrum's end, a huge spike, or an OH of 15 Hz or more, which README.md warns of.
+- Eight threads calling at once, on stacks of 128 KB, which all got the same points. Valgrind found no
+  leak or bad access in the marked analysis, and nmr.h compiles and links as C++.
+- Mixtures of up to 400 separate lines, which took at most 0.3 s.
+- A reference on bare noise in nine places, which never got counts.
+
+README.md's list of what's proved wasn't checked again. No spectrum from a real instrument was at hand.
