@@ -77,6 +77,8 @@ asides.
   sum that's too large for 64 bits isn't reported. The reference misses if rounding keeps it from its
   own hydrogens, which takes some 10^15 of them or an area near the smallest double.
 - An aside's amount is per mole of product, and not a share of the mixture, so it can pass 100 mol%.
+- The small caller's solvent regions hold both of their ends. A point is exactly on an end if the
+  file gives it that shift, even a rounded one.
 - The small caller takes a mark's two shifts in either order. A point that's exactly on the end that
   comes later in the file is left out, and so is one where the mark just meets a solvent region.
 - An automatic group is a satellite of another, its parent, if its area is above zero and at most

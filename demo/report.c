@@ -15,6 +15,7 @@ static const char usage[] =
 
 typedef struct {
   nmr_Point *points;
+  double *shifts;  // As the file gives them.
   size_t size;
   double first_ppm, ppm_per_point;
 } Spectrum;
@@ -40,9 +41,14 @@ static double ppm_at(const Spectrum *s, double index) {
   return s->first_ppm + index * s->ppm_per_point;
 }
 
+static double index_of(const Spectrum *s, double ppm) {
+  return (ppm - s->first_ppm) / s->ppm_per_point;
+}
+
 // Sets the spectrum's axis from the shift of each point. A shift may have been rounded, so it may be
 // off that axis by as much as the last digit that's reported.
-static void set_axis(Spectrum *s, const double *shifts) {
+static void set_axis(Spectrum *s) {
+  const double *shifts = s->shifts;
   s->first_ppm = shifts[0];
   s->ppm_per_point = (shifts[s->size - 1] - shifts[0]) / (s->size - 1);
   for (size_t i = 0; i < s->size; i++) {
@@ -52,7 +58,6 @@ static void set_axis(Spectrum *s, const double *shifts) {
 
 static Spectrum read_spectrum(FILE *file) {
   Spectrum s = {0};
-  double *shifts = NULL;
   char *line = NULL;
   size_t capacity = 0, line_capacity = 0;
   while (getline(&line, &line_capacity, file) != -1) {
@@ -66,16 +71,15 @@ static Spectrum read_spectrum(FILE *file) {
     if (s.size == capacity) {
       capacity += capacity + 1024;
       s.points = resize(s.points, capacity, sizeof point);
-      shifts = resize(shifts, capacity, sizeof ppm);
+      s.shifts = resize(s.shifts, capacity, sizeof ppm);
     }
-    shifts[s.size] = ppm;
+    s.shifts[s.size] = ppm;
     s.points[s.size++] = point;
   }
   if (!feof(file)) quit("can't read the spectrum");
   if (s.size < 2) quit("the spectrum needs at least two points");
 
-  set_axis(&s, shifts);
-  free(shifts);
+  set_axis(&s);
   free(line);
   return s;
 }
@@ -87,23 +91,38 @@ static Span parse_span(const Spectrum *s, const char **text) {
   if (sscanf(*text, "%lf:%lf%n", &a, &b, &length) != 2 || !isfinite(a - b)) quit(usage);
   *text += length;
 
-  a = (a - s->first_ppm) / s->ppm_per_point;
-  b = (b - s->first_ppm) / s->ppm_per_point;
+  a = index_of(s, a);
+  b = index_of(s, b);
   return (Span){fmin(a, b), fmax(a, b)};
+}
+
+// Returns the first point that's on or after one end of a span, and the first that's after it. An
+// index is seldom exactly whole, so a point is on the end if the file gives it that shift. Beyond the
+// file, there's only the axis to go by, which rounded shifts leave less exact.
+static Span points_on(const Spectrum *s, double end) {
+  Span on = {INFINITY, -INFINITY};
+  for (size_t i = 0; i < s->size; i++) {
+    if (fabs(index_of(s, s->shifts[i]) - end) < 1e-6) on = (Span){fmin(on.low, i), i + 1};
+  }
+  if (on.low < on.high) return on;
+
+  double nearest = round(end);
+  if ((nearest < 0 || nearest >= s->size) && fabs(end - nearest) < 0.01) end = nearest;
+  return (Span){ceil(end), floor(end) + 1};
 }
 
 // Returns the spectrum's points that lie in the span, with both of its ends.
 static nmr_Region solvent_region(const Spectrum *s, Span span) {
-  return (nmr_Region){.start = fmin(fmax(ceil(span.low), 0), s->size),
-                      .end = fmin(fmax(floor(span.high) + 1, 0), s->size)};
+  return (nmr_Region){.start = fmin(fmax(points_on(s, span.low).low, 0), s->size),
+                      .end = fmin(fmax(points_on(s, span.high).high, 0), s->size)};
 }
 
 // Returns the points of a mark. Its high end is left out, so that marks that meet share no point,
 // and so is its low end if a solvent region ends there.
-static nmr_Region mark_region(Span span, const Span *solvent, size_t regions) {
-  double start = ceil(span.low), end = ceil(span.high);
+static nmr_Region mark_region(const Spectrum *s, Span span, const Span *solvent, size_t regions) {
+  double start = points_on(s, span.low).low, end = points_on(s, span.high).low;
   for (size_t i = 0; i < regions; i++) {
-    if (solvent[i].high == span.low && start < end) start = floor(span.low) + 1;
+    if (solvent[i].high == span.low && start < end) start = points_on(s, span.low).high;
   }
 
   // A mark isn't cut to fit the spectrum, since the library refuses one that leaves it. But its ends
@@ -256,7 +275,7 @@ int main(int argc, char **argv) {
   bool expects_scale = total.is_some;
   for (size_t i = 0; i < marked; i++) {
     const char *text = typed[i].text;
-    marks[i].range = mark_region(parse_span(&s, &text), spans, regions);
+    marks[i].range = mark_region(&s, parse_span(&s, &text), spans, regions);
     marks[i].role = parse_role(typed[i].letter, text);
     expects_scale |= marks[i].role.kind == nmr_Role_reference;
   }
@@ -282,4 +301,5 @@ int main(int argc, char **argv) {
   if (output) write_spectrum(&s, output);
   nmr_drop_MarkedAnalysis(&result.ok);
   free(s.points);
+  free(s.shifts);
 }
