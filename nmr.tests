@@ -100,12 +100,16 @@ test "the axis may run either way, and the units may be of any size" {
 
 test "low multiplets between two tall singlets are counted" {
   quartet = Multiplet { center: 900.0, hydrogens: 2.0, lines: 4 }
-  singlets = [2000.0, 2280.0].map(center => Multiplet { center, hydrogens: 9.0, width: 2.0 })
+
+  // Centered on a point, each would have neighbors at exactly half height, so noise would decide
+  // its width and its range.
+  singlets = [2000.25, 2280.25].map(center => Multiplet { center, hydrogens: 9.0, width: 2.0 })
   quintets = [2060.0, 2140.0, 2220.0].map(center => {
     Multiplet { center, hydrogens: 1.0, lines: 5, width: 6.0 }
   })
 
   sample = Sample { ..lopsided(), multiplets: singlets + quintets + [quartet] }
+
   var wandering = sample.points(), flat = Sample { ..sample, wander: 0.0 }.points()
   expect analyze(edit flat, [], hertz_per_point, 23).hydrogens?.counts == [2, 9, 3, 9]
 
