@@ -258,6 +258,14 @@ test "an aside over every point leaves nothing to share a total" {
   expect found.groups.size == 1 and found.scale is none and found.hydrogens is none
 }
 
+test "a tall aside hides no group" {
+  tall = each(6000.0, 40_000.0)
+  points = zero_but([(500, 1.0), (1000, 2.0), (1500, 3.0), (2500, tall)])
+  found = integrate_marked(points, [], 1.0, none, [mark(2400, 2600, :aside(none))])
+  expect found.groups.map(it => it.group.area) == [1.0, 2.0, 3.0, tall]
+  expect found.hydrogens?.counts == [1, 2, 3, none]
+}
+
 const blanked = [Region { start: 1000, end: 1100 }]
 
 test "a mark may touch the solvent" {

@@ -1,0 +1,29 @@
+// Prints a simulated raw spectrum that's hard to correct. Its arguments are the sample's name, a
+// number that varies the sample, and a seed for the noise.
+#include <string.h>
+
+static double first_ppm = 12, last_ppm = 0;
+#define FIRST_PPM first_ppm
+#define LAST_PPM last_ppm
+#include "../demo/raw.h"
+
+// An isopropyl group's septet, 720 Hz from water.
+static Sample septet(double water) {
+  return (Sample){.first_order = -45, .noise = 1e-4, .count = 4,
+                  .multiplets = {{hertz_at(7.3), 1, 7, 2, 2}, {hertz_at(4.7), 1, 0, 1, water},
+                                 {hertz_at(2.9), 1, 7, 7, 1}, {hertz_at(1.2), 1, 7, 2, 6}}};
+}
+
+int main(int argc, char **argv) {
+  if (argc != 4) return 2;
+  double number = atof(argv[2]);
+  Sample s;
+  if (!strcmp(argv[1], "septet")) s = septet(number);
+  else return 2;
+
+  s.size = 32768;
+  s.sweep = hertz_at(LAST_PPM);
+  s.zero_order = 70;
+  random_state = atoi(argv[3]) * 0x9e3779b97f4a7c15u;
+  print_raw(&s);
+}

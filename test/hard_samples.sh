@@ -1,0 +1,38 @@
+#!/bin/sh
+# Runs the small caller on samples that are hard to correct, each with 20 draws of the noise. It
+# runs in the package's folder.
+set -e
+
+# This has a folder of its own, since it runs beside hosts.sh.
+out=dist/hard_samples
+stet build --lib c nmr.stet -o $out
+for source in demo/report.c test/hard_samples.c; do
+  cc -O2 -Wall -Wextra -Werror -I$out $source $out/libnmr.a -pthread -lm -o "$out/$(basename $source .c)"
+done
+
+# Takes the sample's name and its number.
+draw() {
+  sample="$1 $2 $seed"
+  $out/hard_samples $sample > $out/raw.txt
+}
+
+report() { $out/report -f 400 "$@" < $out/raw.txt > $out/printed.txt; }
+complain() { cat $out/printed.txt; echo "$sample: expected $1"; exit 1; }
+
+# Takes the groups that are due, each as its shift and its count, and perhaps an awk condition for
+# the rows that matter.
+has() {
+  got=$(awk "NR > 2 && /^ / && ${2:-1} { printf \"%s%s=%s\", space, \$1, \$5; space = \" \" }" \
+    $out/printed.txt)
+  [ "$got" = "$1" ] || complain "$1"
+}
+
+for seed in $(seq 20); do
+  for water in 2000; do
+    draw septet $water
+    for joining in '' -j; do
+      report -r 1.1:1.3:6 -x 4.2:5.2 $joining
+      has '7.30=2 4.70=- 2.90=1 1.20=6'
+    done
+  done
+done
