@@ -1,3 +1,5 @@
+import math { pi }
+import ./sharp
 import ./synthetic { Multiplet, Sample }
 
 test "each line is a peak, and neither noise nor tails are" {
@@ -19,3 +21,29 @@ test "a slope up to the solvent or to an end isn't a peak" {
 }
 
 expect summits([5.0, 0.0, 3.0, 2.5, 4.0, 0.0, 0.5, 0.0, 9.0], 1.0) == [4]
+
+// The tall line is up to 4 Hz wide, and the other up to 16 Hz.
+test "a clear line is picked, down to 1/50,000 of the tallest" (
+  lowering: u8,
+  tall_width: u8,
+  width: u8,
+  distance: u8,
+  is_noisy: Bool,
+  seed: u64,
+) {
+  ratio = 50_000.0.pow(1.0 - F64(lowering) / 255.0)
+  line = Multiplet {
+    center: 2000.0 + 7.3 * F64(distance),
+    hydrogens: 1.0,
+    width: 2.0 + F64(width) / 8.5,
+  }
+
+  var tall = Multiplet { center: 400.0, hydrogens: 0.0, width: 2.0 + F64(tall_width) / 42.5 }
+  tall.hydrogens = ratio * tall.width / line.width
+
+  height = 2.0 / pi / line.width
+  noise = if is_noisy { height / 50.0 } else { 0.0 }
+  masked = Sample { multiplets: [tall, line], noise, seed }.masked()
+  found = find(masked, sharp.find(masked).width)
+  expect found.any(peak => (F64(peak.summit) - line.center).abs() <= line.width)
+}
