@@ -50,6 +50,9 @@ asides.
   sharp line, and less if its range meets another group, the solvent or an end of the spectrum.
 - Lines within 20 Hz of each other are one group, which covers ordinary proton couplings. So the
   caller has to pass the spacing of its points in hertz.
+- A peak under 1/5,000 of the tallest is faint. It's picked only if it's at most 40 Hz wide and 16
+  times as high as the noise. Within some 120 Hz, no point may be over 100 times as high, and no dip
+  over a quarter as deep. Nothing under 1/200,000 is picked. These heights are taken after smoothing.
 - A peak that's under 2% of those on both sides of it doesn't join them. If their ranges don't
   reach it, the gap between those is a group of its own.
 - If every point from a group's first summit to its last is zero, its center is midway between them.

@@ -30,8 +30,26 @@ pub spec fn are_in_order(found: [Peak], size: Int) -> Bool {
 // `significance`, since the valley's own noise adds to the rise.
 const min_prominence = 8.0
 
-// With little or no noise, a ripple under this share of the tallest peak still isn't a peak.
-const min_share_of_tallest = 2e-4
+// With little or no noise, a ripple under this share of the tallest peak still isn't a peak. It's
+// well under 1/50,000, since smoothing lowers a sharp line more than a broad one.
+const min_share_of_tallest = 5e-6
+
+// A peak under this share of the tallest is faint, and is only picked if it's clearly a line.
+const faint_share = 2e-4
+
+// What's left of the baseline may make a faint hump, lift the noise or ripple. So a faint peak has
+// to be this narrow, to rise this many standard deviations, and to be this many times as high as
+// any dip near it is deep.
+const max_faint_hertz = 40.0
+const min_faint_prominence = 16.0
+const min_dip_ratio = 4.0
+
+// It also has to be this share of the highest point near it, which a satellite isn't.
+const min_share_of_neighbor = 0.01
+
+// Points are near if they're within this many blocks, which is as far as a satellite can lie.
+const block_hertz = 10.0
+const neighbor_blocks = 11
 
 // The spectrum is smoothed over these numbers of half line widths, to bring out weak, broad peaks.
 const smoothings = [1, 4, 16]
@@ -51,7 +69,7 @@ pub fn find(masked: Masked, line_width: Size) -> List<Peak> {
   for smoothing in smoothings {
     width = smoothing * max(line_width / 2, 1)
     var added = List<Peak>()
-    for peak in find_smoothed(reals, stretches, width) {
+    for peak in find_smoothed(masked, reals, stretches, width) {
       if peak.adds_to(found, width) { added.push(peak) }
     }
 
@@ -87,7 +105,7 @@ fn Peak.adds_to(self, sharper: [Peak], width: Int) -> Bool {
   under.all(peak => is_broad and peak.height < 2.0 * @height)
 }
 
-fn find_smoothed(reals: [F64], stretches: [Region], width: Int) -> List<Peak> {
+fn find_smoothed(masked: Masked, reals: [F64], stretches: [Region], width: Int) -> List<Peak> {
   proved require 1 <= width <= 8 * max_size,
     every stretch in stretches { stretch.is_within(reals.size) }
 
@@ -99,7 +117,6 @@ fn find_smoothed(reals: [F64], stretches: [Region], width: Int) -> List<Peak> {
   rows = wide_enough.map(stretch => signal.moving_means(reals[stretch.start..stretch.end], width))
   noise = signal.noise(rows.flat_map(row => jitter(row, noise_lag * width))) else return []
   tallest = rows.filter_map(row => row.max()).max() else return []
-  floor = min_share_of_tallest * tallest
 
   var found = List<Peak>()
   for index, row in rows {
@@ -109,13 +126,38 @@ fn find_smoothed(reals: [F64], stretches: [Region], width: Int) -> List<Peak> {
 
     prove stretches.has(wide_enough[index])
     offset = wide_enough[index].start + width / 2
-    for summit in summits(row, max(min_prominence * noise, floor)) {
-      if row[summit] <= max(significance * noise, floor) { continue }
-      found.push(Peak { summit, height: row[summit], core: core(row, summit, noise) }.moved(offset))
+    floors = floors_of(row, tallest, noise, masked.points_in(block_hertz))
+    for summit in summits(row, at => max(min_prominence * noise, floors[at])) {
+      if row[summit] <= max(significance * noise, floors[summit]) { continue }
+      peak = Peak { summit, height: row[summit], core: core(row, summit, noise) }
+      is_broad = peak.core.size() > masked.points_in(max_faint_hertz)
+      if is_broad and peak.height <= faint_share * tallest { continue }
+      found.push(peak.moved(offset))
     }
   }
 
   found
+}
+
+// Returns how far a peak has to rise at each point of the row, so as not to be too faint.
+fn floors_of(row: [F64], tallest: F64, noise: F64, block: Size) -> List<F64> {
+  proved require block >= 1
+
+  claim result.size == row.size
+
+  var demands = List.filled(row.size / block + 1, min_faint_prominence * noise)
+  for at, value in row {
+    demand = max(min_share_of_neighbor * value, -min_dip_ratio * value)
+    demands[at / block] = max(demands[at / block], demand)
+  }
+
+  floors = List.filled_by(demands.size, index => {
+    near = demands[max(index - neighbor_blocks, 0)..min(index + neighbor_blocks + 1, demands.size)]
+    demand = near.max() else panic("a block is near itself")
+    max(min_share_of_tallest * tallest, min(demand, faint_share * tallest))
+  })
+
+  List.filled_by(row.size, at => floors[at / block])
 }
 
 // Returns each value's distance from the line between two others, scaled to have the same noise as
@@ -129,7 +171,7 @@ fn jitter(row: [F64], lag: Int) -> List<F64> {
 }
 
 // Returns the top of each rise that's followed by a fall, where both are more than `prominence`.
-fn summits(row: [F64], prominence: F64) -> List<Int> {
+fn summits(row: [F64], prominence: fn(Int) -> F64) -> List<Int> {
   claim every summit in result { 0 <= summit < row.size }
 
   var found = List<Int>(), extreme = 0, is_climbing = false
@@ -137,7 +179,7 @@ fn summits(row: [F64], prominence: F64) -> List<Int> {
     gain = if is_climbing { value - row[extreme] } else { row[extreme] - value }
     if gain > 0.0 {
       extreme = at
-    } else if -gain > prominence {
+    } else if -gain > prominence(extreme) {
       if is_climbing { found.push(extreme) }
       (extreme, is_climbing) = (at, not is_climbing)
     }

@@ -20,7 +20,7 @@ test "a slope up to the solvent or to an end isn't a peak" {
   expect find(masked, 2).map(peak => peak.summit) == [3186, 3200, 3214]
 }
 
-expect summits([5.0, 0.0, 3.0, 2.5, 4.0, 0.0, 0.5, 0.0, 9.0], 1.0) == [4]
+expect summits([5.0, 0.0, 3.0, 2.5, 4.0, 0.0, 0.5, 0.0, 9.0], _ => 1.0) == [4]
 
 // The tall line is up to 4 Hz wide, and the other up to 16 Hz.
 test "a clear line is picked, down to 1/50,000 of the tallest" (
@@ -46,4 +46,15 @@ test "a clear line is picked, down to 1/50,000 of the tallest" (
   masked = Sample { multiplets: [tall, line], noise, seed }.masked()
   found = find(masked, sharp.find(masked).width)
   expect found.any(peak => (F64(peak.summit) - line.center).abs() <= line.width)
+}
+
+test "a faint satellite, hump or ripple isn't a peak" {
+  var points = List.filled(4000, spectrum.Point.zero())
+  for (at, real) in [(300, 1.0), (1000, 0.01), (1064, 5.5e-5)] { points[at].real = real }
+  for step in 0..300 {
+    points[2000 + step].real = 1e-5 * (pi * F64(step) / 300.0).sin()
+    points[3000 + step].real = 1e-5 * (pi * F64(step) / 20.0).sin()
+  }
+
+  expect find(Masked.new(points, [], 1.0), 1).map(peak => peak.summit) == [300, 1000]
 }
