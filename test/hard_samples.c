@@ -14,11 +14,19 @@ static Sample septet(double water) {
                                  {hertz_at(2.9), 1, 7, 7, 1}, {hertz_at(1.2), 1, 7, 2, 6}}};
 }
 
+// A quartet that's 100 Hz from water, which has a phase of its own.
+static Sample quartet(double water) {
+  return (Sample){.first_order = -45, .noise = 1e-3, .count = 2,
+                  .water_hertz = hertz_at(4.8), .water_hydrogens = water,
+                  .multiplets = {{hertz_at(5.05), 1.3, 3.5, 4, 1}, {hertz_at(1.4), 1.3, 7, 2, 3}}};
+}
+
 int main(int argc, char **argv) {
   if (argc != 4) return 2;
   double number = atof(argv[2]);
   Sample s;
   if (!strcmp(argv[1], "septet")) s = septet(number);
+  else if (!strcmp(argv[1], "quartet")) s = quartet(number);
   else return 2;
 
   s.size = 32768;

@@ -27,6 +27,16 @@ has() {
   [ "$got" = "$1" ] || complain "$1"
 }
 
+# Takes the true first-order angle, the first and last shifts of the axis, and the signals' shifts.
+upright() {
+  awk -v slope="$1" -v first="$2" -v last="$3" -v shifts="$4" 'NR == 1 {
+    for (i = split(shifts, ppm, " "); i > 0; i--) {
+      error = $2 - 70 + ($9 - slope) * (ppm[i] - first) / (last - first)
+      if (((error + 3780) % 360 - 180) ^ 2 > 5 ^ 2) exit 1
+    }
+  }' $out/printed.txt || complain "upright signals at $4"
+}
+
 for seed in $(seq 20); do
   for water in 2000; do
     draw septet $water
@@ -34,5 +44,12 @@ for seed in $(seq 20); do
       report -r 1.1:1.3:6 -x 4.2:5.2 $joining
       has '7.30=2 4.70=- 2.90=1 1.20=6'
     done
+  done
+
+  draw quartet 10000
+  for total in '-t 4' ''; do
+    report -s 4.7:4.9 $total
+    upright -45 12 0 '5.05 1.4'
+    has '5.05=1 1.40=3' '$5 != "0"'
   done
 done
