@@ -1,0 +1,122 @@
+// Draws molecules whose signals are clear, but easy to lose. Each signal has to come back upright,
+// in a group of its own, with its true count. An argument sets how many of each kind are tried.
+#include <stdio.h>
+
+#include "instrument.h"
+#include "nmr.h"
+
+enum { SIZE = 32768, SWEEP = 4800 };
+
+typedef struct {
+  Sample sample;
+  int signals;  // The first so many multiplets are the product's.
+  nmr_Region solvent, aside;
+} Drawn;
+
+static int64_t point_at(double hertz) { return hertz / SWEEP * SIZE; }
+
+static nmr_Region around(double hertz, double reach) {
+  return (nmr_Region){point_at(hertz - reach), point_at(hertz + reach)};
+}
+
+static Sample empty_sample(double max_first_order) {
+  Sample s = {.size = SIZE, .sweep = SWEEP, .noise = 1e-3, .wander = 0.03};
+  s.zero_order = uniform(-180, 180);
+  s.first_order = uniform(-max_first_order, max_first_order);
+  return s;
+}
+
+static Multiplet sharp_multiplet(void) {
+  static const int hydrogens[] = {1, 1, 1, 2, 2, 2, 3, 3, 6, 9};
+  Multiplet m;
+  m.hertz = uniform(300, 4500);
+  m.width = uniform(0.8, 1.6);
+  m.coupling = uniform(2, 12);
+  m.lines = uniform(1, 6);
+  m.hydrogens = hydrogens[(int)uniform(0, 10)];
+  return m;
+}
+
+static double half_span(Multiplet m) { return (m.lines - 1) * m.coupling / 2 + 16 * m.width; }
+
+static void add_if_clear(Sample *s, Multiplet m) {
+  for (int i = 0; i < s->count; i++) {
+    if (fabs(m.hertz - s->multiplets[i].hertz) < half_span(m) + half_span(s->multiplets[i]) + 30) return;
+  }
+  s->multiplets[s->count++] = m;
+}
+
+// Water of 10,000 hydrogens is in the middle of a solvent region of 40 to 400 Hz, and one multiplet
+// is 60 to 90 Hz outside that.
+static Drawn strong_water(void) {
+  Sample s = empty_sample(120);
+  s.water_hertz = uniform(2000, 3000);
+  s.water_hydrogens = 1e4;
+  double reach = 20 * pow(10, uniform(0, 1)), side = uniform(0, 1) < 0.5 ? -1 : 1;
+  for (int wanted = uniform(2, 5); s.count < wanted;) {
+    Multiplet m = sharp_multiplet();
+    if (s.count == 0) m.hertz = s.water_hertz + side * (reach + uniform(60, 90));
+    if (fabs(m.hertz - s.water_hertz) >= reach + 60) add_if_clear(&s, m);
+  }
+  return (Drawn){s, s.count, .solvent = around(s.water_hertz, reach)};
+}
+
+// Returns what's wrong with the analysis, or NULL.
+static const char *flaw_of(const Drawn *d, const nmr_MarkedAnalysis *analysis) {
+  const Sample *s = &d->sample;
+  const nmr_Integration *found = &analysis->integration;
+  for (int i = 0; i < s->count; i++) {
+    double error = analysis->phase.zero_order - s->zero_order +
+                   (analysis->phase.first_order - s->first_order) * s->multiplets[i].hertz / SWEEP;
+    if (fabs(remainder(error, 360)) > 5) return "a signal isn't upright";
+  }
+
+  if (!found->hydrogens.is_some) return "there are no counts";
+  for (int i = 0; i < d->signals; i++) {
+    int64_t at = point_at(s->multiplets[i].hertz), count = 0;
+    for (size_t g = 0; g < found->groups.size; g++) {
+      nmr_Region range = found->groups.data[g].group.range;
+      nmr_IntOrNone offered = found->hydrogens.value.counts.data[g];
+      if (range.start <= at && at < range.end && offered.is_some) count = offered.value;
+    }
+    if (count != s->multiplets[i].hydrogens) return "a signal doesn't have its count";
+  }
+  return NULL;
+}
+
+static const char *analyze(const Drawn *d) {
+  nmr_IntOrNone total = {true, 0};
+  for (int i = 0; i < d->signals; i++) total.value += d->sample.multiplets[i].hydrogens;
+
+  double complex *points = record(&d->sample);
+  nmr_Mark aside = {d->aside, {.kind = nmr_Role_aside}};
+  nmr_MarkedAnalysisOrBadMarkOrProblem result = nmr_analyze_marked(
+      (nmr_MutablePointSlice){(nmr_Point *)points, SIZE}, (nmr_RegionSlice){&d->solvent, 1},
+      (double)SWEEP / SIZE, total, (nmr_MarkSlice){&aside, d->aside.end > 0});
+  free(points);
+  if (result.kind != nmr_MarkedAnalysisOrBadMarkOrProblem_ok) return "the call failed";
+
+  const char *flaw = flaw_of(d, &result.ok);
+  nmr_drop_MarkedAnalysis(&result.ok);
+  return flaw;
+}
+
+// Returns how many molecules of one kind have a flaw.
+static int try_kind(const char *name, Drawn draw(void), int trials) {
+  int flawed = 0;
+  for (int trial = 1; trial <= trials; trial++) {
+    random_state = trial * 0x9e3779b97f4a7c15u;
+    Drawn d = draw();
+    const char *flaw = analyze(&d);
+    if (flaw) printf("%s, molecule %d: %s\n", name, trial, flaw);
+    flawed += flaw != NULL;
+  }
+  printf("%s: %d of %d have a flaw\n", name, flawed, trials);
+  return flawed;
+}
+
+int main(int argc, char **argv) {
+  int trials = argc > 1 ? atoi(argv[1]) : 100, flawed = 0;
+  flawed += try_kind("strong water", strong_water, trials);
+  return flawed > 0;
+}
