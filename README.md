@@ -39,9 +39,9 @@ phase: 70 degrees at the first point, and -45 more across the spectrum
    7.51    7.55    7.47   3.21e+04  1 (0.99)
    4.12    4.18    4.06   1.35e+04  - (0.42)  -x 4.06:4.18
    4.00    4.04    3.96   9.64e+04  3 (2.98)
-   3.59    3.63    3.55   9.66e+04  3 (2.99)
+   3.59    3.63    3.55   9.65e+04  3 (2.99)
    3.41    3.46    3.36   9.69e+04  3 (3.00)  -r 3.36:3.46:3
-   2.05    2.10    2.00   1.93e+04  - (0.60)  19.9 mol%  -x 2.00:2.10:3
+   2.05    2.10    2.00   1.93e+04  - (0.60)  20.0 mol%  -x 2.00:2.10:3
    1.26    1.32    1.20   1.95e+04  - (0.60)  -x 1.20:1.32
 ```
 

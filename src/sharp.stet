@@ -1,6 +1,7 @@
 // Finds the sharp lines of a spectrum whose phase and baseline are still unknown. It goes by the
 // size of the complex curvature, which doesn't depend on the phase, and hardly on the baseline.
 
+import ./background
 import ./signal { significance }
 import ./spectrum { Masked, Point, Region }
 
@@ -123,32 +124,46 @@ fn squared_threshold(curves: [Curve]) -> F64? {
 // A run goes on down to half the threshold, and over short dips, so that noise doesn't chop a long
 // tail into features of its own.
 fn Curve.features(self, threshold: F64) -> List<Feature> {
+  proved require @width >= 1
+
   claim every feature in result {
     @start <= feature.region.start < feature.region.end <= @start + @values.size
   }
 
-  raised = spectrum.runs(@values, value => value.squared_magnitude() > threshold / 4.0)
-  runs = spectrum.join_close(raised, 2 * @width + 2)
-  runs.filter(run => @has_summit(run, threshold)).map(run => @feature(run, threshold))
+  bare = background.removed(@values, @width, threshold / 4.0)
+  raised = spectrum.runs(bare, value => value.squared_magnitude() > threshold / 4.0)
+  spectrum.join_close(raised, 2 * @width + 2)
+    .filter(run => @has_summit(run, bare, threshold))
+    .map(run => @feature(run, bare, threshold))
 }
 
 // A run that only climbs toward an edge is the tail of something that's out of sight, such as the
 // solvent, whose phase needn't be the sample's. So a summit has to be twice as high as the edge.
-fn Curve.has_summit(self, run: Region, threshold: F64) -> Bool {
-  proved require run.is_within(@values.size)
+// `bare` is the curvature without its background.
+fn Curve.has_summit(self, run: Region, bare: [Point], threshold: F64) -> Bool {
+  proved require run.is_within(@values.size), bare.size == @values.size
 
   squares = @values[run.start..run.end].map(value => value.squared_magnitude())
   var needed = threshold
-  if run.start <= @width { needed = max(needed, 4.0 * squares[0]) }
-  if run.end >= @values.size - @width { needed = max(needed, 4.0 * squares[squares.size - 1]) }
-  squares.any(square => square > needed)
+  if run.start <= 2 * @width { needed = max(needed, 4.0 * squares[0]) }
+  if run.end >= @values.size - 2 * @width { needed = max(needed, 4.0 * squares[squares.size - 1]) }
+  bare[run.start..run.end].any(value => value.squared_magnitude() > needed)
 }
 
-fn Curve.feature(self, run: Region, threshold: F64) -> Feature {
-  proved require run.is_within(@values.size)
+// Inside a strong multiplet, the background picks up the lines' own tails, and a straight one is
+// better. Beside a strong solvent, it's worse. So this takes whichever removes less.
+fn Curve.feature(self, run: Region, bare: [Point], threshold: F64) -> Feature {
+  proved require run.is_within(@values.size), bare.size == @values.size
+
+  whole = @values[run.start..run.end]
+  curved = bare[run.start..run.end]
+  straight = background.straightened(whole, curved)
+  curved_energy = background.energy(whole, curved)
+  straight_energy = background.energy(whole, straight)
+  own = if curved_energy < straight_energy { curved } else { straight[..] }
 
   var direction = Point.zero(), energy = 0.0
-  for value in @values[run.start..run.end] {
+  for value in own {
     square = value.squared_magnitude()
     direction.real += value.real * square.sqrt()
     direction.imag += value.imag * square.sqrt()

@@ -37,6 +37,10 @@ pub fn Point.angle(self) -> F64 { @imag.atan2(@real) }
 pub fn Point.magnitude(self) -> F64 { @real.hypot(@imag) }
 pub fn Point.squared_magnitude(self) -> F64 { @real * @real + @imag * @imag }
 
+pub fn Point.minus(self, other: Point) -> Point {
+  Point { real: @real - other.real, imag: @imag - other.imag }
+}
+
 // Whether the region has at least one point, and lies inside a row of `size` points.
 pub spec fn Region.is_within(self, size: Int) -> Bool { 0 <= @start < @end <= size }
 
