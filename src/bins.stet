@@ -10,6 +10,8 @@ pub type Kind = quiet | peak | solvent
 pub data Bin {
   // From 0 at the first point to 1 just past the last.
   position: F64,
+  // The standard deviation of its points' positions.
+  spread: F64 = 0.0,
   mean: Point,
   kind: Kind,
 }
@@ -47,6 +49,7 @@ pub fn divide(masked: Masked, lines: SharpLines) -> List<Bin> {
     prove masked.is_solvent[start..end][0] or masked.is_solvent.has(false)
     Bin {
       position: F64(start + end - 1) / 2.0 / F64(size),
+      spread: ((F64(end - start).powi(2) - 1.0) / 12.0).sqrt() / F64(size),
       mean: mean(masked.points[start..end]),
       kind: kind_of(masked.is_solvent[start..end].has(true), is_peak[start..end].has(true)),
     }

@@ -11,7 +11,7 @@ import ./spline { Term }
 // One power of 1 / distance, from the position of a line in a solvent region.
 pub data Tail { center: F64, power: Size }
 
-const max_power = 4
+const max_power = 5
 
 // Only this many of the widest regions get tails of their own, since each one slows the fit. The
 // baseline's curve follows the others as well as it can.
@@ -31,10 +31,14 @@ pub fn find(masked: Masked, binned: [Bin]) -> List<Tail> {
   centers.flat_map(center => List.filled_by(max_power, index => Tail { center, power: index + 1 }))
 }
 
+// A bin holds the mean of its points, and a strong tail bends enough for that to differ from its
+// height in the middle. The mean of two points with the bin's own spread allows for that.
 pub fn Tail.term(self, binned: [Bin]) -> Term {
   Term {
     values: binned.map(bin => {
-      if bin.kind is :solvent { 0.0 } else { (bin.position - @center).powi(-@power) }
+      if bin.kind is :solvent { return 0.0 }
+      offset = bin.position - @center
+      ((offset - bin.spread).powi(-@power) + (offset + bin.spread).powi(-@power)) / 2.0
     }),
   }
 }
