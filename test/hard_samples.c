@@ -21,12 +21,26 @@ static Sample quartet(double water) {
                   .multiplets = {{hertz_at(5.05), 1.3, 3.5, 4, 1}, {hertz_at(1.4), 1.3, 7, 2, 3}}};
 }
 
+static Sample pivalic_acid(double first_order) {
+  first_ppm = 14, last_ppm = -2;
+  return (Sample){.first_order = first_order, .noise = 1e-3, .count = 2,
+                  .multiplets = {{hertz_at(11.5), 8, 0, 1, 1}, {hertz_at(1.23), 1, 0, 1, 9}}};
+}
+
+// A quintet that's about 25 times as high as the noise, and a triplet.
+static Sample quintet(double first_order) {
+  return (Sample){.first_order = first_order, .noise = 0.01, .count = 2,
+                  .multiplets = {{hertz_at(8.6), 1.6, 4, 5, 1}, {hertz_at(4.4), 0.9, 6, 3, 2}}};
+}
+
 int main(int argc, char **argv) {
   if (argc != 4) return 2;
   double number = atof(argv[2]);
   Sample s;
   if (!strcmp(argv[1], "septet")) s = septet(number);
   else if (!strcmp(argv[1], "quartet")) s = quartet(number);
+  else if (!strcmp(argv[1], "pivalic_acid")) s = pivalic_acid(number);
+  else if (!strcmp(argv[1], "quintet")) s = quintet(number);
   else return 2;
 
   s.size = 32768;

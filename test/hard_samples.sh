@@ -52,4 +52,18 @@ for seed in $(seq 20); do
     upright -45 12 0 '5.05 1.4'
     has '5.05=1 1.40=3' '$5 != "0"'
   done
+
+  for slope in 120 140 -140 270; do
+    draw pivalic_acid $slope
+    report -t 10
+    upright $slope 14 -2 '11.5 1.23'
+    has '11.50=1 1.23=9'
+  done
+
+  for slope in 270 540; do
+    draw quintet $slope
+    report -t 3
+    upright $slope 12 0 '8.6 4.4'
+    has '8.60=1 4.40=2'
+  done
 done
