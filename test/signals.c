@@ -37,6 +37,24 @@ static Multiplet sharp_multiplet(void) {
   return m;
 }
 
+static Multiplet broad_line(void) {
+  Multiplet m = {.lines = 1, .hydrogens = 1};
+  m.hertz = uniform(300, 4500);
+  m.width = uniform(3, 15);
+  return m;
+}
+
+// Returns the height of the lowest signal's tallest line, in the units of a sample's noise.
+static double lowest_height(const Sample *s) {
+  static const double shares[] = {0, 1, 0.5, 0.5, 0.375, 0.375};
+  double lowest = INFINITY;
+  for (int i = 0; i < s->count; i++) {
+    Multiplet m = s->multiplets[i];
+    lowest = fmin(lowest, shares[m.lines] * m.hydrogens / m.width);
+  }
+  return lowest;
+}
+
 static double half_span(Multiplet m) { return (m.lines - 1) * m.coupling / 2 + 16 * m.width; }
 
 static void add_if_clear(Sample *s, Multiplet m) {
@@ -59,6 +77,15 @@ static Drawn strong_water(void) {
     if (fabs(m.hertz - s.water_hertz) >= reach + 60) add_if_clear(&s, m);
   }
   return (Drawn){s, s.count, .solvent = around(s.water_hertz, reach)};
+}
+
+// The slope is any that the search covers, and the lower signal is 25 to 1,000 times the noise.
+static Drawn two_signals(void) {
+  Sample s = empty_sample(720);
+  if (uniform(0, 1) < 0.5) add_if_clear(&s, broad_line());
+  while (s.count < 2) add_if_clear(&s, sharp_multiplet());
+  s.noise = lowest_height(&s) / 25 / pow(40, uniform(0, 1));
+  return (Drawn){.sample = s, .signals = 2};
 }
 
 // Returns what's wrong with the analysis, or NULL.
@@ -118,5 +145,6 @@ static int try_kind(const char *name, Drawn draw(void), int trials) {
 int main(int argc, char **argv) {
   int trials = argc > 1 ? atoi(argv[1]) : 100, flawed = 0;
   flawed += try_kind("strong water", strong_water, trials);
+  flawed += try_kind("two signals", two_signals, trials);
   return flawed > 0;
 }
