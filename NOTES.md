@@ -36,7 +36,8 @@ asides.
 - Points in the solvent are rotated and lose the baseline like any others, but may hold anything,
   even NaN. One that's near the largest double may overflow.
 - The phase is a zero-order and a first-order angle. The search for the second covers 720° each way,
-  and prefers a gentle slope. With one group, the slope isn't determined and may be off.
+  and prefers a gentle slope. With one group, the slope isn't determined and may be off. With two,
+  it's the gentlest that leaves both upright.
 - The limit of 1e200 applies before each step, so an analysis also refuses a point that only exceeds
   it once it's corrected.
 - The baseline is subtracted from the real part alone. So a corrected point's magnitude does change.

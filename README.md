@@ -14,7 +14,7 @@ cc -O2 demo/ethyl_acetate.c -lm -o out/ethyl_acetate
 out/ethyl_acetate | out/report -f 400 -s 7.2:7.3 -s 1.5:1.62 -t 8
 ```
 ```text
-phase: 70 degrees at the first point, and -45 more across the spectrum
+phase: 69 degrees at the first point, and -44 more across the spectrum
     ppm    from      to       area  hydrogens
    4.12    4.19    4.05   3.25e+04  2 (2.01)
    2.05    2.09    2.01   4.82e+04  3 (2.98)
@@ -34,14 +34,14 @@ out/caffeine | out/report -f 400 -r 3.36:3.46:3 -x 4.06:4.18 -x 2.00:2.10:3 -x 1
 ```
 The second report is:
 ```text
-phase: 70 degrees at the first point, and -45 more across the spectrum
+phase: 71 degrees at the first point, and -46 more across the spectrum
     ppm    from      to       area  hydrogens
    7.51    7.55    7.47   3.21e+04  1 (0.99)
    4.12    4.18    4.06   1.35e+04  - (0.42)  -x 4.06:4.18
    4.00    4.04    3.96   9.64e+04  3 (2.98)
    3.59    3.63    3.55   9.65e+04  3 (2.99)
    3.41    3.46    3.36   9.69e+04  3 (3.00)  -r 3.36:3.46:3
-   2.05    2.10    2.00   1.93e+04  - (0.60)  20.0 mol%  -x 2.00:2.10:3
+   2.05    2.10    2.00   1.93e+04  - (0.60)  19.9 mol%  -x 2.00:2.10:3
    1.26    1.32    1.20   1.95e+04  - (0.60)  -x 1.20:1.32
 ```
 
@@ -65,7 +65,7 @@ cc -O2 demo/dry_ethyl_acetate.c -lm -o out/dry_ethyl_acetate
 out/dry_ethyl_acetate | out/report -f 400 -t 8 -j
 ```
 ```text
-phase: 70 degrees at the first point, and -45 more across the spectrum
+phase: 70 degrees at the first point, and -46 more across the spectrum
     ppm    from      to       area  hydrogens
    4.12    4.35    3.89   6.54e+04  2 (2.00)
    2.05    2.25    1.85   9.79e+04  3 (3.00)

@@ -18,9 +18,9 @@ const rounds = 3
 // when there's a second multiplet.
 const slope_penalty = 1e-7
 
-// Noise alone lets the two angles gain this many of its variances about one time in twenty. Only
+// Noise alone lets the two angles gain this many of its variances about one time in five. Only
 // what they gain beyond that is believed, so the rough phase stands when the tails are too weak.
-const chance_gain = 6.0
+const chance_gain = 3.0
 
 // If the imaginary part is only rounding, the fit can ask for any step at all. No true error is
 // this many degrees, which is as far as the rough search goes.

@@ -12,14 +12,23 @@ const max_first_order = 720
 // chosen. Otherwise two groups would fit a whole series of slopes equally well.
 const usual_first_order = 100.0
 
+// How much that preference weighs. With two multiplets, the steepest slope costs less than a sure
+// vote that's 5 degrees out. With more, it has to keep a slope from fitting their errors by chance,
+// but still costs less than a sure vote that's lost.
+const slope_weight_for_two = 0.1
+const slope_weight_for_more = 0.4
+
 // How far a strong multiplet's own phase usually is from the true one.
 const usual_error = 5.0.to_radians()
+
+// A vote that's out by this many usual errors is lost, and costs no more for being further out.
+const max_miss = 4.0
 
 // How many times the zero-order angle is moved toward the votes that are nearest to it.
 const consensus_rounds = 6
 
-// A multiplet with this strength gets half of the full weight.
-const half_weight_strength = 30.0
+// Blurring a lopsided multiplet moves its direction by about this many times its asymmetry.
+const asymmetry_error = 2.0
 
 // What one multiplet says about the phase. The lines of a multiplet vote together, since each one
 // bends the others' angles in a way that would look like a steep first-order error.
@@ -32,16 +41,18 @@ pub fn find(masked: Masked, lines: SharpLines) -> Phase {
 
   claim result.is_within(720.0)
 
-  votes = multiplets(lines.features, masked.points_in(max_coupling_hertz))
-    .map(multiplet => Vote.new(multiplet, masked.points.size))
+  var found = multiplets(lines.features, masked.points_in(max_coupling_hertz))
+  for view in lines.blurred { take_surer(edit found, view) }
+  votes = found.map(multiplet => Vote.new(multiplet, masked.points.size))
+  slope_weight = if votes.size <= 2 { slope_weight_for_two } else { slope_weight_for_more }
 
   var best = Phase { zero_order: 0.0, first_order: 0.0 }, best_cost = F64.infinity()
   for degrees in -max_first_order..=max_first_order {
     first_order = F64(degrees)
     leveled = votes.map(vote => vote.without_slope(first_order))
     direction = consensus(leveled)
-    cost = leveled.sum(vote => vote.weight * vote.squared_miss(direction).log1p())
-      + (first_order / usual_first_order).powi(2).log1p()
+    cost = leveled.sum(vote => vote.cost(direction))
+      + slope_weight * (first_order / usual_first_order).powi(2).log1p()
     candidate = Phase { zero_order: direction.angle().to_degrees(), first_order }
 
     // Every candidate that has a cost is in range, but the prover can't follow an arctangent.
@@ -66,13 +77,34 @@ fn multiplets(features: [Feature], gap: Int) -> List<Feature> {
       last.direction.real += feature.direction.real
       last.direction.imag += feature.direction.imag
       last.energy += feature.energy
-      last.strength += feature.strength
+      last.doubt += feature.doubt
     } else {
       merged.push(feature)
     }
   }
 
   merged
+}
+
+// A broad line, or a weak or tight multiplet, hardly shows its phase at the scale of the main
+// lines. So a multiplet takes its direction from a wider view of it alone, if that's surer.
+fn take_surer(edit found: [Feature], view: Feature) {
+  claim every at, multiplet in found { multiplet.region == (old found)[at].region }
+
+  first = found.partition_point(multiplet => multiplet.region.end <= view.region.start)
+  end = found.partition_point(multiplet => multiplet.region.start < view.region.end)
+  if end != first + 1 { return }
+
+  region = found[first].region
+  is_covered = view.region.start <= region.start and region.end <= view.region.end
+  wider = Feature { ..view, region, doubt: view.doubt + (asymmetry_error * view.asymmetry).powi(2) }
+  if is_covered and sureness(wider) > sureness(found[first]) { found[first] = wider }
+}
+
+// Returns how far a feature's direction can be trusted, from 0 to 1.
+fn sureness(feature: Feature) -> F64 {
+  square = feature.direction.squared_magnitude()
+  square / (square + feature.doubt)
 }
 
 // Whether both ends could be indexes of a list, so that they can be added or subtracted.
@@ -86,12 +118,16 @@ fn Vote.new(multiplet: Feature, size: Int) -> Vote {
   Vote {
     position: F64(multiplet.region.start + multiplet.region.end) / 2.0 / F64(size),
     direction: unit(-multiplet.direction.angle()),
-    weight: multiplet.strength / (multiplet.strength + half_weight_strength),
+    weight: sureness(multiplet),
   }
 }
 
 fn Vote.without_slope(self, first_order: F64) -> Vote {
   Vote { ..self, direction: rotate(@direction, -first_order.to_radians() * @position) }
+}
+
+fn Vote.cost(self, direction: Point) -> F64 {
+  @weight * min(@squared_miss(direction), max_miss * max_miss).log1p()
 }
 
 // Returns the squared distance between the vote and a direction, in usual errors.

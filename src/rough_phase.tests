@@ -25,3 +25,13 @@ test "a spike with a phase of its own is outvoted" {
   points[2048].imag += 0.5
   expect sample.phase_error(rough(Masked.new(points, [], synthetic.hertz_per_point))) < 5.0
 }
+
+test "a lopsided row of lines is phased, though blurring it would turn it" {
+  spacing = each(6.0, 8.0, 12.0)
+  multiplets = List.filled_by(8, line => {
+    Multiplet { center: 2000.0 + spacing * F64(line), hydrogens: if line < 4 { 0.8 } else { 1.2 } }
+  })
+
+  sample = Sample { multiplets, zero_order: 40.0, noise: each(1e-4, 1e-3) }
+  expect sample.phase_error(rough(sample.masked())) < 10.0
+}

@@ -13,8 +13,10 @@ pub data Feature {
   direction: Point,
   // The sum of the squared curvatures.
   energy: F64,
-  // The same, in units of the threshold that they passed, and for each point of the scale.
-  strength: F64,
+  // This grows as the square of the error that noise and the background may leave in `direction`.
+  doubt: F64,
+  // How much of the energy would have to move to make the feature its own mirror image.
+  asymmetry: F64,
 }
 
 pub data SharpLines {
@@ -22,6 +24,8 @@ pub data SharpLines {
   width: Size,
   // These are in order, and don't overlap.
   features: List<Feature>,
+  // All that the wider scales show, where one feature may cover a multiplet, or several.
+  blurred: List<Feature> = [],
 }
 
 // Whether the lines could be those of a spectrum of `size` points.
@@ -47,6 +51,13 @@ const min_share_of_tallest = 1e-3
 // Curvature that's smaller than this, in a spectrum scaled to 1, may only be rounding.
 const min_curvature = 1e-9
 
+// A background under this share of the threshold is left in, as it seldom lifts noise over that.
+const min_background = 0.4
+
+// The points of a multiplet may nearly cancel each other's directions. What's left is then down to
+// its shape, by this share of its energy, and may even point the wrong way.
+const shape_error = 0.01
+
 // Looks at ever wider scales. The main lines are those of the first scale where they stand out more
 // than at the next, since a wider one would blur a multiplet into a single line. Wider scales then
 // add the broad lines that lie clear of those.
@@ -67,6 +78,7 @@ pub fn find(masked: Masked) -> SharpLines {
     has_peaked = has_peaked or response < best_response
     if has_peaked {
       best.add_new(features)
+      best.blurred.append(features)
     } else if response > 0.0 {
       (best, best_response) = (SharpLines { width, features }, response)
     }
@@ -130,7 +142,7 @@ fn Curve.features(self, threshold: F64) -> List<Feature> {
     @start <= feature.region.start < feature.region.end <= @start + @values.size
   }
 
-  bare = background.removed(@values, @width, threshold / 4.0)
+  bare = background.removed(@values, @width, threshold * min_background.powi(2))
   raised = spectrum.runs(bare, value => value.squared_magnitude() > threshold / 4.0)
   spectrum.join_close(raised, 2 * @width + 2)
     .filter(run => @has_summit(run, bare, threshold))
@@ -139,7 +151,8 @@ fn Curve.features(self, threshold: F64) -> List<Feature> {
 
 // A run that only climbs toward an edge is the tail of something that's out of sight, such as the
 // solvent, whose phase needn't be the sample's. So a summit has to be twice as high as the edge.
-// `bare` is the curvature without its background.
+// `bare` is the curvature without its background. A summit has to be larger than that background
+// too, or it may only be an error in it.
 fn Curve.has_summit(self, run: Region, bare: [Point], threshold: F64) -> Bool {
   proved require run.is_within(@values.size), bare.size == @values.size
 
@@ -147,7 +160,12 @@ fn Curve.has_summit(self, run: Region, bare: [Point], threshold: F64) -> Bool {
   var needed = threshold
   if run.start <= 2 * @width { needed = max(needed, 4.0 * squares[0]) }
   if run.end >= @values.size - 2 * @width { needed = max(needed, 4.0 * squares[squares.size - 1]) }
-  bare[run.start..run.end].any(value => value.squared_magnitude() > needed)
+  for at in run.start..run.end {
+    beneath = @values[at].minus(bare[at])
+    if bare[at].squared_magnitude() > needed + beneath.squared_magnitude() { return true }
+  }
+
+  false
 }
 
 // Inside a strong multiplet, the background picks up the lines' own tails, and a straight one is
@@ -171,5 +189,8 @@ fn Curve.feature(self, run: Region, bare: [Point], threshold: F64) -> Feature {
   }
 
   region = Region { start: @start + run.start, end: @start + run.end }
-  Feature { region, direction, energy, strength: energy / threshold / F64(@width) }
+  doubt = energy * (threshold * F64(@width) + min(curved_energy, straight_energy))
+    + (shape_error * energy).powi(2)
+  asymmetry = signal.asymmetry(own.map(value => value.squared_magnitude()))
+  Feature { region, direction, energy, doubt, asymmetry }
 }

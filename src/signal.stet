@@ -45,6 +45,25 @@ pub fn bridge(values: [F64], gap: Region) -> List<F64> {
   List.filled_by(gap.size(), at => left + (right - left) * F64(at + 1) / F64(gap.size() + 1))
 }
 
+// Returns half the difference between masses and their mirror image about their center of mass.
+pub fn asymmetry(masses: [F64]) -> F64 {
+  var moment = 0.0, difference = 0.0
+  for at, mass in masses { moment += F64(at) * mass }
+
+  center = moment / masses.sum()
+  for at, mass in masses {
+    mirror = 2.0 * center - F64(at)
+
+    // There's no mass beyond the ends.
+    below = mirror.floor().to_int_clamped(-2, masses.size)
+    low = masses.get(below) else 0.0
+    high = masses.get(below + 1) else 0.0
+    difference += (low + (mirror - mirror.floor()) * (high - low) - mass).abs()
+  }
+
+  difference / 2.0
+}
+
 // Returns the value that a quarter of the values lie below, or none if there are none. That still
 // measures the noise when over half of a spectrum is signal, which a median wouldn't.
 pub fn lower_quartile(take values: List<F64>) -> F64? {

@@ -12,6 +12,9 @@ test "curvature needs three whole windows" {
   expect curvatures([0.0, 0.0, 1.0, 3.0, 0.0], 2).is_empty()
 }
 
+expect asymmetry([1.0, 3.0, 3.0, 1.0, 0.0]) == 0.0
+expect asymmetry([3.0, 0.0, 0.0, 0.0, 1.0]) > 1.0
+
 expect lower_quartile([9.0, 2.0, 7.0, 1.0, 8.0]) == 2.0
 expect lower_quartile([]) is none
 

@@ -17,7 +17,7 @@ dist/ethyl_acetate > dist/raw.txt
 
 dist/report -f 400 -s 7.2:7.3 -s 1.5:1.62 -t 8 -o dist/corrected.txt < dist/raw.txt > dist/printed.txt
 diff - dist/printed.txt <<'END'
-phase: 70 degrees at the first point, and -45 more across the spectrum
+phase: 69 degrees at the first point, and -44 more across the spectrum
     ppm    from      to       area  hydrogens
    4.12    4.19    4.05   3.25e+04  2 (2.01)
    2.05    2.09    2.01   4.82e+04  3 (2.98)

@@ -83,14 +83,14 @@ grep -q "^The area that would set the scale isn't above zero" $out/printed.txt
 # This is README.md's example.
 report caffeine $reference $asides
 diff - $out/printed.txt <<'END'
-phase: 70 degrees at the first point, and -45 more across the spectrum
+phase: 71 degrees at the first point, and -46 more across the spectrum
     ppm    from      to       area  hydrogens
    7.51    7.55    7.47   3.21e+04  1 (0.99)
    4.12    4.18    4.06   1.35e+04  - (0.42)  -x 4.06:4.18
    4.00    4.04    3.96   9.64e+04  3 (2.98)
    3.59    3.63    3.55   9.65e+04  3 (2.99)
    3.41    3.46    3.36   9.69e+04  3 (3.00)  -r 3.36:3.46:3
-   2.05    2.10    2.00   1.93e+04  - (0.60)  20.0 mol%  -x 2.00:2.10:3
+   2.05    2.10    2.00   1.93e+04  - (0.60)  19.9 mol%  -x 2.00:2.10:3
    1.26    1.32    1.20   1.95e+04  - (0.60)  -x 1.20:1.32
 END
 
@@ -118,11 +118,11 @@ done
 # Satellites are joined only on request, and that changes neither the phase nor what's saved.
 report acetate -t 8 -o $out/apart.txt
 counts '0 2 0 0 3 0 0 3 0'
-grep -qx 'phase: 70 degrees at the first point, and -45 more across the spectrum' $out/printed.txt
+grep -qx 'phase: 70 degrees at the first point, and -46 more across the spectrum' $out/printed.txt
 report acetate -t 8 -j -o $out/joined.txt
 cmp $out/apart.txt $out/joined.txt
 diff - $out/printed.txt <<'END'
-phase: 70 degrees at the first point, and -45 more across the spectrum
+phase: 70 degrees at the first point, and -46 more across the spectrum
     ppm    from      to       area  hydrogens
    4.12    4.35    3.89   6.54e+04  2 (2.00)
    2.05    2.25    1.85   9.79e+04  3 (3.00)
