@@ -33,6 +33,13 @@ static Sample quintet(double first_order) {
                   .multiplets = {{hertz_at(8.6), 1.6, 4, 5, 1}, {hertz_at(4.4), 0.9, 6, 3, 2}}};
 }
 
+// An NH that's 8 Hz wide, far from water.
+static Sample amide(double water) {
+  return (Sample){.first_order = 60, .noise = 1e-3, .count = 4,
+                  .multiplets = {{hertz_at(9.0), 8, 0, 1, 1}, {hertz_at(7.3), 2, 7, 3, 2},
+                                 {hertz_at(4.7), 1, 0, 1, water}, {hertz_at(1.2), 1, 7, 2, 6}}};
+}
+
 int main(int argc, char **argv) {
   if (argc != 4) return 2;
   double number = atof(argv[2]);
@@ -41,6 +48,7 @@ int main(int argc, char **argv) {
   else if (!strcmp(argv[1], "quartet")) s = quartet(number);
   else if (!strcmp(argv[1], "pivalic_acid")) s = pivalic_acid(number);
   else if (!strcmp(argv[1], "quintet")) s = quintet(number);
+  else if (!strcmp(argv[1], "amide")) s = amide(number);
   else return 2;
 
   s.size = 32768;

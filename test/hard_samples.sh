@@ -38,7 +38,7 @@ upright() {
 }
 
 for seed in $(seq 20); do
-  for water in 2000; do
+  for water in 2000 3000; do
     draw septet $water
     for joining in '' -j; do
       report -r 1.1:1.3:6 -x 4.2:5.2 $joining
@@ -65,5 +65,14 @@ for seed in $(seq 20); do
     report -t 3
     upright $slope 12 0 '8.6 4.4'
     has '8.60=1 4.40=2'
+  done
+
+  draw amide 3000
+  report -o $out/unmarked.txt
+  for group in '-g 8.7:9.3' ''; do
+    report -r 1.1:1.3:6 $group -x 4.2:5.2 -o $out/marked.txt
+    upright 60 12 0 '9 7.3 4.7 1.2'
+    has '9.00=1 7.30=2 4.70=- 1.20=6'
+    cmp $out/unmarked.txt $out/marked.txt
   done
 done
