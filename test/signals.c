@@ -88,6 +88,30 @@ static Drawn two_signals(void) {
   return (Drawn){.sample = s, .signals = 2};
 }
 
+// An aside is 5,000 to 50,000 times as high as the lowest signal. Its tail adds to the areas, so the
+// signals are far enough away for that to be under 0.1 hydrogens.
+static Drawn tall_aside(void) {
+  Sample s = empty_sample(120);
+  double ratio = 5000 * pow(10, uniform(0, 1));
+  for (;;) {
+    s.count = 0;
+    if (uniform(0, 1) < 0.5) add_if_clear(&s, broad_line());
+    for (int wanted = uniform(2, 5); s.count < wanted;) add_if_clear(&s, sharp_multiplet());
+    s.noise = lowest_height(&s) / 50 / pow(100, uniform(0, 1));
+
+    Multiplet tall = {uniform(600, 4200), 1, 0, 1, ratio * lowest_height(&s)};
+    double added = 0;
+    for (int i = 0; i < s.count; i++) {
+      double distance = SWEEP / M_PI * sin(M_PI * (s.multiplets[i].hertz - tall.hertz) / SWEEP);
+      added = fmax(added, tall.hydrogens * half_span(s.multiplets[i]) / M_PI / distance / distance);
+    }
+    if (added > 0.1) continue;
+
+    s.multiplets[s.count++] = tall;
+    return (Drawn){s, s.count - 1, .aside = around(tall.hertz, 100)};
+  }
+}
+
 // Returns what's wrong with the analysis, or NULL.
 static const char *flaw_of(const Drawn *d, const nmr_MarkedAnalysis *analysis) {
   const Sample *s = &d->sample;
@@ -146,5 +170,6 @@ int main(int argc, char **argv) {
   int trials = argc > 1 ? atoi(argv[1]) : 100, flawed = 0;
   flawed += try_kind("strong water", strong_water, trials);
   flawed += try_kind("two signals", two_signals, trials);
+  flawed += try_kind("tall aside", tall_aside, trials);
   return flawed > 0;
 }
