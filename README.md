@@ -65,9 +65,9 @@ cc -O2 demo/dry_ethyl_acetate.c -lm -o out/dry_ethyl_acetate
 out/dry_ethyl_acetate | out/report -f 400 -t 8 -j
 ```
 ```text
-phase: 70 degrees at the first point, and -46 more across the spectrum
+phase: 70 degrees at the first point, and -45 more across the spectrum
     ppm    from      to       area  hydrogens
-   4.12    4.35    3.89   6.54e+04  2 (2.00)
+   4.12    4.35    3.89   6.53e+04  2 (2.00)
    2.05    2.25    1.85   9.79e+04  3 (3.00)
    1.26    1.48    1.04    9.8e+04  3 (3.00)
 ```

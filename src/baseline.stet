@@ -20,8 +20,8 @@ const max_pieces = 32
 // How many times the curve is fitted again without the parts that it missed.
 const max_rounds = 8
 
-// A misfit under this share of the tallest peak would change no integral.
-const negligible_share = 1e-4
+// A misfit under this share of the tallest peak is small even beside a line of 1/50,000 its height.
+const negligible_share = 1e-6
 
 // The curve can miss a true baseline by this share of its swing, and that's no sign of a peak.
 const curve_error = 1e-3
@@ -112,12 +112,15 @@ pub fn fit_quiet_parts(masked: Masked, edit binned: [Bin], terms: [Term]) -> Fit
     fit.gains.remove_range(0, tails.size)
 
     rounds += 1
-    floor = max(
-      negligible_share * (peaks.map(peak => peak.height).max() else 0.0),
-      curve_error * ((fit.curve.max() else 0.0) - (fit.curve.min() else 0.0)),
-    )
+    tallest = peaks.map(peak => peak.height).max() else 0.0
+    floor = max(negligible_share * tallest, leeway(fit))
     if rounds == max_rounds or not bins.mark_misfits(edit binned, fit.misfits, floor) { return fit }
   }
+}
+
+// Returns how far the fitted curve may be from a true baseline, however little noise there is.
+pub fn leeway(fit: Fit) -> F64 {
+  curve_error * ((fit.curve.max() else 0.0) - (fit.curve.min() else 0.0))
 }
 
 // What lies in one gap between quiet bins.

@@ -8,15 +8,19 @@ import ./baseline
 import ./bins { Bin }
 import ./phase { Phase }
 import ./solvent_tails
-import ./spectrum { Masked, Problem }
+import ./spectrum { Masked, Problem, max_coupling_hertz }
 import ./spline { Term }
 
 // Each round leaves less of the error, since the peaks' own tails are then better known.
 const rounds = 3
 
-// One multiplet's tails fit any slope. This holds the slope still then, and is too small to matter
-// when there's a second multiplet.
-const slope_penalty = 1e-7
+// One multiplet's tails fit any slope, so a penalty holds the slope still. It starts at this size,
+// in a spectrum that's scaled to 1.
+const max_slope_penalty = 1e-7
+
+// That would outweigh a second multiplet that's far lower than the first. So once the fit's errors
+// are known, it drops to this many times their variance.
+const penalty_variances = 100.0
 
 // Noise alone lets the two angles gain this many of its variances about one time in five. Only
 // what they gain beyond that is believed, so the rough phase stands when the tails are too weak.
@@ -32,7 +36,7 @@ pub fn refine(masked: Masked, binned: [Bin], rough: Phase) -> Phase fails Proble
   claim if succeeds { result.is_within(3000.0) }
 
   tails = solvent_tails.find(masked, binned)
-  var current = rough
+  var current = rough, slope_penalty = max_slope_penalty
   for round in 0..rounds {
     invariant current.is_within(720.0 + 750.0 * F64(round))
 
@@ -49,8 +53,14 @@ pub fn refine(masked: Masked, binned: [Bin], rough: Phase) -> Phase fails Proble
     })
 
     fit = baseline.fit_quiet_parts(masked, edit turned, terms)
+    needed_penalty = penalty_variances * (fit.variance + baseline.leeway(fit).powi(2))
+    was_held_back = slope_penalty > 2.0 * needed_penalty and has_two_multiplets(masked, binned)
+    if was_held_back { slope_penalty = needed_penalty }
+
     gain = fit.gains[first] + fit.gains[first + 1]
-    if gain <= chance_gain * fit.variance { break }
+    if gain <= chance_gain * fit.variance {
+      if was_held_back { continue } else { break }
+    }
 
     trust = 1.0 - chance_gain * fit.variance / gain
     zero_step = trust * fit.coefficients[first].to_degrees()
@@ -62,4 +72,15 @@ pub fn refine(masked: Masked, binned: [Bin], rough: Phase) -> Phase fails Proble
   }
 
   current
+}
+
+// Whether a gap between two peaks is too wide for a coupling.
+fn has_two_multiplets(masked: Masked, binned: [Bin]) -> Bool {
+  coupling = F64(masked.points_in(max_coupling_hertz)) / F64(masked.points.size)
+  peaks = binned.filter(bin => bin.kind is :peak)
+  for at in 1..peaks.size {
+    if peaks[at].position - peaks[at - 1].position > coupling { return true }
+  }
+
+  false
 }

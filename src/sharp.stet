@@ -45,8 +45,8 @@ const max_width_share = 1.0 / 24.0
 // The lower quartile of the squared size of complex noise, in variances of one of its parts.
 const noise_quartile = 0.5754
 
-// In a very clean spectrum, a tall line's tails would pass the noise test for a long way.
-const min_share_of_tallest = 1e-3
+// Points that were saved with six digits are rough by about this share near the tallest line.
+const min_share_of_tallest = 1e-6
 
 // Curvature that's smaller than this, in a spectrum scaled to 1, may only be rounding.
 const min_curvature = 1e-9

@@ -118,13 +118,13 @@ done
 # Satellites are joined only on request, and that changes neither the phase nor what's saved.
 report acetate -t 8 -o $out/apart.txt
 counts '0 2 0 0 3 0 0 3 0'
-grep -qx 'phase: 70 degrees at the first point, and -46 more across the spectrum' $out/printed.txt
+grep -qx 'phase: 70 degrees at the first point, and -45 more across the spectrum' $out/printed.txt
 report acetate -t 8 -j -o $out/joined.txt
 cmp $out/apart.txt $out/joined.txt
 diff - $out/printed.txt <<'END'
-phase: 70 degrees at the first point, and -46 more across the spectrum
+phase: 70 degrees at the first point, and -45 more across the spectrum
     ppm    from      to       area  hydrogens
-   4.12    4.35    3.89   6.54e+04  2 (2.00)
+   4.12    4.35    3.89   6.53e+04  2 (2.00)
    2.05    2.25    1.85   9.79e+04  3 (3.00)
    1.26    1.48    1.04    9.8e+04  3 (3.00)
 END
