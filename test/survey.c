@@ -40,12 +40,14 @@ static const Condition conditions[] = {
   {"water", USUAL, .water = 100, .water_margin = 80},
   {"tight region", USUAL, .water = 100, .water_margin = 20},
   {"strong water", USUAL, .water = 1e4, .water_margin = 80, .max_degrees = 1},
+  {"strong, narrow", USUAL, .water = 1e4, .water_margin = 20, .max_degrees = 1},
+  {"strong, wide", USUAL, .water = 1e4, .water_margin = 200, .max_degrees = 1},
   {"off center", USUAL, .water = 100, .water_margin = 20, .max_extra = 300},
   {"two solvents", USUAL, .water = 100, .water_margin = 20, .max_extra = 300,
    .second_solvent = 100},
   {"crowded", USUAL, .multiplets = 24},
   {"few points", USUAL, .size = 4096, .width = 2, .max_degrees = 1},
-  // Its limit is README.md's 94%, to the nearest percent. Of 1,000 molecules, 939 are right.
+  // Its limit is README.md's 94%, to the nearest percent. Of 1,000 molecules, 936 are right.
   {"satellites", USUAL, .noise = 1e-4, .is_zero_filled = 1, .has_satellites = 1, .min_right = 0.935,
    .min_guessed = 0.85},
 };
