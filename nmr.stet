@@ -149,13 +149,13 @@ export fn integrate(points: [Point], solvent: [Region], hertz_per_point: F64) ->
   }
 
   masked = Masked.new(points, solvent, hertz_per_point)
-  groups.find(masked, sharp.find(masked).width)
+  groups.find(masked, sharp.line_width(masked))
 }
 
 // Returns the peaks that `integrate` gathers into groups.
 fn peaks_of(points: [Point], solvent: [Region], hertz_per_point: F64) -> List<Peak> {
   masked = Masked.new(points, solvent, hertz_per_point)
-  peaks.find(masked, sharp.find(masked).width)
+  peaks.find(masked, sharp.line_width(masked))
 }
 
 // Whether the ranges are in order and don't overlap, and hold only points outside the solvent.
@@ -297,7 +297,7 @@ export fn integrate_marked(
   }
 
   masked = checked(points, solvent, hertz_per_point, total, marked)
-  counted(marked_groups.find(masked, sharp.find(masked).width, marked), total, marked)
+  counted(marked_groups.find(masked, sharp.line_width(masked), marked), total, marked)
 }
 
 // Does what `integrate_marked` does, but first joins carbon-13 satellites to their groups. An
@@ -372,7 +372,7 @@ export fn integrate_joined(
   }
 
   masked = checked(points, solvent, hertz_per_point, total, marked)
-  picked = peaks.find(masked, sharp.find(masked).width)
+  picked = peaks.find(masked, sharp.line_width(masked))
   joined = satellites.join(masked, groups.around(masked, picked))
   found = marked_groups.among(masked, joined, picked, marked)
   proof integrals_are_true(found.map(it => it.group), points, masked)
@@ -382,7 +382,7 @@ export fn integrate_joined(
 // Returns the groups that `integrate_joined` has before it takes in the marks.
 fn joined_of(points: [Point], solvent: [Region], hertz_per_point: F64) -> List<Group> {
   masked = Masked.new(points, solvent, hertz_per_point)
-  satellites.join(masked, groups.find(masked, sharp.find(masked).width))
+  satellites.join(masked, groups.find(masked, sharp.line_width(masked)))
 }
 
 fn counted(take found: List<MarkedGroup>, total: Int?, marked: [Mark]) -> Integration {

@@ -44,7 +44,7 @@ test "a clear line is picked, down to 1/50,000 of the tallest" (
   height = 2.0 / pi / line.width
   noise = if is_noisy { height / 50.0 } else { 0.0 }
   masked = Sample { multiplets: [tall, line], noise, seed }.masked()
-  found = find(masked, sharp.find(masked).width)
+  found = find(masked, sharp.line_width(masked))
   expect found.any(peak => (F64(peak.summit) - line.center).abs() <= line.width)
 }
 

@@ -61,7 +61,7 @@ const shape_error = 0.01
 // Looks at ever wider scales. The main lines are those of the first scale where they stand out more
 // than at the next, since a wider one would blur a multiplet into a single line. Wider scales then
 // add the broad lines that lie clear of those.
-pub fn find(masked: Masked) -> SharpLines {
+pub fn find(masked: Masked, broad_hertz: F64 = max_broad_hertz) -> SharpLines {
   claim result.are_within(masked.points.size)
 
   var width = masked.points_in(min_width_hertz)
@@ -70,7 +70,7 @@ pub fn find(masked: Masked) -> SharpLines {
     invariant 1 <= width <= max(masked.points.size, 1) and best.are_within(masked.points.size)
     decreases masked.points.size - width
 
-    if has_peaked and width > masked.points_in(max_broad_hertz) { break }
+    if has_peaked and width > masked.points_in(broad_hertz) { break }
     features = features_at(masked, width)
 
     // For a Lorentzian line, this is largest near its width at half height.
@@ -88,6 +88,9 @@ pub fn find(masked: Masked) -> SharpLines {
 
   best
 }
+
+// Returns the width that `find` gives, without its search for broad lines.
+pub fn line_width(masked: Masked) -> Size { find(masked, broad_hertz: 0.0).width }
 
 fn SharpLines.add_new(edit self, features: [Feature]) {
   new = features.filter(feature => {

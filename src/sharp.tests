@@ -16,6 +16,12 @@ test "the width follows the lines" {
   expect width / 2.0 <= F64(find(Sample { multiplets }.masked()).width) <= width * 2.0
 }
 
+test "the width doesn't depend on the search for broad lines" {
+  other = Multiplet { center: 1700.0, hydrogens: each(1.0, 500.0), width: each(2.0, 40.0) }
+  masked = Sample { multiplets: synthetic.ethyl_acetate() + [other] }.masked()
+  expect line_width(masked) == find(masked).width
+}
+
 test "noise and baseline alone have no lines" {
   sample = Sample { multiplets: [], wander: each(0.0, 0.3), noise: each(0.0, 1e-3) }
   expect find(sample.masked()).features.is_empty()
