@@ -1,10 +1,7 @@
 # Notes
 
 ## Open questions about the spec
-- **What should become of a satellite that its parent can't reach?** Solvent or an unrelated group
-  may lie between them, and a range that grew over it would break rule 3 or swallow that group. For
-  now, such a satellite stays listed. It isn't given to a smaller group that could also be its
-  parent, since its area most likely isn't that group's.
+None.
 
 ## Rules that must always hold
 These hold with or without marks or joining. Rules 4, 5, 7 and 8 are about the groups that aren't
@@ -94,6 +91,7 @@ asides.
   the points between them, its center stays, and it touches the solvent if its new range does.
 - A satellite is joined unless solvent, or a group that doesn't end up in the same joined group, lies
   between it and its parent. So two that have each passed the other on the way from their parents both
-  stay listed. One that stays still takes in those of its own satellites that it can reach.
+  stay listed. One that stays still takes in those of its own satellites that it can reach. It isn't
+  given to a smaller group that could also be its parent.
 - Marks cut a joined group like any other. So a mark on just the parent's own lines leaves its
   satellites as groups again, and a piece's center is that of all its peaks.

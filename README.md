@@ -55,6 +55,12 @@ Each mark becomes one group of exactly its range. Marks may meet end to end, but
 solvent or leave the spectrum. With a reference, you get counts if every counted group is within 0.2
 of a whole number, and those add up to any total. Unrounded hydrogens for every group, amounts, and
 the reason for having no counts all need a total or a reference.
+- **Make an aside wide enough to hold its own satellites,** which lie up to 110 Hz from its lines.
+  Those of a large aside may otherwise be counted as product.
+- **A tall aside's tail adds to the areas of other groups.** A line of H hydrogens that's W Hz wide
+  adds about H × W × R / (6 × D²) hydrogens to a range of R Hz that's D Hz away. For a septet 720 Hz
+  from 1 Hz water of 15,000 H, that's 0.3, which costs you the counts, and more can give wrong ones.
+  Pass such a line as solvent, whose tails are subtracted.
 
 ## Carbon-13 satellites
 In a good spectrum, each signal has a small satellite on each side. Those are listed as groups of 0
@@ -144,8 +150,9 @@ void print_joined(const nmr_Point *corrected, size_t size, double hertz_per_poin
 }
 ```
 
-32,768 points take about 0.03 s, and a million take about 1 s and 100 MB. A mark on each of those
-adds about 150 MB. Running out of memory aborts the process, unless the call is inside `nmr_TRY`.
+32,768 points take about 0.03 s, and a million take about 1 s and 100 MB, or 3 s if they're packed
+with lines. A mark on each of those adds about 150 MB. Running out of memory aborts the process,
+unless the call is inside `nmr_TRY`.
 
 ## Without a total or a reference
 Areas can't always tell a speck from one hydrogen of a large molecule, so two limits apply.
@@ -156,13 +163,24 @@ Areas can't always tell a speck from one hydrogen of a large molecule, so two li
 - **If the counts that fit best add up to more than 60,** traces included, none are offered. You
   still get the corrected spectrum, the groups and their areas.
 
+## Weak signals
+**A signal that's clear of the noise and of other lines is found and kept down to 1/50,000 of the
+tallest line's height.** That's the tallest outside the solvent, even if it's an aside. These limits
+remain, and counts may be offered without a signal that's beyond them.
+- Nothing under about 1/200,000 of the tallest line is picked.
+- A peak under 1/5,000 of it isn't picked if it's over 40 Hz wide, or under 16 times the noise. Nor is
+  it if it's under 1% of a line within 120 Hz, or lower than the tail that it sits on.
+
+**Two signals can't always settle the first-order angle,** since a slope that adds a whole turn
+between them fits as well. You get the gentlest slope that leaves both upright, which may not be the
+instrument's.
+
 ## What's proved
 These hold for every input, given that Stet's own libraries do what they claim. They don't cover the
 code that passes values to and from C, a caller's bad pointer, or the small caller.
 
 **It isn't proved that every signal is found.** The rules are about the peaks that the library picks
-out, and picking them is only tested. A peak under about 1/5,000 of the height of the tallest one
-outside the solvent isn't picked, even if that one is an aside. Counts may then be offered without it.
+out, and picking them is only tested, within the limits above.
 
 For every call:
 - **No call aborts or runs forever,** unless it runs out of memory or stack.
@@ -244,6 +262,13 @@ test/odd.c checks the rules from C, on 1,500 odd spectra of up to 20,000 points.
 to the whole analysis and to the single steps, with and without noise, solvent, a total and marks.
 The joining step gets each with faint echoes added. test/marks.sh runs the small caller on the
 caffeine, on two close singlets, and on ethyl acetate and methyl stearate with their satellites.
+test/ends.sh checks which points it puts in a region or a mark, on 200 drawn axes.
+
+test/signals.c draws 100 molecules of each of three kinds. Every signal has to be phased to within 5°,
+and get its true count, given the total. test/hard_samples.sh runs the small caller on some such samples.
+- Two signals at any slope up to 720°. They're up to 15 Hz wide, and at least 25 times the noise.
+- An aside that's 5,000 to 50,000 times as high as the lowest signal, whose tail adds under 0.1 H.
+- Water of 10,000 hydrogens, with a multiplet 60 to 90 Hz from its region.
 
 test/survey.c measures the accuracy on random molecules from a simulated spectrometer. No spectrum
 from a real instrument has been tried. Under each condition below, nine molecules in ten have every
@@ -259,6 +284,9 @@ was 999 of 1,000 when measured once, and no test keeps that.) These molecules ke
 | Only 4,096 points, or water of 10,000 hydrogens | 1° |
 | An OH that's 15 Hz wide | 1.5° |
 | Signal to noise of about 100 | 2° |
+
+**The figures for water of 10,000 hydrogens hold for a region that's 40 to 400 Hz wide,** or 0.1 to
+1 ppm at 400 MHz, and centered on a line that's 3 Hz wide.
 
 Without their total, the best that areas can give is the true counts in lowest terms, such as 1 and
 3 for 2 and 6. Of the molecules whose lowest terms add up to at most 60, at least 98% get those. That
@@ -278,12 +306,15 @@ simulated spectra, and no test keeps them.
 | An OH that's 60 Hz wide, which loses about 25% | 55% |
 | Lines that are all over 40 Hz wide, or only 256 points | 50% |
 | Lines that are under a point wide | 25% |
-| Multiplets 15 Hz from both edges of a solvent region | 2% |
+| Multiplets 15 Hz from both edges of a solvent region | 3% |
 | The same, with water of 100 hydrogens that's off center in the region | 40%, and 2% with a total |
 
 - A broad OH that overlaps a sharp group can lose half of its area. One that stands alone can be
   marked as an aside, which keeps it out of the counts.
 - If a group touches the solvent, try another width for that region, and center it on its line.
+- A trace near a solvent region can read a little below zero.
+- With only two or three signals, one may be left over 5° out of phase if the shim is poor, if its
+  multiplet is crowded and lopsided, or if it's over 15 Hz wide or runs into another broad line.
 - Pass any stretch that you've blanked with zeros as a solvent region. Otherwise it makes the noise
   seem smaller than it is, and noise is taken for peaks.
 - Take out a digital filter's delay first. A first-order error of over 720° gets a wrong phase, with

@@ -1,4 +1,5 @@
 # Reviews
+Bugs 1 to 6 have since been mended.
 
 ## 2027-01-08, at 8e224ce
 Two bugs were found, and both give wrong counts with no warning. Neither is in the joining step.
