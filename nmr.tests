@@ -266,6 +266,22 @@ test "a tall aside hides no group" {
   expect found.hydrogens?.counts == [1, 2, 3, none]
 }
 
+test "a tall aside hides no group that comes after it" {
+  tall = each(6000.0, 40_000.0)
+  points = zero_but([(500, tall), (1500, 1.0), (2000, 2.0), (2500, 3.0)])
+  found = integrate_marked(points, [], 1.0, none, [mark(400, 600, :aside(none))])
+  expect found.groups.map(it => it.group.area) == [tall, 1.0, 2.0, 3.0]
+  expect found.hydrogens?.counts == [none, 1, 2, 3]
+}
+
+test "a faint line after a taller one is only left out if it's near that one" {
+  near = zero_but([(1000, 200.0), (1100, 1.5), (2500, 30_000.0)])
+  expect groups.areas(integrate(near, [], 1.0)) == [200.0, 30_000.0]
+
+  clear = zero_but([(1000, 200.0), (1200, 1.5), (2500, 30_000.0)])
+  expect groups.areas(integrate(clear, [], 1.0)) == [200.0, 1.5, 30_000.0]
+}
+
 const blanked = [Region { start: 1000, end: 1100 }]
 
 test "a mark may touch the solvent" {
