@@ -1,4 +1,5 @@
 import math { pi }
+import random
 import ./sharp
 import ./synthetic { Multiplet, Sample }
 
@@ -46,6 +47,40 @@ test "a clear line is picked, down to 1/50,000 of the tallest" (
   masked = Sample { multiplets: [tall, line], noise, seed }.masked()
   found = find(masked, sharp.line_width(masked))
   expect found.any(peak => (F64(peak.summit) - line.center).abs() <= line.width)
+}
+
+// Each line is a height, a width and a shift from its usual place.
+type Lines = List<(u8, u8, u8)> where it.size <= 9
+
+// These lines have no tails, so the lowest point between two of them may be anywhere.
+test "clear lines are all picked, in any order and whichever way the axis runs" (
+  lines: Lines,
+  is_noisy: Bool,
+  seed: u64,
+) {
+  var rng = random.new(seed)
+  var points = List.filled_by(4000, _ => {
+    spectrum.Point { real: if is_noisy { 0.02 * rng.normal() } else { 0.0 }, imag: 0.0 }
+  })
+
+  var centers = List<Int>()
+  for slot, (height, width, shift) in lines {
+    center = 200 + 400 * slot + Int(shift)
+    centers.push(center)
+    for offset in -20..=20 {
+      points[center + offset].real += 50_000.0.pow(F64(height) / 255.0)
+        * (-(F64(offset) / (0.5 + F64(width) / 100.0)).powi(2)).exp()
+    }
+  }
+
+  if each(false, true) {
+    points.reverse()
+    centers = centers.map(center => points.size - 1 - center)
+  }
+
+  masked = Masked.new(points, [], 1.0)
+  found = find(masked, sharp.line_width(masked))
+  for center in centers { expect found.any(peak => (peak.summit - center).abs() <= 2) }
 }
 
 test "a faint satellite, hump or ripple isn't a peak" {
