@@ -170,22 +170,31 @@ fn jitter(row: [F64], lag: Int) -> List<F64> {
   })
 }
 
-// Returns the top of each rise that's followed by a fall, where both are more than `prominence`.
+// Returns each point from which the row falls by more than that point's `prominence` on both sides,
+// before it gets any higher. Of equal points with no such fall between them, it takes the first.
 fn summits(row: [F64], prominence: fn(Int) -> F64) -> List<Int> {
   claim every summit in result { 0 <= summit < row.size }
 
-  var found = List<Int>(), extreme = 0, is_climbing = false
-  for at, value in row {
-    gain = if is_climbing { value - row[extreme] } else { row[extreme] - value }
-    if gain > 0.0 {
-      extreme = at
-    } else if -gain > prominence(extreme) {
-      if is_climbing { found.push(extreme) }
-      (extreme, is_climbing) = (at, not is_climbing)
+  // Each point that nothing has risen above yet, with the lowest value since the one before it.
+  var standing = List<(Int, F64)>(), found = List<Int>()
+  for at in 0..=row.size {
+    invariant every (top, _) in standing { 0 <= top < row.size }
+
+    // The end of the row closes them all.
+    value = row.get(at) else F64.infinity()
+    var lowest = value
+    while standing.last() is some((top, before)) and row[top] < value {
+      decreases standing.size
+
+      if row[top] - max(before, lowest) > prominence(top) { found.push(top) }
+      lowest = min(lowest, before)
+      _ = standing.pop()
     }
+
+    if at < row.size { standing.push((at, lowest)) }
   }
 
-  found
+  found.sorted()
 }
 
 fn core(row: [F64], summit: Int, noise: F64) -> Region {
