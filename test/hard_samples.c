@@ -40,6 +40,24 @@ static Sample amide(double water) {
                                  {hertz_at(4.7), 1, 0, 1, water}, {hertz_at(1.2), 1, 7, 2, 6}}};
 }
 
+// Water would lie between two of its multiplets, and their satellites leave no quiet gap.
+static Sample menthol(double water, double noise) {
+  return (Sample){.first_order = -45, .noise = noise, .has_satellites = 1, .count = 12,
+                  .multiplets = {{hertz_at(3.41), 1, 7, 4, 1}, {hertz_at(2.17), 1, 7, 7, 1},
+                                 {hertz_at(1.97), 1, 6, 4, 1}, {hertz_at(1.66), 1, 5, 4, 2},
+                                 {hertz_at(1.42), 1, 6.5, 5, 1}, {hertz_at(1.35), 8, 0, 1, 1},
+                                 {hertz_at(1.11), 1, 7, 5, 1}, {hertz_at(0.97), 1, 9, 4, 2},
+                                 {hertz_at(0.92), 1, 6.8, 2, 6}, {hertz_at(0.85), 1, 9, 4, 1},
+                                 {hertz_at(0.81), 1, 7, 2, 3}, {hertz_at(1.56), 3, 0, 1, water}}};
+}
+
+static Sample wide_menthol(double water) {
+  first_ppm = 16, last_ppm = -4;
+  Sample s = menthol(water, 1e-3);
+  s.size = 65536;
+  return s;
+}
+
 int main(int argc, char **argv) {
   if (argc != 4) return 2;
   double number = atof(argv[2]);
@@ -49,9 +67,11 @@ int main(int argc, char **argv) {
   else if (!strcmp(argv[1], "pivalic_acid")) s = pivalic_acid(number);
   else if (!strcmp(argv[1], "quintet")) s = quintet(number);
   else if (!strcmp(argv[1], "amide")) s = amide(number);
+  else if (!strcmp(argv[1], "menthol")) s = menthol(number, number ? 2e-4 : 5e-4);
+  else if (!strcmp(argv[1], "wide_menthol")) s = wide_menthol(number);
   else return 2;
 
-  s.size = 32768;
+  if (!s.size) s.size = 32768;
   s.sweep = hertz_at(LAST_PPM);
   s.zero_order = 70;
   random_state = atoi(argv[3]) * 0x9e3779b97f4a7c15u;

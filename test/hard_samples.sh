@@ -27,6 +27,12 @@ has() {
   [ "$got" = "$1" ] || complain "$1"
 }
 
+# Takes the counts that are due, apart from any of 0.
+counts() {
+  got=$(awk 'NR > 2 && /^ / && $5 != "0" { printf "%s%s", space, $5; space = " " }' $out/printed.txt)
+  [ "$got" = "$1" ] || complain "counts of $1"
+}
+
 # Takes the true first-order angle, the first and last shifts of the axis, and the signals' shifts.
 upright() {
   awk -v slope="$1" -v first="$2" -v last="$3" -v shifts="$4" 'NR == 1 {
@@ -44,6 +50,19 @@ for seed in $(seq 20); do
       report -r 1.1:1.3:6 -x 4.2:5.2 $joining
       has '7.30=2 4.70=- 2.90=1 1.20=6'
     done
+  done
+
+  draw septet 15000
+  report -r 1.1:1.3:6 -s 4.2:5.2
+  counts '2 1 6'
+  report -r 1.1:1.3:6 -x 4.2:5.2
+  counts '- - - -'
+  grep -Eq '^ +2.90 .* - \(1.(2[5-9]|3[0-4])\)  misses' $out/printed.txt || complain 'a septet of 1.3'
+
+  for kind in 'menthol 0.3' 'menthol 0' 'wide_menthol 0.3'; do
+    draw $kind
+    report -s 1.52:1.60 -t 20
+    counts '1 1 1 2 2 1 12'
   done
 
   draw quartet 10000
