@@ -12,11 +12,6 @@ import ./solvent_tails
 import ./spectrum { Masked, Point, Problem, Region }
 import ./spline { Fit, Term }
 
-// A piece of the curve is about this wide, so that it can't follow a broad peak.
-const piece_hertz = 100.0
-const min_pieces = 12
-const max_pieces = 32
-
 // How many times the curve is fitted again without the parts that it missed.
 const max_rounds = 8
 
@@ -89,9 +84,7 @@ pub fn fit_quiet_parts(masked: Masked, edit binned: [Bin], terms: [Term]) -> Fit
     binned.size >= min_quiet_bins and (old binned).any(bin => bin.kind is :quiet)
   }
 
-  pieces = (F64(masked.points.size) * masked.hertz_per_point / piece_hertz).to_int_clamped(
-    min_pieces, max_pieces,
-  )
+  pieces = spline.pieces_for(masked)
   positions = binned.map(bin => bin.position)
   reals = binned.map(bin => bin.mean.real)
 
@@ -107,7 +100,8 @@ pub fn fit_quiet_parts(masked: Masked, edit binned: [Bin], terms: [Term]) -> Fit
     peaks =
       spectrum.runs(binned, bin => bin.kind is not :quiet).map(gap => Peak.new(binned, reals, gap))
     tails = peaks.map(peak => Term { values: peak.tails(binned) })
-    var fit = spline.fit(positions, reals, is_quiet, pieces, tails + terms)
+    weights = is_quiet.map(quiet => if quiet { 1.0 } else { 0.0 })
+    var fit = spline.fit(positions, reals, weights, pieces, tails + terms)
     fit.coefficients.remove_range(0, tails.size)
     fit.gains.remove_range(0, tails.size)
 

@@ -2,6 +2,7 @@
 
 import math
 import ./least_squares { Equations }
+import ./spectrum { Masked }
 
 // Another shape that's fitted along with the curve. Its coefficient's square, times `penalty`, is
 // added to the squared misfit.
@@ -13,7 +14,7 @@ pub data Fit {
   // Each term's coefficient, and how much it lowers the squared misfit beyond those before it.
   coefficients: List<F64>,
   gains: List<F64>,
-  // What's left of the target without the curve and the terms. It's 0 where that wasn't used.
+  // What's left of the target without the curve and the terms, times its weight.
   misfits: List<F64>,
   // The mean square of the misfits that were used.
   variance: F64,
@@ -34,9 +35,21 @@ const roughness = [1.0, -3.0, 3.0, -1.0]
 const min_stiffness = -5
 const max_stiffness = 8
 
-// Fits a cubic spline, whose `pieces` evenly cover the positions from 0 to 1.
-pub fn fit(positions: [F64], target: [F64], is_used: [Bool], pieces: Size, terms: [Term]) -> Fit {
-  proved require target.size == positions.size, is_used.size == positions.size
+// A piece of a baseline is about this wide, so that it can't follow a broad peak.
+const piece_hertz = 100.0
+const min_pieces = 12
+const max_pieces = 32
+
+// Returns how many pieces the spectrum's baseline has.
+pub fn pieces_for(masked: Masked) -> Size {
+  sweep = F64(masked.points.size) * masked.hertz_per_point
+  (sweep / piece_hertz).to_int_clamped(min_pieces, max_pieces)
+}
+
+// Fits a cubic spline, whose `pieces` evenly cover the positions from 0 to 1. Each misfit is
+// multiplied by its weight, so a value whose weight is 0 isn't used.
+pub fn fit(positions: [F64], target: [F64], weights: [F64], pieces: Size, terms: [Term]) -> Fit {
+  proved require target.size == positions.size, weights.size == positions.size
   proved require every term in terms { term.values.size == positions.size }
 
   claim result.has_sizes(positions.size, terms.size)
@@ -45,12 +58,12 @@ pub fn fit(positions: [F64], target: [F64], is_used: [Bool], pieces: Size, terms
     positions.map(position => cubic_bump(position * F64(pieces) - F64(index - 1)))
   })
 
-  var columns = splines.map(spline => only_used(spline, is_used))
-  for term in terms { columns.push(only_used(term.values, is_used)) }
-  used_target = only_used(target, is_used)
-  used_count = F64(is_used.count(used => used))
+  var columns = splines.map(spline => weighted(spline, weights))
+  for term in terms { columns.push(weighted(term.values, weights)) }
+  weighted_target = weighted(target, weights)
+  used_count = F64(weights.count(weight => weight > 0.0))
 
-  var equations = Equations.new(columns, used_target)
+  var equations = Equations.new(columns, weighted_target)
   for index, term in terms {
     equations.penalize(splines.size + index, [1.0], term.penalty)
   }
@@ -63,7 +76,7 @@ pub fn fit(positions: [F64], target: [F64], is_used: [Bool], pieces: Size, terms
     for first in 0..pieces { stiffened.penalize(first, roughness, stiffness) }
     solution = stiffened.solve()
 
-    misfits = misfits_of(columns, solution.coefficients, used_target)
+    misfits = misfits_of(columns, solution.coefficients, weighted_target)
     var cost = math.dot(misfits, misfits)
     for first in 0..pieces {
       cost += stiffness * math.dot(roughness, solution.coefficients[first..first + 4]).powi(2)
@@ -73,7 +86,7 @@ pub fn fit(positions: [F64], target: [F64], is_used: [Bool], pieces: Size, terms
     if score < best_score { (best, best_score) = (solution, score) }
   }
 
-  misfits = misfits_of(columns, best.coefficients, used_target)
+  misfits = misfits_of(columns, best.coefficients, weighted_target)
   Fit {
     curve: least_squares.mix(splines, best.coefficients, positions.size),
     coefficients: copy best.coefficients[splines.size..],
@@ -90,10 +103,10 @@ fn cubic_bump(x: F64) -> F64 {
   (outer * outer * outer - 4.0 * inner * inner * inner) / 6.0
 }
 
-fn only_used(values: [F64], is_used: [Bool]) -> List<F64> {
-  proved require is_used.size == values.size
+fn weighted(values: [F64], weights: [F64]) -> List<F64> {
+  proved require weights.size == values.size
 
-  List.filled_by(values.size, at => if is_used[at] { values[at] } else { 0.0 })
+  List.filled_by(values.size, at => if weights[at] > 0.0 { weights[at] * values[at] } else { 0.0 })
 }
 
 fn misfits_of(columns: [List<F64>], coefficients: [F64], target: [F64]) -> List<F64> {

@@ -1,7 +1,7 @@
 import random
 
 const positions: List<F64> = List.filled_by(400, at => F64(at) / 400.0)
-const outside_gap: List<Bool> = List.filled_by(400, at => not 180 <= at < 220)
+const outside_gap: List<F64> = List.filled_by(400, at => if 180 <= at < 220 { 0.0 } else { 1.0 })
 
 fn worst_miss(curve: [F64], truth: fn(F64) -> F64) -> F64 {
   var worst = 0.0
@@ -29,4 +29,10 @@ test "a term's share is kept out of the curve" {
   expect found.coefficients[0].is_near(3.0, 1e-6)
   expect worst_miss(found.curve, x => x) < 1e-6
   expect found.misfits.all(misfit => misfit.abs() < 1e-6)
+}
+
+test "a value counts by the square of its weight" {
+  target = List.filled_by(400, at => if at % 2 == 0 { 0.0 } else { 5.0 })
+  weights = List.filled_by(400, at => if at % 2 == 0 { 1.0 } else { 0.5 })
+  expect worst_miss(fit(positions, target, weights, 16, []).curve, _ => 1.0) < 0.03
 }
