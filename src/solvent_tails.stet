@@ -17,8 +17,8 @@ const max_power = 5
 // baseline's curve follows the others as well as it can.
 const max_regions = 8
 
-// Between the solvent and the nearest quiet bin, nothing holds a tail in check. So it's followed
-// until it has grown this many times over, and is level from there on.
+// Between the solvent and the nearest bin that's clear of it, nothing holds a tail in check. So
+// it's followed until it has grown this many times over, and is level from there on.
 const max_growth = 10.0
 
 pub fn find(masked: Masked, binned: [Bin]) -> List<Tail> {
@@ -66,12 +66,12 @@ pub fn heights(masked: Masked, binned: [Bin], tails: [Tail], coefficients: [F64]
 }
 
 // Returns how near to its center the tail is followed, on the side that `sign` points to. With
-// no quiet bin on that side, that's infinitely far, so the tail is zero there.
+// only solvent on that side, that's infinitely far, so the tail is zero there.
 fn Tail.trusted_distance(self, binned: [Bin], sign: F64) -> F64 {
   var nearest = F64.infinity()
   for bin in binned {
     distance = sign * (bin.position - @center)
-    if bin.kind is :quiet and distance > 0.0 { nearest = min(nearest, distance) }
+    if bin.kind is not :solvent and distance > 0.0 { nearest = min(nearest, distance) }
   }
 
   nearest / max_growth.pow(1.0 / F64(@power))
