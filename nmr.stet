@@ -110,7 +110,7 @@ export fn correct_phase(edit points: [Point], solvent: [Region], hertz_per_point
   if lines.features.is_empty() { fail :no_peaks }
 
   rough = rough_phase.find(masked, lines)
-  rotation = fine_phase.refine(masked, bins.divide(masked, lines), rough).wrapped()
+  rotation = fine_phase.refine(masked, bins.divide(masked, lines), lines.width, rough).wrapped()
   rotation.apply(edit points)
   rotation
 }

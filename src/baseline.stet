@@ -63,7 +63,7 @@ fn fit_solvent(masked: Masked, binned: [Bin], line_width: Size) -> (List<Tail>, 
     fails Problem {
   claim if succeeds { result.0.size == result.1.size } else { fails :no_quiet_parts }
 
-  var tails = solvent_tails.find(masked, binned)
+  var tails = solvent_tails.find(masked, binned, line_width)
   if tails.is_empty() { return ([], []) }
 
   var terms = tails.map(tail => tail.term(binned))

@@ -30,20 +30,18 @@ const chance_gain = 3.0
 // this many degrees, which is as far as the rough search goes.
 const max_step = 720.0
 
-pub fn refine(masked: Masked, binned: [Bin], rough: Phase) -> Phase fails Problem {
+pub fn refine(masked: Masked, binned: [Bin], line_width: Size, rough: Phase) -> Phase
+    fails Problem {
   proved require rough.is_within(720.0)
 
   claim if succeeds { result.is_within(3000.0) }
 
-  tails = solvent_tails.find(masked, binned)
+  tails = solvent_tails.find(masked, turned_by(rough, binned), line_width)
   var current = rough, slope_penalty = max_slope_penalty
   for round in 0..rounds {
     invariant current.is_within(720.0 + 750.0 * F64(round))
 
-    var turned = binned.map(bin => {
-      Bin { ..bin, mean: phase.rotate(bin.mean, current.radians_at(bin.position)) }
-    })
-
+    var turned = turned_by(current, binned)
     var terms = tails.map(tail => tail.term(binned))
     first = terms.size
     terms.push(Term { values: turned.map(bin => bin.mean.imag) })
@@ -72,6 +70,10 @@ pub fn refine(masked: Masked, binned: [Bin], rough: Phase) -> Phase fails Proble
   }
 
   current
+}
+
+fn turned_by(rotation: Phase, binned: [Bin]) -> List<Bin> {
+  binned.map(bin => Bin { ..bin, mean: phase.rotate(bin.mean, rotation.radians_at(bin.position)) })
 }
 
 // Whether a gap between two peaks is too wide for a coupling.

@@ -3,7 +3,8 @@ import ./spectrum { Region }
 import ./synthetic { Multiplet, Sample }
 
 fn refined(masked: Masked, rough: Phase) -> Phase {
-  refine(masked, bins.divide(masked, sharp.find(masked)), rough)
+  lines = sharp.find(masked)
+  refine(masked, bins.divide(masked, lines), lines.width, rough)
 }
 
 test "a rough phase that's 20 degrees out is mended" {

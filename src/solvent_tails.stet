@@ -7,10 +7,21 @@ import ./signal
 import ./solvent_lines
 import ./spectrum { Masked }
 import ./spline { Term }
+import ./valleys { Valleys }
 
 // One power of 1 / distance, from the position of a line in a solvent region.
 pub data Tail { center: F64, power: Size }
 
+// A line that's hardly seen only has these powers, which are its dispersion and its absorption.
+// More could take the shape of the product's own tails, and would hide the product's phase.
+const min_power = 2
+
+// One that gains this many variances of the noise from those two has a third, as it may be off
+// center.
+const clear_gain = 500.0
+
+// One that gains this many is strong. It has all the powers, from where it's found to lie.
+const strong_gain = 2000.0
 const max_power = 5
 
 // Only this many of the widest regions get tails of their own, since each one slows the fit. The
@@ -21,14 +32,39 @@ const max_regions = 8
 // it's followed until it has grown this many times over, and is level from there on.
 const max_growth = 10.0
 
-pub fn find(masked: Masked, binned: [Bin]) -> List<Tail> {
+// Returns the tails that the solvent may have. The bins have to be roughly in phase.
+pub fn find(masked: Masked, binned: [Bin], line_width: Size) -> List<Tail> {
   size = F64(masked.points.size)
   regions = masked.solvent_runs().sorted_by(run => -run.size())
-  centers = regions.first_items(max_regions).flat_map(region => {
-    solvent_lines.find(binned, F64(region.start) / size, F64(region.end - 1) / size)
-  })
+  spans = regions.first_items(max_regions)
+    .map(region => { (F64(region.start) / size, F64(region.end - 1) / size) })
 
-  centers.flat_map(center => List.filled_by(max_power, index => Tail { center, power: index + 1 }))
+  if spans.is_empty() { return [] }
+  lines = spans.map(((first, last)) => solvent_lines.find(binned, first, last))
+  trial = lines.flat_map(centers => tails_of(centers, min_power))
+  gains = Valleys.new(masked, binned, line_width).fit(trial.map(tail => tail.term(binned))).gains
+
+  var tails = List<Tail>()
+  for index, (first, last) in spans {
+    var gain = 0.0
+    for at, tail in trial {
+      if lines[index].has(tail.center) { gain += gains[at] }
+    }
+
+    tails.append(
+      if gain > strong_gain {
+        tails_of(lines[index], max_power)
+      } else {
+        tails_of([(first + last) / 2.0], if gain > clear_gain { min_power + 1 } else { min_power })
+      }
+    )
+  }
+
+  tails
+}
+
+fn tails_of(centers: [F64], powers: Size) -> List<Tail> {
+  centers.flat_map(center => List.filled_by(powers, index => Tail { center, power: index + 1 }))
 }
 
 // A bin holds the mean of its points, and a strong tail bends enough for that to differ from its
