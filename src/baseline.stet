@@ -6,7 +6,7 @@
 // the points outside its regions, and those are subtracted.
 
 import ./bins { Bin }
-import ./least_squares
+import ./least_squares { Column }
 import ./sharp
 import ./signal
 import ./solvent_tails { Tail }
@@ -93,7 +93,8 @@ fn without(binned: [Bin], terms: [Term], coefficients: [F64]) -> List<Bin> {
 
   claim result.size == binned.size and every at, bin in result { bin.kind == binned[at].kind }
 
-  mixed = least_squares.mix(terms.map(term => term.values), coefficients, binned.size)
+  mixed =
+    least_squares.mix(terms.map(term => Column { values: term.values }), coefficients, binned.size)
   var bare = copy binned
   for at in 0..bare.size { bare[at].mean.real -= mixed[at] }
   bare

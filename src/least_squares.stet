@@ -2,6 +2,22 @@
 
 import math
 
+// Its values begin at the row `start`. It's zero before and after them, and those rows cost no
+// time.
+pub data Column { start: Size = 0, values: List<F64> }
+
+pub fn Column.end(self) -> Int { @start + @values.size }
+
+fn Column.dot(self, other: Column) -> F64 {
+  start = max(@start, other.start)
+  end = min(@end(), other.end())
+  if start >= end { return 0.0 }
+  math.dot(
+    @values[start - @start..end - @start],
+    other.values[start - other.start..end - other.start],
+  )
+}
+
 // The normal equations of a fit.
 pub type Equations { matrix: List<List<F64>>, right: List<F64> }
   claim is_lower_triangle(@matrix, @right.size)
@@ -25,16 +41,16 @@ pub data Solution {
 const ridge = 1e-12
 
 // Sets up the search for the mix of `columns` that's closest to `target`.
-pub fn Equations.new(columns: [List<F64>], target: [F64]) -> Equations {
-  proved require every column in columns { column.size == target.size }
+pub fn Equations.new(columns: [Column], target: [F64]) -> Equations {
+  proved require every column in columns { column.end() <= target.size }
 
   claim result.unknowns() == columns.size
 
   Equations {
     matrix: List.filled_by(columns.size, row => {
-      columns[..row + 1].map(column => math.dot(columns[row], column))
+      columns[..row + 1].map(column => columns[row].dot(column))
     }),
-    right: columns.map(column => math.dot(column, target)),
+    right: columns.map(column => math.dot(column.values, target[column.start..column.end()])),
   }
 }
 
@@ -57,8 +73,10 @@ pub fn Equations.solve(take self) -> Solution {
 
   var factor = take @matrix, values = take @right, log_determinant = 0.0
   for row in 0..factor.size {
-    for column in 0..row {
-      known = math.dot(factor[row][..column], factor[column][..column])
+    // The zeros that begin a row stay zeros.
+    first = factor[row].find_where(item => item != 0.0) else row
+    for column in first..row {
+      known = math.dot(factor[row][first..column], factor[column][first..column])
       factor[row][column] = (factor[row][column] - known) / factor[column][column]
     }
 
@@ -78,14 +96,14 @@ pub fn Equations.solve(take self) -> Solution {
 }
 
 // Returns the sum of the columns, each times its coefficient.
-pub fn mix(columns: [List<F64>], coefficients: [F64], size: Size) -> List<F64> {
-  proved require coefficients.size >= columns.size, every column in columns { column.size == size }
+pub fn mix(columns: [Column], coefficients: [F64], size: Size) -> List<F64> {
+  proved require coefficients.size >= columns.size, every column in columns { column.end() <= size }
 
   claim result.size == size
 
   var sums = List.filled(size, 0.0)
   for index, column in columns {
-    for at, value in column { sums[at] += coefficients[index] * value }
+    for at, value in column.values { sums[column.start + at] += coefficients[index] * value }
   }
 
   sums

@@ -3,7 +3,7 @@
 
 import math
 import ./bins { Bin }
-import ./least_squares { Equations }
+import ./least_squares { Column, Equations }
 
 // A flank is the quiet bins beside a region. One that's shorter than the minimum mostly shows the
 // tail of whatever ends it.
@@ -67,23 +67,23 @@ fn misfit(lines: [F64], power: Size, flanks: [Bin]) -> F64 {
   proved require lines.size > 0
 
   offsets = flanks.map(bin => bin.position - lines[0])
-  var columns: List<List<F64>> = [
-    offsets.map(_ => 1.0),
-    offsets,
-    offsets.map(offset => if offset < 0.0 { -1.0 } else { 1.0 }),
-    offsets.map(offset => offset.abs()),
+  var columns: List<Column> = [
+    Column { values: offsets.map(_ => 1.0) },
+    Column { values: offsets },
+    Column { values: offsets.map(offset => if offset < 0.0 { -1.0 } else { 1.0 }) },
+    Column { values: offsets.map(offset => offset.abs()) },
   ]
 
   for line in lines {
-    columns.push(flanks.map(bin => (bin.position - line).powi(-power)))
+    columns.push(Column { values: flanks.map(bin => (bin.position - line).powi(-power)) })
   }
 
   left_over(columns, flanks.map(bin => bin.mean.real))
     + left_over(columns, flanks.map(bin => bin.mean.imag))
 }
 
-fn left_over(columns: [List<F64>], target: [F64]) -> F64 {
-  proved require every column in columns { column.size == target.size }
+fn left_over(columns: [Column], target: [F64]) -> F64 {
+  proved require every column in columns { column.end() <= target.size }
 
   math.dot(target, target) - math.sum(Equations.new(columns, target).solve().gains)
 }

@@ -1,7 +1,7 @@
 // Fits a smooth curve through scattered values, and lets the values decide how stiff it is.
 
 import math
-import ./least_squares { Equations }
+import ./least_squares { Column, Equations }
 import ./spectrum { Masked }
 
 // Another shape that's fitted along with the curve. Its coefficient's square, times `penalty`, is
@@ -46,20 +46,23 @@ pub fn pieces_for(masked: Masked) -> Size {
   (sweep / piece_hertz).to_int_clamped(min_pieces, max_pieces)
 }
 
-// Fits a cubic spline, whose `pieces` evenly cover the positions from 0 to 1. Each misfit is
-// multiplied by its weight, so a value whose weight is 0 isn't used.
+// Fits a cubic spline, whose `pieces` evenly cover the positions from 0 to 1. Those have to be in
+// order. Each misfit is multiplied by its weight, so a value whose weight is 0 isn't used.
 pub fn fit(positions: [F64], target: [F64], weights: [F64], pieces: Size, terms: [Term]) -> Fit {
   proved require target.size == positions.size, weights.size == positions.size
   proved require every term in terms { term.values.size == positions.size }
 
   claim result.has_sizes(positions.size, terms.size)
 
-  splines = List.filled_by(pieces + 3, index => {
-    positions.map(position => cubic_bump(position * F64(pieces) - F64(index - 1)))
+  splines = List.filled_by(pieces + 3, index => bump_at(F64(index - 1), positions, pieces))
+  var columns = splines.map(spline => {
+    Column { ..spline, values: weighted(spline.values, weights[spline.start..spline.end()]) }
   })
 
-  var columns = splines.map(spline => weighted(spline, weights))
-  for term in terms { columns.push(weighted(term.values, weights)) }
+  for term in terms {
+    columns.push(Column { values: weighted(term.values, weights) })
+  }
+
   weighted_target = weighted(target, weights)
   used_count = F64(weights.count(weight => weight > 0.0))
 
@@ -96,6 +99,16 @@ pub fn fit(positions: [F64], target: [F64], weights: [F64], pieces: Size, terms:
   }
 }
 
+// Returns the spline that's centered this many pieces along, as far as it isn't zero.
+fn bump_at(center: F64, positions: [F64], pieces: Size) -> Column {
+  claim result.end() <= positions.size
+
+  start = positions.partition_point(position => position * F64(pieces) <= center - 2.0)
+  size = positions[start..].partition_point(position => position * F64(pieces) < center + 2.0)
+  covered = positions[start..start + size]
+  Column { start, values: covered.map(position => cubic_bump(position * F64(pieces) - center)) }
+}
+
 // The cubic B-spline with knots at the whole numbers, centered on 0.
 fn cubic_bump(x: F64) -> F64 {
   outer = max(2.0 - x.abs(), 0.0)
@@ -109,9 +122,9 @@ fn weighted(values: [F64], weights: [F64]) -> List<F64> {
   List.filled_by(values.size, at => if weights[at] > 0.0 { weights[at] * values[at] } else { 0.0 })
 }
 
-fn misfits_of(columns: [List<F64>], coefficients: [F64], target: [F64]) -> List<F64> {
+fn misfits_of(columns: [Column], coefficients: [F64], target: [F64]) -> List<F64> {
   proved require coefficients.size == columns.size
-  proved require every column in columns { column.size == target.size }
+  proved require every column in columns { column.end() <= target.size }
 
   fitted = least_squares.mix(columns, coefficients, target.size)
   List.filled_by(target.size, at => target[at] - fitted[at])
