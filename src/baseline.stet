@@ -181,10 +181,9 @@ fn Peak.new(binned: [Bin], reals: [F64], gap: Region) -> Peak {
 
 // Returns the shape of the peak's tails at each quiet bin.
 fn Peak.tails(self, binned: [Bin]) -> List<F64> {
+  shares = @sources.map(source => (source.position, source.height / @height - tail_share))
   binned.map(bin => {
     if bin.kind is not :quiet { return 0.0 }
-    @sources.sum(source => {
-      (source.height / @height - tail_share) / (source.position - bin.position).powi(2)
-    })
+    shares.sum(((position, share)) => share / (position - bin.position).powi(2))
   })
 }

@@ -127,8 +127,12 @@ fn find_smoothed(masked: Masked, reals: [F64], stretches: [Region], width: Int) 
     prove stretches.has(wide_enough[index])
     offset = wide_enough[index].start + width / 2
     floors = floors_of(row, tallest, noise, masked.points_in(block_hertz))
-    for summit in summits(row, at => max(min_prominence * noise, floors[at])) {
-      if row[summit] <= max(significance * noise, floors[summit]) { continue }
+    for summit in summits(
+      row,
+      significance * noise,
+      at => max(min_prominence * noise, floors[at]),
+    ) {
+      if row[summit] <= floors[summit] { continue }
       peak = Peak { summit, height: row[summit], core: core(row, summit, noise) }
       is_broad = peak.core.size() > masked.points_in(max_faint_hertz)
       if is_broad and peak.height <= faint_share * tallest { continue }
@@ -170,19 +174,22 @@ fn jitter(row: [F64], lag: Int) -> List<F64> {
   })
 }
 
-// Returns each point from which the row falls by more than that point's `prominence` on both sides,
-// before it gets any higher. Of equal points with no such fall between them, it takes the first.
-fn summits(row: [F64], prominence: fn(Int) -> F64) -> List<Int> {
+// Returns each point above `level` from which the row falls by more than that point's `prominence`
+// on both sides, before it gets any higher. Of equal points with no such fall between them, it
+// takes the first.
+fn summits(row: [F64], level: F64, prominence: fn(Int) -> F64) -> List<Int> {
   claim every summit in result { 0 <= summit < row.size }
 
-  // Each point that nothing has risen above yet, with the lowest value since the one before it.
-  var standing = List<(Int, F64)>(), found = List<Int>()
+  // Each such point that nothing has risen above yet, with the lowest value since the one before.
+  var standing = List<(Int, F64)>(), lowest = F64.infinity(), found = List<Int>()
   for at in 0..=row.size {
     invariant every (top, _) in standing { 0 <= top < row.size }
 
     // The end of the row closes them all.
     value = row.get(at) else F64.infinity()
-    var lowest = value
+    lowest = min(lowest, value)
+    if value <= level { continue }
+
     while standing.last() is some((top, before)) and row[top] < value {
       decreases standing.size
 
@@ -192,6 +199,7 @@ fn summits(row: [F64], prominence: fn(Int) -> F64) -> List<Int> {
     }
 
     if at < row.size { standing.push((at, lowest)) }
+    lowest = F64.infinity()
   }
 
   found.sorted()
