@@ -40,9 +40,12 @@ asides.
 - The baseline is subtracted from the real part alone. So a corrected point's magnitude does change.
 - The tails that a solvent line leaves outside its region are subtracted with the baseline, for the
   eight widest regions. They're fitted from the points outside, so those do affect the fit.
-- A region needn't be centered on its line, and may hold more than one. The line nearest each edge is
-  found from the quiet stretch beside that edge, which has to span about 0.5% of the spectrum.
-  Without one, the line is taken to be in the middle.
+- A tail is only subtracted if it stands clear of the noise and of the product's own tails. So a weak
+  line's may be left in, and that of a product's line that lies inside a region may be taken out.
+- A region needn't be centered on its line, and may hold more than one. If they're strong, the line
+  nearest each edge is found from the quiet stretch beside that edge, which has to span about 0.5% of
+  the spectrum. Otherwise, or without such a stretch, the line is taken to be in the middle.
+- An aside's tail is never subtracted from other groups.
 - A hump that's as broad as the baseline's own wander, some 100 Hz, may be taken for baseline.
 - An area is a plain sum of points, with no factor for their spacing. It takes in about 98% of a
   sharp line, and less if its range meets another group, the solvent or an end of the spectrum.
@@ -51,6 +54,7 @@ asides.
 - A peak under 1/5,000 of the tallest is faint. It's picked only if it's at most 40 Hz wide and 16
   times as high as the noise. Within some 120 Hz, no point may be over 100 times as high, and no dip
   over a quarter as deep. Nothing under 1/200,000 is picked. These heights are taken after smoothing.
+- Those limits are judged where the peak is, so it doesn't matter which side of a taller line it's on.
 - A peak that's under 2% of those on both sides of it doesn't join them. If their ranges don't
   reach it, the gap between those is a group of its own.
 - If every point from a group's first summit to its last is zero, its center is midway between them.

@@ -18,7 +18,7 @@ phase: 69 degrees at the first point, and -44 more across the spectrum
     ppm    from      to       area  hydrogens
    4.12    4.19    4.05   3.25e+04  2 (2.01)
    2.05    2.09    2.01   4.82e+04  3 (2.98)
-   1.26    1.32    1.20   4.85e+04  3 (3.00)
+   1.26    1.32    1.20   4.86e+04  3 (3.01)
 ```
 For your own data, give it evenly spaced lines of `ppm real imaginary`. It refuses a file with a
 shift that's more than 0.01 ppm out of step. Add `-o FILE` to save the corrected spectrum.
@@ -165,8 +165,9 @@ Areas can't always tell a speck from one hydrogen of a large molecule, so two li
 
 ## Weak signals
 **A signal that's clear of the noise and of other lines is found and kept down to 1/50,000 of the
-tallest line's height.** That's the tallest outside the solvent, even if it's an aside. These limits
-remain, and counts may be offered without a signal that's beyond them.
+tallest line's height.** That's the tallest outside the solvent, even if it's an aside. It holds on
+either side of any taller line, whichever way the axis runs. These limits remain, and counts may be
+offered without a signal that's beyond them.
 - Nothing under about 1/200,000 of the tallest line is picked.
 - A peak under 1/5,000 of it isn't picked if it's over 40 Hz wide, or under 16 times the noise. Nor is
   it if it's under 1% of a line within 120 Hz, or lower than the tail that it sits on.
@@ -174,6 +175,17 @@ remain, and counts may be offered without a signal that's beyond them.
 **Two signals can't always settle the first-order angle,** since a slope that adds a whole turn
 between them fits as well. You get the gentlest slope that leaves both upright, which may not be the
 instrument's.
+
+## Beside a solvent region
+**A region that hides nothing, or a line no larger than your product's own, costs you little more than
+the part of each signal that lies inside it.** That holds in a crowded stretch too, with or without
+satellites. With multiplets 10 Hz or more from its edges, the areas move by under 0.1 hydrogens, plus
+2% of the hidden line's. Of 2,000 drawn molecules, 7 missed that, and none by twice as much.
+
+A strong solvent's tails are subtracted. **Where a strong line lies among crowded multiplets, the points
+outside its region may not settle its tails,** and the areas beside it may then be wrong. Menthol with
+`-s 1.52:1.60 -t 20` gets its counts on nine draws in ten with water of 100 hydrogens, and on half of
+them with 10,000. "Where it does worse" has more such figures, and two limits that apply to any region.
 
 ## What's proved
 These hold for every input, given that Stet's own libraries do what they claim. They don't cover the
@@ -270,6 +282,10 @@ and get its true count, given the total. test/hard_samples.sh runs the small cal
 - An aside that's 5,000 to 50,000 times as high as the lowest signal, whose tail adds under 0.1 H.
 - Water of 10,000 hydrogens, with a multiplet 60 to 90 Hz from its region.
 
+test/regions.c draws 100 crowded stretches around a region that hides nothing, and 100 around a weak
+line of any phase. Every area has to be within the limit under "Beside a solvent region".
+test/hard_samples.sh runs the small caller on menthol, whose counts have to be right on every draw.
+
 test/survey.c measures the accuracy on random molecules from a simulated spectrometer. No spectrum
 from a real instrument has been tried. Under each condition below, nine molecules in ten have every
 area right to 0.1 hydrogens. Given their total, at least 95% get the true counts, and none gets
@@ -306,11 +322,18 @@ simulated spectra, and no test keeps them.
 | An OH that's 60 Hz wide, which loses about 25% | 55% |
 | Lines that are all over 40 Hz wide, or only 256 points | 50% |
 | Lines that are under a point wide | 25% |
-| Multiplets 15 Hz from both edges of a solvent region | 3% |
-| The same, with water of 100 hydrogens that's off center in the region | 40%, and 2% with a total |
+| Multiplets 15 Hz from both edges of a 40 Hz solvent region, which hides up to 3 hydrogens | None of 2,000 |
+| The same, with water of 100 hydrogens | 0.3% |
+| The same, with water of 10,000 hydrogens | 2% |
+| The same, with water of 100 hydrogens, in a region that's up to 300 Hz wider on one side | 24%, and 0.3% with a total |
 
 - A broad OH that overlaps a sharp group can lose half of its area. One that stands alone can be
   marked as an aside, which keeps it out of the counts.
+- A line that's right on a region's edge may be taken for solvent, and lose the part that's outside
+  too. Of molecules with multiplets at or across the edges, one in ten has an area that's out by over
+  0.1 hydrogens for that reason, and a few by over 1.
+- So may the flank of an OH that's 15 to 40 Hz wide, within 200 Hz of a region in a crowded stretch.
+  The region then costs one molecule in six over 0.1 hydrogens in some area.
 - If a group touches the solvent, try another width for that region, and center it on its line.
 - A trace near a solvent region can read a little below zero.
 - With only two or three signals, one may be left over 5° out of phase if the shim is poor, if its

@@ -21,7 +21,7 @@ phase: 69 degrees at the first point, and -44 more across the spectrum
     ppm    from      to       area  hydrogens
    4.12    4.19    4.05   3.25e+04  2 (2.01)
    2.05    2.09    2.01   4.82e+04  3 (2.98)
-   1.26    1.32    1.20   4.85e+04  3 (3.00)
+   1.26    1.32    1.20   4.86e+04  3 (3.01)
 END
 
 # The spectrum that it wrote needs no more phasing, and a wrong total gets no counts.
