@@ -135,6 +135,11 @@ test "more than 60 hydrogens need a total, but are corrected and integrated with
   expect untold == told
 }
 
+test "with no total, an exact ratio can lose to a smaller one" {
+  expect propose_hydrogens([6.0, 13.0], none)?.counts == [1, 2]
+  expect propose_hydrogens([6.0, 13.0], 19)?.counts == [6, 13]
+}
+
 test "a total under 1 is refused" {
   var points = lopsided().points()
   expect analyze(edit points, [], hertz_per_point, each(0, -8)) fails :bad_total
@@ -282,6 +287,31 @@ test "a faint line after a taller one is only left out if it's near that one" {
   expect groups.areas(integrate(clear, [], 1.0)) == [200.0, 1.5, 30_000.0]
 }
 
+// Returns a group's first point, its last point and its area.
+fn row(group: Group) -> (Int, Int, F64) { (group.range.start, group.range.end - 1, group.area) }
+
+fn rows(found: Integration) -> List<(Int, Int, F64)> { found.groups.map(it => row(it.group)) }
+
+fn integrated(reals: [(Int, F64)]) -> List<(Int, Int, F64)> {
+  integrate(zero_but(reals), [], 1.0).map(group => row(group))
+}
+
+test "nothing under 1/200,000 of the tallest line is picked" {
+  expect integrated([(500, 1.0), (2500, 150_000.0)]) == [(484, 516, 1.0), (2484, 2516, 150_000.0)]
+  expect integrated([(500, 1.0), (2500, 250_000.0)]) == [(2484, 2516, 250_000.0)]
+}
+
+test "a faint line that's over 1% of its neighbor is picked" {
+  expect integrated([(1000, 200.0), (1100, 2.5), (2500, 30_000.0)])
+    == [(984, 1016, 200.0), (1084, 1116, 2.5), (2484, 2516, 30_000.0)]
+}
+
+test "an inverted peak is in a mark's area, but has no part in its center" {
+  points = zero_but([(1000, 4.0), (1100, -1.0)])
+  found = integrate_marked(points, [], 1.0, none, [mark(900, 1200)])
+  expect rows(found) == [(900, 1199, 3.0)] and found.groups[0].group.center == 1000.0
+}
+
 const blanked = [Region { start: 1000, end: 1100 }]
 
 test "a mark may touch the solvent" {
@@ -353,11 +383,6 @@ test "an impurity that's set aside lets the rest be counted, and changes no poin
   expect scale.readings[1].amount is some(amount) and (amount - 0.2).abs() < 0.01
 }
 
-// Returns each group's first point, its last point and its area.
-fn rows(found: Integration) -> List<(Int, Int, F64)> {
-  found.groups.map(it => (it.group.range.start, it.group.range.end - 1, it.group.area))
-}
-
 fn joined(reals: [(Int, F64)], spacing: F64 = 1.0) -> Integration {
   integrate_joined(zero_but(reals), [], spacing, none, [])
 }
@@ -402,6 +427,12 @@ test "a satellite joins the larger group, or else the earlier" {
     == [(984, 1016, 200.0), (1044, 1176, 302.0)]
   expect rows(joined([(1000, 200.0), (1100, 2.0), (1160, 200.0)]))
     == [(984, 1116, 202.0), (1144, 1176, 200.0)]
+}
+
+test "a satellite that's cut off still takes in its own" {
+  found = joined([(920, 3.0), (1000, 200.0), (1050, 600.0), (1100, 14_000.0)])
+  expect rows(found) == [(904, 1016, 203.0), (1034, 1066, 600.0), (1084, 1116, 14_000.0)]
+  expect found.groups[0].group.center == 1000.0
 }
 
 test "an aside keeps a speck out of a joined group" {

@@ -42,7 +42,8 @@ test "only the part of a group that reaches the solvent touches it" {
   expect found.map(it => it.group.touches_solvent) == [false, true, false]
 }
 
-// Finds the groups a point at a time, as the ticket words it.
+// Finds the groups a point at a time. Each mark is one, and so is each unmarked piece of an
+// automatic group that holds a summit.
 fn plain_layout(masked: Masked, marked: [Mark]) -> List<(Region, Int?)> {
   summits = peaks.find(masked, 2).map(peak => peak.summit)
   is_marked = spectrum.mark(marked.map(it => it.range), masked.points.size)

@@ -89,8 +89,8 @@ test "satellites that have passed each other both stay" {
   expect layout([(1000, 200.0), (1036, 2.0), (1064, 2.0), (1100, 200.0)]).size == 4
 }
 
-// Gives each group the parent that the ticket words, and then takes it away from those that are cut
-// off, until none is. Returns the position of the group that each ends up in.
+// Gives each group the largest parent that it could have, and then takes it away from those that
+// are cut off, until none is. Returns the position of the group that each ends up in.
 fn plain_heads(masked: Masked, automatic: [Group]) -> List<Int> {
   positions = List.filled_by(automatic.size, at => at)
   var parent_at = positions.map(at => {

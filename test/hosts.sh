@@ -24,6 +24,15 @@ phase: 69 degrees at the first point, and -44 more across the spectrum
    1.26    1.32    1.20   4.86e+04  3 (3.01)
 END
 
+# A solvent region that's wholly outside the spectrum is ignored, but such a mark is refused.
+dist/report -f 400 -s 7.2:7.3 -s 1.5:1.62 -t 8 -s 72:73 < dist/raw.txt | diff dist/printed.txt -
+status=0
+dist/report -f 400 -s 7.2:7.3 -s 1.5:1.62 -t 8 -g 72:73 < dist/raw.txt > dist/printed.txt \
+  2> dist/complaint.txt || status=$?
+[ $status = 1 ]
+[ ! -s dist/printed.txt ]
+[ "$(cat dist/complaint.txt)" = 'report: the mark -g 72:73 leaves the spectrum' ]
+
 # The spectrum that it wrote needs no more phasing, and a wrong total gets no counts.
 dist/report -f 400 -s 7.2:7.3 -s 1.5:1.62 -t 7 < dist/corrected.txt > dist/printed.txt
 grep -Eq '^phase: -?0 degrees at the first point, and -?0 more' dist/printed.txt
