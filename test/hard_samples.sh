@@ -6,14 +6,14 @@ set -e
 # This has a folder of its own, since it runs beside hosts.sh.
 out=dist/hard_samples
 stet build --lib c nmr.stet -o $out
-for source in demo/report.c test/hard_samples.c; do
+for source in demo/report.c test/samples.c; do
   cc -O2 -Wall -Wextra -Werror -I$out $source $out/libnmr.a -pthread -lm -o "$out/$(basename $source .c)"
 done
 
 # Takes the sample's name and its number.
 draw() {
   sample="$1 $2 $seed"
-  $out/hard_samples $sample > $out/raw.txt
+  $out/samples $sample > $out/raw.txt
 }
 
 report() { $out/report -f 400 "$@" < $out/raw.txt > $out/printed.txt; }
@@ -59,7 +59,7 @@ for seed in $(seq 20); do
   counts '- - - -'
   grep -Eq '^ +2.90 .* - \(1.(2[5-9]|3[0-4])\)  misses' $out/printed.txt || complain 'a septet of 1.3'
 
-  for kind in 'menthol 0.3' 'menthol 0' 'wide_menthol 0.3'; do
+  for kind in 'menthol 0.3' 'noisy_menthol 0' 'wide_menthol 0.3'; do
     draw $kind
     report -s 1.52:1.60 -t 20
     counts '1 1 1 2 2 1 12'

@@ -39,8 +39,8 @@ grep -Eq '^phase: -?0 degrees at the first point, and -?0 more' dist/printed.txt
 grep -q "^The areas aren't near whole numbers" dist/printed.txt
 
 # With no total, the one satellite that stands clear of the noise counts as zero.
-compile demo/ethyl_acetate.c dist/with_satellites -DNOISE=0.005 -DHAS_SATELLITES=1
-dist/with_satellites | dist/report -f 400 -s 7.2:7.3 -s 1.5:1.62 > dist/printed.txt
+compile test/samples.c dist/samples
+dist/samples noisy_acetate | dist/report -f 400 -s 7.2:7.3 -s 1.5:1.62 > dist/printed.txt
 awk 'NR > 2 { print $1, $5 }' dist/printed.txt > dist/counts.txt
 diff - dist/counts.txt <<'END'
 4.12 2
@@ -50,8 +50,7 @@ diff - dist/counts.txt <<'END'
 END
 
 # A solvent region may reach much further on one side of its line than on the other.
-compile demo/ethyl_acetate.c dist/very_wet -DWATER=100
-dist/very_wet | dist/report -f 400 -s 7.2:7.3 -s 1.5:1.8 > dist/printed.txt
+dist/samples very_wet_acetate | dist/report -f 400 -s 7.2:7.3 -s 1.5:1.8 > dist/printed.txt
 awk 'NR > 2 { print $1, $5 }' dist/printed.txt > dist/counts.txt
 diff - dist/counts.txt <<'END'
 4.12 2

@@ -29,6 +29,8 @@ typedef struct {
 
 static uint64_t random_state;
 
+static inline void seed_draws(uint64_t seed) { random_state = seed * 0x9e3779b97f4a7c15u; }
+
 static double uniform(double low, double high) {
   random_state = random_state * 6364136223846793005u + 1442695040888963407u;
   return low + (high - low) * ((random_state >> 11) + 0.5) / 9007199254740992.0;

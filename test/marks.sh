@@ -14,12 +14,11 @@ compile() {
 compile demo/report.c
 compile demo/caffeine.c
 compile demo/dry_ethyl_acetate.c
-compile test/close_singlets.c
-compile test/methyl_stearate.c
+compile test/samples.c
 $out/caffeine > $out/caffeine.txt
-$out/close_singlets > $out/singlets.txt
+$out/samples close_singlets > $out/singlets.txt
 $out/dry_ethyl_acetate > $out/acetate.txt
-$out/methyl_stearate > $out/stearate.txt
+$out/samples methyl_stearate > $out/stearate.txt
 
 # Takes the sample's name and the options.
 report() {

@@ -138,7 +138,7 @@ static void draw_marks(void) {
 }
 
 static void draw(void) {
-  random_state = number * 0x9e3779b97f4a7c15u;
+  seed_draws(number);
   draw_spectrum();
   draw_solvent();
   spacing = below(10) ? ten_to(-2.5, 2) : ten_to(-320, 308);

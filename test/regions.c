@@ -78,7 +78,7 @@ static double worst_error(int hides_line) {
 static int try_kind(const char *name, int hides_line, int trials) {
   int flawed = 0;
   for (int trial = 1; trial <= trials; trial++) {
-    random_state = trial * 0x9e3779b97f4a7c15u;
+    seed_draws(trial);
     double error = worst_error(hides_line);
     if (error > 1) printf("%s, molecule %d: an error is %.1f times the limit\n", name, trial, error);
     flawed += error > 1;

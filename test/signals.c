@@ -156,7 +156,7 @@ static const char *analyze(const Drawn *d) {
 static int try_kind(const char *name, Drawn draw(void), int trials) {
   int flawed = 0;
   for (int trial = 1; trial <= trials; trial++) {
-    random_state = trial * 0x9e3779b97f4a7c15u;
+    seed_draws(trial);
     Drawn d = draw();
     const char *flaw = analyze(&d);
     if (flaw) printf("%s, molecule %d: %s\n", name, trial, flaw);
