@@ -1,9 +1,6 @@
 #!/bin/sh
-# Checks from C that clear signals are kept. It runs in the package's folder.
-set -e
+# Checks from C that clear signals are kept.
+. test/support.sh
 
-# This has a folder of its own, since it runs beside hosts.sh.
-out=dist/signals
-stet build --lib c nmr.stet -o $out
-cc -O2 -Wall -Wextra -Werror -I$out test/signals.c $out/libnmr.a -pthread -lm -o $out/signals
+compile test/signals.c
 $out/signals 100
