@@ -273,7 +273,7 @@ and both parts of each point outside the solvent are numbers within 1e200 of zer
 test/odd.c checks the rules from C, on 1,500 odd spectra of up to 20,000 points. It gives each one
 to the whole analysis and to the single steps, with and without noise, solvent, a total and marks.
 The joining step gets each with faint echoes added. test/marks.sh runs the small caller on the
-caffeine, on two close singlets, and on ethyl acetate and methyl stearate with their satellites.
+caffeine and on two close singlets, and test/satellites.sh on ethyl acetate and methyl stearate.
 test/ends.sh checks which points it puts in a region or a mark, on 200 drawn axes.
 
 test/signals.c draws 100 molecules of each of three kinds. Every signal has to be phased to within 5°,

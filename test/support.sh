@@ -2,7 +2,7 @@
 set -e
 
 # The scripts run side by side, so each has a folder of its own. Stet caches the build.
-out=dist/$(basename "$0" .sh)
+out=dist/test/$(basename "$0" .sh)
 stet build --lib c nmr.stet -o $out
 
 # Builds each of these C files into a program of its name in $out.
