@@ -3,21 +3,15 @@
 // product alone. An argument sets how many of each kind are tried.
 #include <stdio.h>
 
-#include "instrument.h"
-#include "nmr.h"
+#include "molecules.h"
 
 enum { SIZE = 32768, SWEEP = 4800 };
 
 // Adds a multiplet whose lines begin at `from` and go on toward `side`. It returns where they end.
 static double add_beyond(Sample *s, double from, int side) {
-  static const int hydrogens[] = {1, 1, 1, 2, 2, 2, 3, 3, 6, 9};
-  Multiplet m;
-  m.width = uniform(0.8, 1.6);
-  m.coupling = uniform(2, 12);
-  m.lines = uniform(1, 8);
-  m.hydrogens = hydrogens[(int)uniform(0, 10)];
+  Multiplet m = draw_multiplet(from, uniform(0.8, 1.6), 7);
   double span = (m.lines - 1) * m.coupling;
-  m.hertz = from + side * span / 2;
+  m.hertz += side * span / 2;
   s->multiplets[s->count++] = m;
   return from + side * span;
 }
@@ -25,8 +19,7 @@ static double add_beyond(Sample *s, double from, int side) {
 // The nearest lines are 10 to 40 Hz from the region's edges.
 static Sample crowded_sample(double middle, double reach) {
   Sample s = {.size = SIZE, .sweep = SWEEP};
-  s.zero_order = uniform(-180, 180);
-  s.first_order = uniform(-120, 120);
+  draw_phase(&s, 120);
   s.noise = 1e-4 * pow(30, uniform(0, 1));
   s.wander = uniform(0, 1) < 0.5 ? 0 : 0.03;
   s.has_satellites = uniform(0, 1) < 0.5;

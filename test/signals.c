@@ -2,8 +2,7 @@
 // in a group of its own, with its true count. An argument sets how many of each kind are tried.
 #include <stdio.h>
 
-#include "instrument.h"
-#include "nmr.h"
+#include "molecules.h"
 
 enum { SIZE = 32768, SWEEP = 4800 };
 
@@ -21,20 +20,13 @@ static nmr_Region around(double hertz, double reach) {
 
 static Sample empty_sample(double max_first_order) {
   Sample s = {.size = SIZE, .sweep = SWEEP, .noise = 1e-3, .wander = 0.03};
-  s.zero_order = uniform(-180, 180);
-  s.first_order = uniform(-max_first_order, max_first_order);
+  draw_phase(&s, max_first_order);
   return s;
 }
 
 static Multiplet sharp_multiplet(void) {
-  static const int hydrogens[] = {1, 1, 1, 2, 2, 2, 3, 3, 6, 9};
-  Multiplet m;
-  m.hertz = uniform(300, 4500);
-  m.width = uniform(0.8, 1.6);
-  m.coupling = uniform(2, 12);
-  m.lines = uniform(1, 6);
-  m.hydrogens = hydrogens[(int)uniform(0, 10)];
-  return m;
+  double hertz = uniform(300, 4500);
+  return draw_multiplet(hertz, uniform(0.8, 1.6), 5);
 }
 
 static Multiplet broad_line(void) {
@@ -116,12 +108,7 @@ static Drawn tall_aside(void) {
 static const char *flaw_of(const Drawn *d, const nmr_MarkedAnalysis *analysis) {
   const Sample *s = &d->sample;
   const nmr_Integration *found = &analysis->integration;
-  for (int i = 0; i < s->count; i++) {
-    double error = analysis->phase.zero_order - s->zero_order +
-                   (analysis->phase.first_order - s->first_order) * s->multiplets[i].hertz / SWEEP;
-    if (fabs(remainder(error, 360)) > 5) return "a signal isn't upright";
-  }
-
+  if (phase_error(s, analysis->phase) > 5) return "a signal isn't upright";
   if (!found->hydrogens.is_some) return "there are no counts";
   for (int i = 0; i < d->signals; i++) {
     int64_t at = point_at(s->multiplets[i].hertz), count = 0;

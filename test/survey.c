@@ -2,8 +2,7 @@
 // less accurate than README.md says. An argument sets how many molecules are tried.
 #include <stdio.h>
 
-#include "instrument.h"
-#include "nmr.h"
+#include "molecules.h"
 
 typedef struct {
   const char *name;
@@ -74,37 +73,20 @@ static int by_hertz(const void *a, const void *b) {
 }
 
 static Sample random_sample(const Condition *c, Band band) {
-  static const int hydrogens[] = {1, 1, 1, 2, 2, 2, 3, 3, 6, 9};
   Sample s = {.size = c->size, .sweep = SWEEP, .noise = c->noise, .wander = c->wander,
               .shoulder = c->shoulder, .water_hertz = WATER_HERTZ, .water_hydrogens = c->water,
               .is_zero_filled = c->is_zero_filled, .has_satellites = c->has_satellites};
-  s.zero_order = uniform(-180, 180);
-  s.first_order = uniform(-120, 120);
+  draw_phase(&s, 120);
 
   int wanted = uniform(c->multiplets / 3, c->multiplets + 1);
   while (s.count < wanted) {
-    Multiplet m;
-    m.hertz = uniform(600, 4200);
-    m.width = c->width * uniform(1, 2);
-    m.coupling = uniform(2, 12);
-    m.lines = uniform(1, 6);
-    m.hydrogens = hydrogens[(int)uniform(0, 10)];
+    double hertz = uniform(600, 4200);
+    Multiplet m = draw_multiplet(hertz, c->width * uniform(1, 2), 5);
     if (s.count == 0 && c->broad_width) m = (Multiplet){m.hertz, c->broad_width, 0, 1, 1};
     if (has_room(c, band, &s, m)) s.multiplets[s.count++] = m;
   }
   qsort(s.multiplets, s.count, sizeof *s.multiplets, by_hertz);
   return s;
-}
-
-// Returns the worst phase error at any multiplet, in degrees.
-static double phase_error(const Sample *s, nmr_Phase phase) {
-  double worst = 0;
-  for (int i = 0; i < s->count; i++) {
-    double position = s->multiplets[i].hertz / SWEEP;
-    double error = phase.zero_order - s->zero_order + (phase.first_order - s->first_order) * position;
-    worst = fmax(worst, fabs(remainder(error, 360)));
-  }
-  return worst;
 }
 
 // Returns the multiplet that's the only one in a group's range, or else -1 for none and -2 for many.
