@@ -1,33 +1,15 @@
-// Fits the baseline of the real part through the quiet bins.
-//
-// No part of a spectrum is free of peaks, whose tails fall only as the square of the distance. A
-// curve through those would arch up under each peak and take away area. So each peak's tails are
-// fitted along with the curve, and aren't subtracted. The solvent's tails are fitted first, from
-// the points outside its regions, and those are subtracted.
+// Finds the baseline of the real part. The solvent's tails are fitted first, from the points
+// outside its regions, and then a curve through the quiet parts of what they leave. The baseline is
+// the sum of the two.
 
 import ./bins { Bin }
 import ./least_squares { Column }
+import ./quiet_parts
 import ./sharp
-import ./signal
 import ./solvent_tails { Tail }
-import ./spectrum { Masked, Point, Problem, Region }
-import ./spline { Fit, Term }
+import ./spectrum { Masked, Point, Problem }
+import ./spline { Term }
 import ./valleys { Valleys }
-
-// How many times the curve is fitted again without the parts that it missed.
-const max_rounds = 8
-
-// A misfit under this share of the tallest peak is small even beside a line of 1/50,000 its height.
-const negligible_share = 1e-6
-
-// The curve can miss a true baseline by this share of its swing, and that's no sign of a peak.
-const curve_error = 1e-3
-
-// With fewer quiet bins than this, the curve would be a guess.
-const min_quiet_bins = 16
-
-// Bins under this share of their peak's height are tail themselves, and not a source of tails.
-const tail_share = 0.02
 
 // A solvent's tail is believed if it takes this many variances of the noise off the squared misfit.
 const min_gain = 9.0
@@ -44,7 +26,7 @@ pub fn find(masked: Masked) -> List<F64> fails Problem {
   whole = bins.divide(masked, lines)
   (tails, coefficients) = fit_solvent(masked, whole, lines.width)
   var binned = without(whole, tails.map(tail => tail.term(whole)), coefficients)
-  fit = fit_quiet_parts(masked, edit binned, [])
+  fit = quiet_parts.fit(masked, edit binned, [])
 
   var heights = solvent_tails.heights(masked, binned, tails, coefficients), left = 0
   for at in 0..heights.size {
@@ -74,7 +56,7 @@ fn fit_solvent(masked: Masked, binned: [Bin], line_width: Size) -> (List<Tail>, 
     var bare = without(binned, terms, estimate.coefficients)
 
     // The first estimate's curve follows any broad peak, which a fit of the quiet parts leaves out.
-    curve = if round == 0 { fit_quiet_parts(masked, edit bare, []).curve } else { estimate.curve }
+    curve = if round == 0 { quiet_parts.fit(masked, edit bare, []).curve } else { estimate.curve }
     under.revise(List.filled_by(bare.size, at => bare[at].mean.real - curve[at]))
   }
 
@@ -113,77 +95,4 @@ pub fn subtract(heights: [F64], edit points: [Point]) {
   claim is_subtracted(heights, old points, points)
 
   for at in 0..points.size { points[at].real -= heights[at] }
-}
-
-// Fits the curve, the tails and `terms`, and returns just the terms' coefficients. Bins that turn
-// out not to be quiet, as under a broad peak, are marked as peaks on the way.
-pub fn fit_quiet_parts(masked: Masked, edit binned: [Bin], terms: [Term]) -> Fit fails Problem {
-  proved require every term in terms { term.values.size == binned.size }
-
-  claim if succeeds { result.has_sizes(binned.size, terms.size) } else { fails :no_quiet_parts }
-  claim if succeeds {
-    binned.size >= min_quiet_bins and (old binned).any(bin => bin.kind is :quiet)
-  }
-
-  pieces = spline.pieces_for(masked)
-  positions = binned.map(bin => bin.position)
-  reals = binned.map(bin => bin.mean.real)
-
-  var rounds = 0
-  loop {
-    invariant 0 <= rounds < max_rounds
-    invariant identical(binned, old binned) or (old binned).any(bin => bin.kind is :quiet)
-    decreases max_rounds - rounds
-
-    is_quiet = binned.map(bin => bin.kind is :quiet)
-    if is_quiet.count(quiet => quiet) < min_quiet_bins { fail :no_quiet_parts }
-
-    peaks =
-      spectrum.runs(binned, bin => bin.kind is not :quiet).map(gap => Peak.new(binned, reals, gap))
-    tails = peaks.map(peak => Term { values: peak.tails(binned) })
-    weights = is_quiet.map(quiet => if quiet { 1.0 } else { 0.0 })
-    var fit = spline.fit(positions, reals, weights, pieces, tails + terms)
-    fit.coefficients.remove_range(0, tails.size)
-    fit.gains.remove_range(0, tails.size)
-
-    rounds += 1
-    tallest = peaks.map(peak => peak.height).max() else 0.0
-    floor = max(negligible_share * tallest, leeway(fit))
-    if rounds == max_rounds or not bins.mark_misfits(edit binned, fit.misfits, floor) { return fit }
-  }
-}
-
-// Returns how far the fitted curve may be from a true baseline, however little noise there is.
-pub fn leeway(fit: Fit) -> F64 {
-  curve_error * ((fit.curve.max() else 0.0) - (fit.curve.min() else 0.0))
-}
-
-// What lies in one gap between quiet bins.
-type Peak { height: F64, sources: List<Source> }
-data Source { position: F64, height: F64 }
-
-// Heights are taken from the straight line across the gap, which is near enough for a tail's shape.
-fn Peak.new(binned: [Bin], reals: [F64], gap: Region) -> Peak {
-  proved require reals.size == binned.size, gap.is_within(binned.size), gap.size() < binned.size
-
-  line = signal.bridge(reals, gap)
-  var sources = List<Source>(), tallest = 0.0
-  for at in gap.start..gap.end {
-    if binned[at].kind is :solvent { continue }
-    height = (reals[at] - line[at - gap.start]).abs()
-    sources.push(Source { position: binned[at].position, height })
-    tallest = max(tallest, height)
-  }
-
-  sources.retain(source => source.height > tail_share * tallest)
-  Peak { height: tallest, sources }
-}
-
-// Returns the shape of the peak's tails at each quiet bin.
-fn Peak.tails(self, binned: [Bin]) -> List<F64> {
-  shares = @sources.map(source => (source.position, source.height / @height - tail_share))
-  binned.map(bin => {
-    if bin.kind is not :quiet { return 0.0 }
-    shares.sum(((position, share)) => share / (position - bin.position).powi(2))
-  })
 }

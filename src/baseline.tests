@@ -1,3 +1,4 @@
+import ./spectrum { Region }
 import ./synthetic { Multiplet, Sample, ethyl_acetate }
 
 // Returns the largest distance between the fitted baseline and the true one.

@@ -4,9 +4,9 @@
 // the quiet bins on one side of a peak and lower them on the other. The size of that leak doesn't
 // depend on the shape of the lines, so it's right even when a poor shim makes their centers lean.
 
-import ./baseline
 import ./bins { Bin }
 import ./phase { Phase }
+import ./quiet_parts
 import ./solvent_tails
 import ./spectrum { Masked, Problem, max_coupling_hertz }
 import ./spline { Term }
@@ -50,8 +50,8 @@ pub fn refine(masked: Masked, binned: [Bin], line_width: Size, rough: Phase) -> 
       penalty: slope_penalty,
     })
 
-    fit = baseline.fit_quiet_parts(masked, edit turned, terms)
-    needed_penalty = penalty_variances * (fit.variance + baseline.leeway(fit).powi(2))
+    fit = quiet_parts.fit(masked, edit turned, terms)
+    needed_penalty = penalty_variances * (fit.variance + quiet_parts.leeway(fit).powi(2))
     was_held_back = slope_penalty > 2.0 * needed_penalty and has_two_multiplets(masked, binned)
     if was_held_back { slope_penalty = needed_penalty }
 
