@@ -1,9 +1,11 @@
 // A coarse version of the spectrum that says where its quiet parts are. A baseline has no fine
 // detail, so fitting it here is as good as fitting every point, and far quicker.
 
+import ./least_squares { Column }
 import ./sharp { SharpLines }
 import ./signal { significance }
 import ./spectrum { Masked, Point, Region, max_coupling_hertz }
+import ./spline { Term }
 
 pub type Kind = quiet | peak | solvent
 
@@ -85,6 +87,20 @@ fn mark_peak(edit bins: [Bin]) {
   for edit bin in bins {
     if bin.kind is :quiet { bin.kind = :peak }
   }
+}
+
+// Returns the bins with a mix of the terms taken off their real parts.
+pub fn without(binned: [Bin], terms: [Term], coefficients: [F64]) -> List<Bin> {
+  proved require coefficients.size == terms.size,
+    every term in terms { term.values.size == binned.size }
+
+  claim result.size == binned.size and every at, bin in result { bin.kind == binned[at].kind }
+
+  mixed =
+    least_squares.mix(terms.map(term => Column { values: term.values }), coefficients, binned.size)
+  var bare = copy binned
+  for at in 0..bare.size { bare[at].mean.real -= mixed[at] }
+  bare
 }
 
 // Marks the quiet parts that a fit missed worst as peaks, and returns whether there were any.

@@ -36,13 +36,13 @@ pub fn refine(masked: Masked, binned: [Bin], line_width: Size, rough: Phase) -> 
 
   claim if succeeds { result.is_within(3000.0) }
 
-  tails = solvent_tails.find(masked, turned_by(rough, binned), line_width)
+  tails = solvent_tails.candidates(masked, turned_by(rough, binned), line_width)
   var current = rough, slope_penalty = max_slope_penalty
   for round in 0..rounds {
     invariant current.is_within(720.0 + 750.0 * F64(round))
 
     var turned = turned_by(current, binned)
-    var terms = tails.map(tail => tail.term(binned))
+    var terms = solvent_tails.terms_of(tails, binned)
     first = terms.size
     terms.push(Term { values: turned.map(bin => bin.mean.imag) })
     terms.push(Term {

@@ -19,8 +19,8 @@ const steps = 140
 const min_improvement = 4.0
 
 // Returns the positions of one line or two, in the region that runs from `first` to `last`. Any
-// others are too far from an edge to need their own. A spare one does no harm, since the baseline
-// only keeps the tails that it has evidence for.
+// others are too far from an edge to need their own. A spare one does no harm, since only
+// the tails that there's evidence for are kept.
 pub fn find(binned: [Bin], first: F64, last: F64) -> List<F64> {
   below = flank_of(binned.filter(bin => bin.position < first).reversed())
   above = flank_of(binned.filter(bin => bin.position > last))

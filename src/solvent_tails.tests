@@ -8,7 +8,7 @@ fn powers(hydrogens: F64) -> List<Size> {
   solvent = [Region { start: 1600, end: 1801 }, Region { start: 2540, end: 2600 }]
   masked = Sample { multiplets, wander: 0.1 }.masked(solvent)
   lines = sharp.find(masked)
-  find(masked, bins.divide(masked, lines), lines.width).map(tail => tail.power)
+  candidates(masked, bins.divide(masked, lines), lines.width).map(tail => tail.power)
 }
 
 test "only a region that hides a strong line has the high powers" {

@@ -6,8 +6,9 @@
 
 import math { tau }
 import ./bins { Bin }
+import ./quiet_parts
 import ./signal
-import ./spectrum { Masked }
+import ./spectrum { Masked, Problem }
 import ./spline { Term }
 
 // The product's own tails are followed for this many bins each way. Beyond that, they're noise.
@@ -23,6 +24,9 @@ const doubt_per_height = 2.0
 
 // Even a spectrum with no noise is rounded by about this much, once it's scaled to 1.
 const min_noise = 1e-12
+
+// How many times the terms are fitted to learn where the product is. Each fit shows that better.
+const learning_rounds = 3
 
 pub type Valleys {
   binned: List<Bin>,
@@ -40,10 +44,9 @@ pub spec fn Valleys.size(self) -> Int { @binned.size }
 pub data Estimate {
   // The baseline in each bin, without the terms.
   curve: List<F64>,
-  // Each term's coefficient, and how many variances of the noise it takes off the squared misfit,
-  // beyond those before it.
   coefficients: List<F64>,
-  gains: List<F64>,
+  // How much each term lowers the squared misfit beyond those before it, in variances of the noise.
+  evidence: List<F64>,
 }
 
 // Before any fit, the product only shows by its sharp lines, since a solvent's tail is smooth.
@@ -64,13 +67,25 @@ pub fn Valleys.new(masked: Masked, binned: [Bin], line_width: Size) -> Valleys {
   Valleys { binned, pieces, tail_shape, product, noise: noise_of(binned, product) }
 }
 
-// Beside a strong solvent even a quiet bin is rough, though it holds none of the product.
-pub fn Valleys.trust_quiet_bins(edit self) {
-  claim @size() == (old self).size()
+// Returns a truer view than `new` does, by fitting the solvent's terms and seeing what they leave.
+pub fn Valleys.learned(masked: Masked, binned: [Bin], line_width: Size, terms: [Term]) -> Valleys
+    fails Problem {
+  proved require every term in terms { term.values.size == binned.size }
 
-  for at, bin in @binned {
-    if bin.kind is :quiet { @product[at] = 0.0 }
+  claim if succeeds { result.size() == binned.size } else { fails :no_quiet_parts }
+
+  var under = Valleys.new(masked, binned, line_width)
+  under.trust_quiet_bins()
+  for round in 0..learning_rounds {
+    estimate = under.fit(terms)
+    var bare = bins.without(binned, terms, estimate.coefficients)
+
+    // The first estimate's curve follows any broad peak, which a fit of the quiet parts leaves out.
+    curve = if round == 0 { quiet_parts.fit(masked, edit bare, []).curve } else { estimate.curve }
+    under.revise(List.filled_by(bare.size, at => bare[at].mean.real - curve[at]))
   }
+
+  under
 }
 
 // Fits a smooth curve and the terms to what's under the product.
@@ -78,7 +93,7 @@ pub fn Valleys.fit(self, terms: [Term]) -> Estimate {
   proved require every term in terms { term.values.size == @size() }
 
   claim result.curve.size == @size()
-  claim result.coefficients.size == terms.size and result.gains.size == terms.size
+  claim result.coefficients.size == terms.size and result.evidence.size == terms.size
 
   noise = max(@noise, @tail_shape[0] * @product.sum())
   margin = List.filled(reach, 0.0)
@@ -96,13 +111,22 @@ pub fn Valleys.fit(self, terms: [Term]) -> Estimate {
   Estimate {
     curve: fit.curve,
     coefficients: fit.coefficients,
-    gains: fit.gains.map(gain => gain / noise.powi(2)),
+    evidence: fit.gains.map(gain => gain / noise.powi(2)),
+  }
+}
+
+// Beside a strong solvent even a quiet bin is rough, though it holds none of the product.
+fn Valleys.trust_quiet_bins(edit self) {
+  claim @size() == (old self).size()
+
+  for at, bin in @binned {
+    if bin.kind is :quiet { @product[at] = 0.0 }
   }
 }
 
 // Learns where the product is from what a fit has left in each bin. The product is never below
 // zero, so where the fit ran too high, only its sharp lines lessen a bin's weight.
-pub fn Valleys.revise(edit self, left: [F64]) {
+fn Valleys.revise(edit self, left: [F64]) {
   proved require left.size == @size()
 
   claim @size() == (old self).size()

@@ -25,11 +25,11 @@ test "a tail is measured between crowded multiplets" {
   dispersion = each(-1.0, 0.3)
   (under, terms) = crowded(dispersion)
   estimate = under.fit(terms)
-  expect (estimate.coefficients[0] - dispersion).abs() < 0.02 and estimate.gains[0] > 100.0
+  expect (estimate.coefficients[0] - dispersion).abs() < 0.02 and estimate.evidence[0] > 100.0
 }
 
-// Noise alone gains about 1, and the baseline asks for 9.
+// Noise alone gives about 1, and a tail is believed above 9.
 test "crowded multiplets aren't evidence for a tail" {
   (under, terms) = crowded(0.0)
-  expect under.fit(terms).gains[0] < 9.0
+  expect under.fit(terms).evidence[0] < 9.0
 }
