@@ -7,7 +7,8 @@
 import ./bins { Bin }
 import ./phase { Phase }
 import ./quiet_parts
-import ./solvent_tails
+import ./rough_phase
+import ./solvent_tails { Tail }
 import ./spectrum { Masked, Problem, max_coupling_hertz }
 import ./spline { Term }
 
@@ -27,49 +28,77 @@ const penalty_variances = 100.0
 const chance_gain = 3.0
 
 // If the imaginary part is only rounding, the fit can ask for any step at all. No true error is
-// this many degrees, which is as far as the rough search goes.
-const max_step = 720.0
+// more degrees than the rough search covers, so a larger step ends the refining.
+const max_step = F64(rough_phase.max_first_order)
+
+// Returns how many degrees either angle can reach, from the rough phase and this many steps. Each
+// step is allowed one more degree, so that the proof needn't follow how the sum is rounded.
+spec fn reach_after(steps: Int) -> F64 { max_step + (max_step + 1.0) * F64(steps) }
+
+// What one round learns from the tails.
+data Leak {
+  // The rotation that would stop the leak, or none if noise could explain it.
+  step: Phase?,
+  // The slope's penalty that the fit's own errors call for.
+  needed_penalty: F64,
+}
 
 pub fn refine(masked: Masked, binned: [Bin], line_width: Size, rough: Phase) -> Phase
     fails Problem {
-  proved require rough.is_within(720.0)
+  proved require rough.is_within(max_step)
 
-  claim if succeeds { result.is_within(3000.0) }
+  claim if succeeds { result.is_within(reach_after(rounds)) }
 
   tails = solvent_tails.candidates(masked, turned_by(rough, binned), line_width)
   var current = rough, slope_penalty = max_slope_penalty
   for round in 0..rounds {
-    invariant current.is_within(720.0 + 750.0 * F64(round))
+    invariant current.is_within(reach_after(round))
 
-    var turned = turned_by(current, binned)
-    var terms = solvent_tails.terms_of(tails, binned)
-    first = terms.size
-    terms.push(Term { values: turned.map(bin => bin.mean.imag) })
-    terms.push(Term {
-      values: turned.map(bin => bin.mean.imag * bin.position),
-      penalty: slope_penalty,
-    })
-
-    fit = quiet_parts.fit(masked, edit turned, terms)
-    needed_penalty = penalty_variances * (fit.variance + quiet_parts.leeway(fit).powi(2))
-    was_held_back = slope_penalty > 2.0 * needed_penalty and has_two_multiplets(masked, binned)
-    if was_held_back { slope_penalty = needed_penalty }
-
-    gain = fit.gains[first] + fit.gains[first + 1]
-    if gain <= chance_gain * fit.variance {
-      if was_held_back { continue } else { break }
+    leak = Leak.measure(masked, turned_by(current, binned), tails, slope_penalty)
+    next_penalty = eased(slope_penalty, leak.needed_penalty, masked, binned)
+    if leak.step is some(step) {
+      if not step.is_within(max_step) { break }
+      current.zero_order += step.zero_order
+      current.first_order += step.first_order
+    } else if next_penalty == slope_penalty {
+      break  // Another round would only repeat this one.
     }
 
-    trust = 1.0 - chance_gain * fit.variance / gain
-    zero_step = trust * fit.coefficients[first].to_degrees()
-    first_step = trust * fit.coefficients[first + 1].to_degrees()
-    if not (zero_step.abs() <= max_step and first_step.abs() <= max_step) { break }
-
-    current.zero_order += zero_step
-    current.first_order += first_step
+    slope_penalty = next_penalty
   }
 
   current
+}
+
+// Fits the imaginary part to the real one, along with the baseline and the solvent's tails.
+fn Leak.measure(masked: Masked, take turned: List<Bin>, tails: [Tail], slope_penalty: F64) -> Leak
+    fails Problem {
+  var terms = solvent_tails.terms_of(tails, turned)
+  first = terms.size
+  terms.push(Term { values: turned.map(bin => bin.mean.imag) })
+  terms.push(Term {
+    values: turned.map(bin => bin.mean.imag * bin.position),
+    penalty: slope_penalty,
+  })
+
+  fit = quiet_parts.fit(masked, edit turned, terms)
+  needed_penalty = penalty_variances * (fit.variance + quiet_parts.leeway(fit).powi(2))
+  gain = fit.gains[first] + fit.gains[first + 1]
+  if gain <= chance_gain * fit.variance { return Leak { step: none, needed_penalty } }
+
+  trust = 1.0 - chance_gain * fit.variance / gain
+  step = Phase {
+    zero_order: trust * fit.coefficients[first].to_degrees(),
+    first_order: trust * fit.coefficients[first + 1].to_degrees(),
+  }
+
+  Leak { step, needed_penalty }
+}
+
+// Returns the slope's penalty for the next round. It drops to what's needed if it's over twice
+// that, and there's a second multiplet to settle the slope.
+fn eased(penalty: F64, needed: F64, masked: Masked, binned: [Bin]) -> F64 {
+  if penalty > 2.0 * needed and has_two_multiplets(masked, binned) { needed } else { penalty }
 }
 
 fn turned_by(rotation: Phase, binned: [Bin]) -> List<Bin> {

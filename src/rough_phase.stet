@@ -6,7 +6,7 @@ import ./sharp { Feature, SharpLines }
 import ./spectrum { Masked, Point, Region, max_coupling_hertz, max_size }
 
 // The search for the first-order angle covers this many degrees each way, a degree at a time.
-const max_first_order = 720
+pub const max_first_order = 720
 
 // The usual size of the first-order angle, in degrees. A steeper slope has to fit better to be
 // chosen. Otherwise two groups would fit a whole series of slopes equally well.
