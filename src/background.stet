@@ -15,8 +15,8 @@ const tail_error = 0.2
 data Estimate { tail: Point, is_all_tail: Bool }
 
 // Returns the values without their tails, which are sampled every `step` values. Where most squared
-// magnitudes are under `noise`, there's no tail to remove.
-pub fn removed(values: [Point], step: Size, noise: F64) -> List<Point> {
+// magnitudes are under `squared_noise`, there's no tail to remove.
+pub fn removed(values: [Point], step: Size, squared_noise: F64) -> List<Point> {
   proved require step >= 1
 
   claim result.size == values.size
@@ -28,8 +28,9 @@ pub fn removed(values: [Point], step: Size, noise: F64) -> List<Point> {
   samples =
     List.filled_by(count + window, index => { values[(index - reach).clamp(0, count - 1) * step] })
 
-  estimates =
-    List.filled_by(count + 1, index => { Estimate.new(samples[index..index + window], noise) })
+  estimates = List.filled_by(count + 1, index => {
+    Estimate.new(samples[index..index + window], squared_noise)
+  })
 
   var bare = copy values
   for index in 0..count {
@@ -74,10 +75,10 @@ pub fn energy(values: [Point], bare: [Point]) -> F64 {
 }
 
 // Estimates the tail at the middle one of the samples.
-fn Estimate.new(samples: [Point], noise: F64) -> Estimate {
+fn Estimate.new(samples: [Point], squared_noise: F64) -> Estimate {
   proved require samples.size == window
 
-  if samples.count(sample => sample.squared_magnitude() > noise) <= reach {
+  if samples.count(sample => sample.squared_magnitude() > squared_noise) <= reach {
     return Estimate { tail: Point.zero(), is_all_tail: false }
   }
 

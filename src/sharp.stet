@@ -58,41 +58,68 @@ const min_background = 0.4
 // its shape, by this share of its energy, and may even point the wrong way.
 const shape_error = 0.01
 
-// Looks at ever wider scales. The main lines are those of the first scale where they stand out more
-// than at the next, since a wider one would blur a multiplet into a single line. Wider scales then
-// add the broad lines that lie clear of those.
-pub fn find(masked: Masked, broad_hertz: F64 = max_broad_hertz) -> SharpLines {
+// The features that show when the curvature is taken over `width` points.
+data Scale { width: Size, features: List<Feature> }
+
+// Finds the main lines, and then adds the broad ones that wider scales show clear of those.
+pub fn find(masked: Masked) -> SharpLines {
   claim result.are_within(masked.points.size)
 
-  var width = masked.points_in(min_width_hertz)
-  var best = SharpLines { width, features: [] }, best_response = 0.0, has_peaked = false
-  while F64(width) <= F64(masked.points.size) * max_width_share {
-    invariant 1 <= width <= max(masked.points.size, 1) and best.are_within(masked.points.size)
+  (main, next) = main_scale(masked)
+  var lines = SharpLines { width: main.width, features: main.features }
+  wider = next else return lines
+  lines.add_broad(wider.features)
+
+  var width = 2 * wider.width
+  while can_be_line(width, masked) and width <= masked.points_in(max_broad_hertz) {
+    invariant 1 <= width and lines.are_within(masked.points.size)
     decreases masked.points.size - width
 
-    if has_peaked and width > masked.points_in(broad_hertz) { break }
-    features = features_at(masked, width)
-
-    // For a Lorentzian line, this is largest near its width at half height.
-    response = features.sum(feature => feature.energy) / F64(width).powi(2)
-    has_peaked = has_peaked or response < best_response
-    if has_peaked {
-      best.add_new(features)
-      best.blurred.append(features)
-    } else if response > 0.0 {
-      (best, best_response) = (SharpLines { width, features }, response)
-    }
-
+    lines.add_broad(features_at(masked, width))
     width *= 2
   }
 
-  best
+  lines
 }
 
-// Returns the width that `find` gives, without its search for broad lines.
-pub fn line_width(masked: Masked) -> Size { find(masked, broad_hertz: 0.0).width }
+// Returns roughly the width of the main lines, in points.
+pub fn line_width(masked: Masked) -> Size { main_scale(masked).0.width }
 
-fn SharpLines.add_new(edit self, features: [Feature]) {
+// Looks at ever wider scales. The main lines are those of the first scale where they stand out more
+// than at the next, since a wider one would blur a multiplet into a single line. Returns that
+// scale, and the next unless the spectrum is too short for one.
+fn main_scale(masked: Masked) -> (Scale, Scale?) {
+  claim result.0.is_within(masked.points.size)
+  claim if result.1 is some(next) { next.is_within(masked.points.size) }
+
+  var width = masked.points_in(min_width_hertz)
+  var best = Scale { width, features: [] }, best_response = 0.0
+  while can_be_line(width, masked) {
+    invariant 1 <= width <= max(masked.points.size, 1) and best.is_within(masked.points.size)
+    decreases masked.points.size - width
+
+    scale = Scale { width, features: features_at(masked, width) }
+
+    // For a Lorentzian line, this is largest near its width at half height.
+    response = scale.features.sum(feature => feature.energy) / F64(width).powi(2)
+    if response < best_response { return (best, scale) }
+    if response > 0.0 { (best, best_response) = (scale, response) }
+    width *= 2
+  }
+
+  (best, none)
+}
+
+spec fn Scale.is_within(self, size: Int) -> Bool {
+  1 <= @width <= max(size, 1) and every feature in @features { feature.region.is_within(size) }
+}
+
+fn can_be_line(width: Int, masked: Masked) -> Bool {
+  F64(width) <= F64(masked.points.size) * max_width_share
+}
+
+// Takes in the features of a wider scale. Only those that overlap no known line are new lines.
+fn SharpLines.add_broad(edit self, features: [Feature]) {
   new = features.filter(feature => {
     next = @features.partition_point(known => known.region.end <= feature.region.start)
     next == @features.size or feature.region.end <= @features[next].region.start
@@ -100,6 +127,7 @@ fn SharpLines.add_new(edit self, features: [Feature]) {
 
   @features.append(new)
   @features.sort_by(feature => feature.region.start)
+  @blurred.extend(features)
 }
 
 fn features_at(masked: Masked, width: Size) -> List<Feature> {
@@ -108,8 +136,8 @@ fn features_at(masked: Masked, width: Size) -> List<Feature> {
   claim every feature in result { feature.region.is_within(masked.points.size) }
 
   curves = masked.stretches().map(stretch => Curve.new(masked, stretch, width))
-  threshold = squared_threshold(curves) else return []
-  curves.flat_map(curve => curve.features(threshold))
+  squared_threshold = squared_threshold_of(curves) else return []
+  curves.flat_map(curve => curve.features(squared_threshold))
 }
 
 // The curvature of one stretch, at one scale. Its first value belongs to the point `start`.
@@ -128,7 +156,7 @@ fn Curve.new(masked: Masked, stretch: Region, width: Size) -> Curve {
 }
 
 // Returns the squared curvature that a line has to exceed, or none if no stretch is wide enough.
-fn squared_threshold(curves: [Curve]) -> F64? {
+fn squared_threshold_of(curves: [Curve]) -> F64? {
   squares = curves.flat_map(curve => curve.values.map(value => value.squared_magnitude()))
   tallest = try squares.max()
   variance = (try signal.lower_quartile(squares)) / noise_quartile
@@ -138,34 +166,37 @@ fn squared_threshold(curves: [Curve]) -> F64? {
 
 // A run goes on down to half the threshold, and over short dips, so that noise doesn't chop a long
 // tail into features of its own.
-fn Curve.features(self, threshold: F64) -> List<Feature> {
+fn Curve.features(self, squared_threshold: F64) -> List<Feature> {
   proved require @width >= 1
 
   claim every feature in result {
     @start <= feature.region.start < feature.region.end <= @start + @values.size
   }
 
-  bare = background.removed(@values, @width, threshold * min_background.powi(2))
-  raised = spectrum.runs(bare, value => value.squared_magnitude() > threshold / 4.0)
+  bare = background.removed(@values, @width, squared_threshold * min_background.powi(2))
+  raised = spectrum.runs(bare, value => value.squared_magnitude() > squared_threshold / 4.0)
   spectrum.join_close(raised, 2 * @width + 2)
-    .filter(run => @has_summit(run, bare, threshold))
-    .map(run => @feature(run, bare, threshold))
+    .filter(run => @has_summit(run, bare, squared_threshold))
+    .map(run => @feature(run, bare, squared_threshold))
 }
 
 // A run that only climbs toward an edge is the tail of something that's out of sight, such as the
 // solvent, whose phase needn't be the sample's. So a summit has to be twice as high as the edge.
 // `bare` is the curvature without its background. A summit has to be larger than that background
 // too, or it may only be an error in it.
-fn Curve.has_summit(self, run: Region, bare: [Point], threshold: F64) -> Bool {
+fn Curve.has_summit(self, run: Region, bare: [Point], squared_threshold: F64) -> Bool {
   proved require run.is_within(@values.size), bare.size == @values.size
 
   squares = @values[run.start..run.end].map(value => value.squared_magnitude())
-  var needed = threshold
-  if run.start <= 2 * @width { needed = max(needed, 4.0 * squares[0]) }
-  if run.end >= @values.size - 2 * @width { needed = max(needed, 4.0 * squares[squares.size - 1]) }
+  var needed_square = squared_threshold
+  if run.start <= 2 * @width { needed_square = max(needed_square, 4.0 * squares[0]) }
+  if run.end >= @values.size - 2 * @width {
+    needed_square = max(needed_square, 4.0 * squares[squares.size - 1])
+  }
+
   for at in run.start..run.end {
     beneath = @values[at].minus(bare[at])
-    if bare[at].squared_magnitude() > needed + beneath.squared_magnitude() { return true }
+    if bare[at].squared_magnitude() > needed_square + beneath.squared_magnitude() { return true }
   }
 
   false
@@ -173,7 +204,7 @@ fn Curve.has_summit(self, run: Region, bare: [Point], threshold: F64) -> Bool {
 
 // Inside a strong multiplet, the background picks up the lines' own tails, and a straight one is
 // better. Beside a strong solvent, it's worse. So this takes whichever removes less.
-fn Curve.feature(self, run: Region, bare: [Point], threshold: F64) -> Feature {
+fn Curve.feature(self, run: Region, bare: [Point], squared_threshold: F64) -> Feature {
   proved require run.is_within(@values.size), bare.size == @values.size
 
   whole = @values[run.start..run.end]
@@ -192,8 +223,16 @@ fn Curve.feature(self, run: Region, bare: [Point], threshold: F64) -> Feature {
   }
 
   region = Region { start: @start + run.start, end: @start + run.end }
-  doubt = energy * (threshold * F64(@width) + min(curved_energy, straight_energy))
-    + (shape_error * energy).powi(2)
+  doubt = @doubt(energy, min(curved_energy, straight_energy), squared_threshold)
   asymmetry = signal.asymmetry(own.map(value => value.squared_magnitude()))
   Feature { region, direction, energy, doubt, asymmetry }
+}
+
+// Returns about the square of the error in a feature's direction. Each curvature's error is
+// multiplied by that curvature's size, so the squared errors are multiplied by the energy. They
+// have two sources: noise, which is under the threshold but moves `width` neighbors together, and
+// the background that was removed, which may be wholly wrong. The error from the feature's shape is
+// added.
+fn Curve.doubt(self, energy: F64, removed_energy: F64, squared_threshold: F64) -> F64 {
+  energy * (squared_threshold * F64(@width) + removed_energy) + (shape_error * energy).powi(2)
 }
