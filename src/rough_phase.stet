@@ -30,6 +30,9 @@ const consensus_rounds = 6
 // Blurring a lopsided multiplet moves its direction by about this many times its asymmetry.
 const asymmetry_error = 2.0
 
+// One or more features, taken as one. Its direction and its doubt mean what a feature's do.
+data Multiplet { region: Region, direction: Point, doubt: F64 }
+
 // What one multiplet says about the phase. The lines of a multiplet vote together, since each one
 // bends the others' angles in a way that would look like a steep first-order error.
 data Vote { position: F64, direction: Point, weight: F64 }
@@ -65,21 +68,24 @@ pub fn find(masked: Masked, lines: SharpLines) -> Phase {
 }
 
 // Adds up each series of features that are less than `gap` points apart.
-fn multiplets(features: [Feature], gap: Int) -> List<Feature> {
+fn multiplets(features: [Feature], gap: Int) -> List<Multiplet> {
   proved require every feature in features { has_indexes(feature.region) }
 
-  claim every feature in result { has_indexes(feature.region) }
+  claim every multiplet in result { has_indexes(multiplet.region) }
 
-  var merged = List<Feature>()
+  var merged = List<Multiplet>()
   for feature in features {
     if edit merged.last() is some(last) and feature.region.start - last.region.end < gap {
       last.region.end = feature.region.end
       last.direction.real += feature.direction.real
       last.direction.imag += feature.direction.imag
-      last.energy += feature.energy
       last.doubt += feature.doubt
     } else {
-      merged.push(feature)
+      merged.push(Multiplet {
+        region: feature.region,
+        direction: feature.direction,
+        doubt: feature.doubt,
+      })
     }
   }
 
@@ -88,7 +94,7 @@ fn multiplets(features: [Feature], gap: Int) -> List<Feature> {
 
 // A broad line, or a weak or tight multiplet, hardly shows its phase at the scale of the main
 // lines. So a multiplet takes its direction from a wider view of it alone, if that's surer.
-fn take_surer(edit found: [Feature], view: Feature) {
+fn take_surer(edit found: [Multiplet], view: Feature) {
   claim every at, multiplet in found { multiplet.region == (old found)[at].region }
 
   first = found.partition_point(multiplet => multiplet.region.end <= view.region.start)
@@ -97,14 +103,15 @@ fn take_surer(edit found: [Feature], view: Feature) {
 
   region = found[first].region
   is_covered = view.region.start <= region.start and region.end <= view.region.end
-  wider = Feature { ..view, region, doubt: view.doubt + (asymmetry_error * view.asymmetry).powi(2) }
-  if is_covered and sureness(wider) > sureness(found[first]) { found[first] = wider }
+  doubt = view.doubt + (asymmetry_error * view.asymmetry).powi(2)
+  wider = Multiplet { region, direction: view.direction, doubt }
+  if is_covered and wider.sureness() > found[first].sureness() { found[first] = wider }
 }
 
-// Returns how far a feature's direction can be trusted, from 0 to 1.
-fn sureness(feature: Feature) -> F64 {
-  square = feature.direction.squared_magnitude()
-  square / (square + feature.doubt)
+// Returns how far the direction can be trusted, from 0 to 1.
+fn Multiplet.sureness(self) -> F64 {
+  square = @direction.squared_magnitude()
+  square / (square + @doubt)
 }
 
 // Whether both ends could be indexes of a list, so that they can be added or subtracted.
@@ -112,13 +119,13 @@ spec fn has_indexes(region: Region) -> Bool {
   0 <= region.start <= max_size and 0 <= region.end <= max_size
 }
 
-fn Vote.new(multiplet: Feature, size: Int) -> Vote {
+fn Vote.new(multiplet: Multiplet, size: Int) -> Vote {
   proved require has_indexes(multiplet.region)
 
   Vote {
     position: F64(multiplet.region.start + multiplet.region.end) / 2.0 / F64(size),
     direction: unit(-multiplet.direction.angle()),
-    weight: sureness(multiplet),
+    weight: multiplet.sureness(),
   }
 }
 

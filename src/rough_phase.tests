@@ -1,4 +1,4 @@
-import ./synthetic { Multiplet, Sample }
+import ./synthetic { Sample }
 
 fn rough(masked: Masked) -> Phase { find(masked, sharp.find(masked)) }
 
@@ -13,7 +13,7 @@ test "any phase error is found on a wandering baseline" {
 }
 
 test "a lone multiplet gets no slope" {
-  multiplets: List<Multiplet> = [Multiplet { center: 3000.0, hydrogens: 3.0, lines: 3 }]
+  multiplets = [synthetic.Multiplet { center: 3000.0, hydrogens: 3.0, lines: 3 }]
   sample = Sample { multiplets, zero_order: 130.0 }
   phase = rough(sample.masked())
   expect phase.first_order == 0.0 and sample.phase_error(phase) < 1.0
@@ -29,7 +29,10 @@ test "a spike with a phase of its own is outvoted" {
 test "a lopsided row of lines is phased, though blurring it would turn it" {
   spacing = each(6.0, 8.0, 12.0)
   multiplets = List.filled_by(8, line => {
-    Multiplet { center: 2000.0 + spacing * F64(line), hydrogens: if line < 4 { 0.8 } else { 1.2 } }
+    synthetic.Multiplet {
+      center: 2000.0 + spacing * F64(line),
+      hydrogens: if line < 4 { 0.8 } else { 1.2 },
+    }
   })
 
   sample = Sample { multiplets, zero_order: 40.0, noise: each(1e-4, 1e-3) }
