@@ -1,5 +1,6 @@
 // Picks the peaks of a corrected spectrum.
 
+import ./faint
 import ./signal { significance }
 import ./spectrum { Masked, Region, max_size }
 
@@ -33,23 +34,6 @@ const min_prominence = 8.0
 // With little or no noise, a ripple under this share of the tallest peak still isn't a peak. It's
 // well under 1/50,000, since smoothing lowers a sharp line more than a broad one.
 const min_share_of_tallest = 5e-6
-
-// A peak under this share of the tallest is faint, and is only picked if it's clearly a line.
-const faint_share = 2e-4
-
-// What's left of the baseline may make a faint hump, lift the noise or ripple. So a faint peak has
-// to be this narrow, to rise this many standard deviations, and to be this many times as high as
-// any dip near it is deep.
-const max_faint_hertz = 40.0
-const min_faint_prominence = 16.0
-const min_dip_ratio = 4.0
-
-// It also has to be this share of the highest point near it, which a satellite isn't.
-const min_share_of_neighbor = 0.01
-
-// Points are near if they're within this many blocks, which is as far as a satellite can lie.
-const block_hertz = 10.0
-const neighbor_blocks = 11
 
 // The spectrum is smoothed over these numbers of half line widths, to bring out weak, broad peaks.
 const smoothings = [1, 4, 16]
@@ -117,6 +101,9 @@ fn find_smoothed(masked: Masked, reals: [F64], stretches: [Region], width: Int) 
   rows = wide_enough.map(stretch => signal.moving_means(reals[stretch.start..stretch.end], width))
   noise = signal.noise(rows.flat_map(row => jitter(row, noise_lag * width))) else return []
   tallest = rows.filter_map(row => row.max()).max() else return []
+  ripple = min_share_of_tallest * tallest
+  min_height = max(significance * noise, ripple)
+  min_rise = max(min_prominence * noise, ripple)
 
   var found = List<Peak>()
   for index, row in rows {
@@ -126,42 +113,16 @@ fn find_smoothed(masked: Masked, reals: [F64], stretches: [Region], width: Int) 
 
     prove stretches.has(wide_enough[index])
     offset = wide_enough[index].start + width / 2
-    floors = floors_of(row, tallest, noise, masked.points_in(block_hertz))
-    for summit in summits(
-      row,
-      significance * noise,
-      at => max(min_prominence * noise, floors[at]),
-    ) {
-      if row[summit] <= floors[summit] { continue }
+    limits = faint.Limits.new(masked, row, tallest, noise)
+    for (summit, rise) in summits(row, min_height, min_rise) {
       peak = Peak { summit, height: row[summit], core: core(row, summit, noise) }
-      is_broad = peak.core.size() > masked.points_in(max_faint_hertz)
-      if is_broad and peak.height <= faint_share * tallest { continue }
-      found.push(peak.moved(offset))
+      if limits.allow(summit, peak.height, rise, peak.core.size()) {
+        found.push(peak.moved(offset))
+      }
     }
   }
 
   found
-}
-
-// Returns how far a peak has to rise at each point of the row, so as not to be too faint.
-fn floors_of(row: [F64], tallest: F64, noise: F64, block: Size) -> List<F64> {
-  proved require block >= 1
-
-  claim result.size == row.size
-
-  var demands = List.filled(row.size / block + 1, min_faint_prominence * noise)
-  for at, value in row {
-    demand = max(min_share_of_neighbor * value, -min_dip_ratio * value)
-    demands[at / block] = max(demands[at / block], demand)
-  }
-
-  floors = List.filled_by(demands.size, index => {
-    near = demands[max(index - neighbor_blocks, 0)..min(index + neighbor_blocks + 1, demands.size)]
-    demand = near.max() else panic("a block is near itself")
-    max(min_share_of_tallest * tallest, min(demand, faint_share * tallest))
-  })
-
-  List.filled_by(row.size, at => floors[at / block])
 }
 
 // Returns each value's distance from the line between two others, scaled to have the same noise as
@@ -174,26 +135,27 @@ fn jitter(row: [F64], lag: Int) -> List<F64> {
   })
 }
 
-// Returns each point above `level` from which the row falls by more than that point's `prominence`
-// on both sides, before it gets any higher. Of equal points with no such fall between them, it
-// takes the first.
-fn summits(row: [F64], level: F64, prominence: fn(Int) -> F64) -> List<Int> {
-  claim every summit in result { 0 <= summit < row.size }
+// Returns each point above `min_height` from which the row falls by more than `min_rise` on both
+// sides, before it gets any higher. Each comes with its rise, which is the lesser of those falls.
+// Of equal points with no such fall between them, it takes the first.
+fn summits(row: [F64], min_height: F64, min_rise: F64) -> List<(Int, F64)> {
+  claim every (summit, _) in result { 0 <= summit < row.size }
 
   // Each such point that nothing has risen above yet, with the lowest value since the one before.
-  var standing = List<(Int, F64)>(), lowest = F64.infinity(), found = List<Int>()
+  var standing = List<(Int, F64)>(), lowest = F64.infinity(), found = List<(Int, F64)>()
   for at in 0..=row.size {
     invariant every (top, _) in standing { 0 <= top < row.size }
 
     // The end of the row closes them all.
     value = row.get(at) else F64.infinity()
     lowest = min(lowest, value)
-    if value <= level { continue }
+    if value <= min_height { continue }
 
     while standing.last() is some((top, before)) and row[top] < value {
       decreases standing.size
 
-      if row[top] - max(before, lowest) > prominence(top) { found.push(top) }
+      rise = row[top] - max(before, lowest)
+      if rise > min_rise { found.push((top, rise)) }
       lowest = min(lowest, before)
       _ = standing.pop()
     }
@@ -202,7 +164,7 @@ fn summits(row: [F64], level: F64, prominence: fn(Int) -> F64) -> List<Int> {
     lowest = F64.infinity()
   }
 
-  found.sorted()
+  found.sorted_by(((top, _)) => top)
 }
 
 fn core(row: [F64], summit: Int, noise: F64) -> Region {

@@ -21,16 +21,16 @@ test "a slope up to the solvent or to an end isn't a peak" {
   expect find(masked, 2).map(peak => peak.summit) == [3186, 3200, 3214]
 }
 
-expect summits([5.0, 0.0, 3.0, 2.5, 4.0, 0.0, 0.5, 0.0, 9.0], 0.0, _ => 1.0) == [4]
-expect summits([0.0, 2.0, 2.0, 1.5, 2.0, 0.0, 2.0, 0.0], 0.0, _ => 1.0) == [1, 6]
+expect summits([5.0, 0.0, 3.0, 2.5, 4.0, 0.0, 0.5, 0.0, 9.0], 0.0, 1.0) == [(4, 4.0)]
+expect summits([0.0, 2.0, 2.0, 1.5, 2.0, 0.0, 2.0, 0.0], 0.0, 1.0) == [(1, 2.0), (6, 2.0)]
 
-// Each item is a value and the prominence that it needs. The values differ, so there are no ties.
-test "the same summits are found from either end" (items: List<(u8, u8)>) {
-  row = List.filled_by(items.size, at => F64(items[at].0) + F64(at) / F64(items.size))
-  (last, level) = (row.size - 1, each(-1.0, 100.0))
-  backward = summits(row.reversed(), level, at => F64(items[last - at].1) / 2.0)
-  expect summits(row, level, at => F64(items[at].1) / 2.0)
-    == backward.map(at => last - at).reversed()
+// The values are made to differ, so there are no ties.
+test "the same summits and rises are found from either end" (values: List<u8>, needed: u8) {
+  row = List.filled_by(values.size, at => F64(values[at]) + F64(at) / F64(values.size))
+  (min_height, min_rise) = (each(-1.0, 100.0), each(0.0, F64(needed) / 2.0))
+  backward = summits(row.reversed(), min_height, min_rise)
+  expect summits(row, min_height, min_rise)
+    == backward.map(((at, rise)) => (row.size - 1 - at, rise)).reversed()
 }
 
 // The tall line is up to 4 Hz wide, and the other up to 16 Hz.
