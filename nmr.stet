@@ -235,7 +235,7 @@ export fn analyze_marked(
   }
 
   // A bad mark is named even if the spectrum couldn't be corrected.
-  _ = checked(points, solvent, hertz_per_point, total, marked)
+  _ = check_and_mask(points, solvent, hertz_per_point, total, marked)
 
   var draft = copy points
   rotation = correct_phase(edit draft, solvent, hertz_per_point)
@@ -256,48 +256,20 @@ export fn integrate_marked(
   total: Int?,
   marked: [Mark],
 ) -> Integration fails Problem | BadMark {
-  claim if (total else 1) >= 1 and Masked.new(points, solvent, hertz_per_point) returns masked {
-    succeeds == marks.are_usable(marked, masked)
-      and if fails BadMark { mark, fault } {
-        marks.has_fault(marked, mark, fault, masked.is_solvent)
-      }
-  } else {
-    fails
+  claim succeeds == is_usable_with_marks(points, solvent, hertz_per_point, total, marked)
+  claim if fails BadMark { mark, fault } {
+    marks.has_fault(marked, mark, fault, Masked.new(points, solvent, hertz_per_point).is_solvent)
   }
 
   claim if succeeds {
-    plain = result.groups.map(it => it.group)
-    have_clean_ranges(plain, points.size, solvent) and have_true_areas(plain, points)
+    automatic = integrate(points, solvent, hertz_per_point)
+    result.has_true_groups(points, solvent, hertz_per_point, automatic, marked)
+      and result.has_true_counts(total, marked)
   }
 
-  claim if succeeds { marked_groups.honor(result.groups, marked) }
-  claim if succeeds {
-    marked_groups.account_for(result.groups, peaks_of(points, solvent, hertz_per_point))
-  }
-
-  claim if succeeds {
-    marked_groups.keep(result.groups, integrate(points, solvent, hertz_per_point), marked)
-  }
-
-  // The counts and the scale are those of these groups.
-  claim if succeeds {
-    identical(result.hydrogens, tally.propose(marked_groups.entries(result.groups, marked), total))
-      and identical(
-        result.scale,
-        tally.measure(marked_groups.entries(result.groups, marked), total),
-      )
-  }
-
-  claim if succeeds and result.hydrogens is some(proposal) {
-    proposal.counts.size == result.groups.size and every at, it in result.groups {
-      if it.mark is some(index) and marked[index].role is :reference(known) {
-        proposal.counts[at] == known
-      }
-    }
-  }
-
-  masked = checked(points, solvent, hertz_per_point, total, marked)
-  counted(marked_groups.find(masked, sharp.line_width(masked), marked), total, marked)
+  masked = check_and_mask(points, solvent, hertz_per_point, total, marked)
+  picked = peaks.find(masked, sharp.line_width(masked))
+  mark_and_count(masked, groups.around(masked, picked), picked, total, marked)
 }
 
 // Does what `integrate_marked` does, but first joins carbon-13 satellites to their groups. An
@@ -311,27 +283,15 @@ export fn integrate_joined(
   total: Int?,
   marked: [Mark],
 ) -> Integration fails Problem | BadMark {
-  claim if (total else 1) >= 1 and Masked.new(points, solvent, hertz_per_point) returns masked {
-    succeeds == marks.are_usable(marked, masked)
-      and if fails BadMark { mark, fault } {
-        marks.has_fault(marked, mark, fault, masked.is_solvent)
-      }
-  } else {
-    fails
+  claim succeeds == is_usable_with_marks(points, solvent, hertz_per_point, total, marked)
+  claim if fails BadMark { mark, fault } {
+    marks.has_fault(marked, mark, fault, Masked.new(points, solvent, hertz_per_point).is_solvent)
   }
 
   claim if succeeds {
-    plain = result.groups.map(it => it.group)
-    have_clean_ranges(plain, points.size, solvent) and have_true_areas(plain, points)
-  }
-
-  claim if succeeds { marked_groups.honor(result.groups, marked) }
-  claim if succeeds {
-    marked_groups.account_for(result.groups, peaks_of(points, solvent, hertz_per_point))
-  }
-
-  claim if succeeds {
-    marked_groups.keep(result.groups, joined_of(points, solvent, hertz_per_point), marked)
+    automatic = joined_of(points, solvent, hertz_per_point)
+    result.has_true_groups(points, solvent, hertz_per_point, automatic, marked)
+      and result.has_true_counts(total, marked)
   }
 
   claim if succeeds {
@@ -349,34 +309,17 @@ export fn integrate_joined(
     )
   }
 
-  // The counts and the scale are those of these groups.
-  claim if succeeds {
-    identical(result.hydrogens, tally.propose(marked_groups.entries(result.groups, marked), total))
-      and identical(
-        result.scale,
-        tally.measure(marked_groups.entries(result.groups, marked), total),
-      )
-  }
-
-  claim if succeeds and result.hydrogens is some(proposal) {
-    proposal.counts.size == result.groups.size and every at, it in result.groups {
-      if it.mark is some(index) and marked[index].role is :reference(known) {
-        proposal.counts[at] == known
-      }
-    }
-  }
-
   claim if succeeds
       and satellites.are_absent(integrate(points, solvent, hertz_per_point), hertz_per_point) {
     identical(result, integrate_marked(points, solvent, hertz_per_point, total, marked))
   }
 
-  masked = checked(points, solvent, hertz_per_point, total, marked)
+  masked = check_and_mask(points, solvent, hertz_per_point, total, marked)
   picked = peaks.find(masked, sharp.line_width(masked))
   joined = satellites.join(masked, groups.around(masked, picked))
-  found = marked_groups.among(masked, joined, picked, marked)
-  proof integrals_are_true(found.map(it => it.group), points, masked)
-  counted(found, total, marked)
+  found = mark_and_count(masked, joined, picked, total, marked)
+  proof integrals_are_true(found.groups.map(it => it.group), points, masked)
+  found
 }
 
 // Returns the groups that `integrate_joined` has before it takes in the marks.
@@ -385,9 +328,66 @@ fn joined_of(points: [Point], solvent: [Region], hertz_per_point: F64) -> List<G
   satellites.join(masked, groups.find(masked, sharp.line_width(masked)))
 }
 
-fn counted(take found: List<MarkedGroup>, total: Int?, marked: [Mark]) -> Integration {
-  proved require marked_groups.honor(found, marked)
+// Whether a marked call accepts all that it's given.
+spec fn is_usable_with_marks(
+  points: [Point],
+  solvent: [Region],
+  hertz_per_point: F64,
+  total: Int?,
+  marked: [Mark],
+) -> Bool {
+  (total else 1) >= 1
+    and Masked.new(points, solvent, hertz_per_point) returns masked
+    and marks.are_usable(marked, masked)
+}
 
+// Whether the groups are true integrals of the points, give each mark its range, leave out no peak,
+// and keep each of the `automatic` groups that no mark cuts.
+spec fn Integration.has_true_groups(
+  self,
+  points: [Point],
+  solvent: [Region],
+  hertz_per_point: F64,
+  automatic: [Group],
+  marked: [Mark],
+) -> Bool {
+  plain = @groups.map(it => it.group)
+  have_clean_ranges(plain, points.size, solvent)
+    and have_true_areas(plain, points)
+    and marked_groups.honor(@groups, marked)
+    and peaks_of(points, solvent, hertz_per_point) returns picked
+    and marked_groups.account_for(@groups, picked)
+    and marked_groups.keep(@groups, automatic, marked)
+}
+
+// Whether the counts and the scale are those of the groups, and a reference has its own hydrogens.
+spec fn Integration.has_true_counts(self, total: Int?, marked: [Mark]) -> Bool {
+  entries = marked_groups.entries(@groups, marked)
+  identical(@hydrogens, tally.propose(entries, total))
+    and identical(@scale, tally.measure(entries, total))
+    and if @hydrogens is some(proposal) {
+      proposal.counts.size == @groups.size and every at, it in @groups {
+        if it.mark is some(index) and marked[index].role is :reference(known) {
+          proposal.counts[at] == known
+        }
+      }
+    }
+}
+
+// Sets the marks' groups among the automatic ones, and counts the hydrogens of them all.
+fn mark_and_count(
+  masked: Masked,
+  automatic: [Group],
+  picked: [Peak],
+  total: Int?,
+  marked: [Mark],
+) -> Integration {
+  proved require marks.are_usable(marked, masked), peaks.are_in_order(picked, spectrum.max_size)
+  proved require groups.are_apart(automatic),
+    every group in automatic { group.is_integral_of(masked) }
+  proved require groups.account_for(automatic, picked)
+
+  found = marked_groups.among(masked, automatic, picked, marked)
   entries = marked_groups.entries(found, marked)
   Integration {
     groups: found,
@@ -397,7 +397,7 @@ fn counted(take found: List<MarkedGroup>, total: Int?, marked: [Mark]) -> Integr
 }
 
 // Checks all that a marked call is given, and returns the spectrum with its solvent blanked out.
-fn checked(
+fn check_and_mask(
   points: [Point],
   solvent: [Region],
   hertz_per_point: F64,

@@ -7,7 +7,9 @@ import ./spectrum { Masked, Region, max_coupling_hertz, max_size }
 pub data Group {
   // The points that were integrated.
   range: Region,
-  // The group's center of mass, as a fractional index of a point.
+  // A fractional index of a point. It's the mean of the points from the group's first summit to its
+  // last, each weighed by the size of its real part, so it can be off the whole range's center of
+  // mass. A mark with no peak weighs its whole range, and a joined group keeps its parent's center.
   center: F64,
   // The sum of the real parts in the range.
   area: F64,

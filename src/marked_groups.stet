@@ -56,20 +56,7 @@ spec fn is_kept(group: Group, found: [MarkedGroup]) -> Bool {
   any it in found { it.mark is none and identical(it.group, group) }
 }
 
-// Returns the groups in the spectrum's order.
-pub fn find(masked: Masked, line_width: Size, marked: [Mark]) -> List<MarkedGroup> {
-  proved require marks.are_usable(marked, masked)
-
-  claim are_apart(result) and every it in result { it.group.is_integral_of(masked) }
-  claim honor(result, marked)
-  claim account_for(result, peaks.find(masked, line_width))
-  claim keep(result, groups.find(masked, line_width), marked)
-
-  picked = peaks.find(masked, line_width)
-  among(masked, groups.around(masked, picked), picked, marked)
-}
-
-// Returns the marks' groups among automatic ones that have already been found.
+// Returns the marks' groups among the automatic ones, in the spectrum's order.
 pub fn among(
   masked: Masked,
   automatic: [Group],

@@ -8,9 +8,14 @@ fn four_singlets(solvent: [Region] = []) -> Masked {
   Sample { multiplets }.masked(solvent)
 }
 
+fn groups_with(masked: Masked, marked: [Mark]) -> List<MarkedGroup> {
+  among(masked, groups.find(masked, 2), peaks.find(masked, 2), marked)
+}
+
 // Returns each group's start, end and mark.
 fn layout(marked: [Mark]) -> List<(Int, Int, Int?)> {
-  find(four_singlets(), 2, marked).map(it => (it.group.range.start, it.group.range.end, it.mark))
+  groups_with(four_singlets(), marked)
+    .map(it => (it.group.range.start, it.group.range.end, it.mark))
 }
 
 test layout {
@@ -28,17 +33,17 @@ test "marks come back in the spectrum's order, even if they meet inside a group"
 }
 
 test "a mark's center is that of its peaks, or else that of its range" {
-  found = find(four_singlets(), 2, [mark(1045, 1500)])
+  found = groups_with(four_singlets(), [mark(1045, 1500)])
   for at, center in [1015.0, 1060.0, 2000.0] {
     expect (found[at].group.center - center).abs() < 0.5
   }
 
   blank = Masked.new(List.filled(100, Point.zero()), [], 1.0)
-  expect find(blank, 2, [mark(10, 20)]).map(it => it.group.center) == [14.5]
+  expect groups_with(blank, [mark(10, 20)]).map(it => it.group.center) == [14.5]
 }
 
 test "only the part of a group that reaches the solvent touches it" {
-  found = find(four_singlets([Region { start: 1080, end: 1200 }]), 2, [mark(1045, 1080)])
+  found = groups_with(four_singlets([Region { start: 1080, end: 1200 }]), [mark(1045, 1080)])
   expect found.map(it => it.group.touches_solvent) == [false, true, false]
 }
 
@@ -75,7 +80,7 @@ test "any marks give the groups that a plain search does" (spikes: Few, drawn: F
     marks.check(marked, masked) catch _ { _ = marked.pop() }
   }
 
-  found = find(masked, 2, marked)
+  found = groups_with(masked, marked)
   expect found.map(it => (it.group.range, it.mark)) == plain_layout(masked, marked)
   for group in groups.find(masked, 2) {
     if marked.all(it => it.range.end <= group.range.start or group.range.end <= it.range.start) {
