@@ -13,6 +13,29 @@ static const char usage[] =
     "usage: report -f MEGAHERTZ [-t TOTAL_HYDROGENS] [-s PPM:PPM]... [-o CORRECTED] [-j]\n"
     "         [-g PPM:PPM]... [-r PPM:PPM:HYDROGENS] [-x PPM:PPM[:HYDROGENS]]... < SPECTRUM";
 
+// A shift may have been rounded, so it may be off the axis by the last digit that's reported.
+static const double max_ppm_off_axis = 0.01;
+
+// Two shifts are the same if they're within this many points, which only allows for rounding.
+static const double same_shift_points = 1e-6;
+
+// Beyond the file, an end is taken to be on a point if it's within this many points of it.
+static const double near_point_beyond_file = 0.01;
+
+// A mark as it was typed, such as 'r' and "3.36:3.46:3".
+typedef struct { char letter; const char *text; } MarkOption;
+
+// The solvent regions and the marks are kept as text, since reading them takes the spectrum's axis.
+typedef struct {
+  double megahertz;
+  nmr_IntOrNone total;
+  bool joins_satellites;
+  const char *output;
+  const char **solvent;
+  MarkOption *marks;
+  size_t solvent_count, mark_count;
+} Options;
+
 typedef struct {
   nmr_Point *points;
   double *shifts;  // As the file gives them.
@@ -23,8 +46,12 @@ typedef struct {
 // A stretch of the axis, whose ends are fractional indexes of points.
 typedef struct { double low, high; } Span;
 
-// A mark as it was typed, such as 'r' and "3.36:3.46:3".
-typedef struct { char letter; const char *text; } MarkOption;
+// The first point that's on or after one end of a span, and the first that's after it. Both are
+// whole numbers, but may be far outside the spectrum.
+typedef struct { double on_or_after, after; } Boundary;
+
+// The options' solvent regions and marks, as the library takes them.
+typedef struct { nmr_Region *solvent; nmr_Mark *marks; } Ranges;
 
 static _Noreturn void quit(const char *message) {
   fprintf(stderr, "report: %s\n", message);
@@ -37,6 +64,26 @@ static void *resize(void *items, size_t count, size_t item_size) {
   return items;
 }
 
+static Options parse_options(int argc, char **argv) {
+  Options o = {.solvent = resize(NULL, argc, sizeof *o.solvent),
+               .marks = resize(NULL, argc, sizeof *o.marks)};
+  for (int option; (option = getopt(argc, argv, ":f:t:s:o:jg:r:x:")) != -1;) {
+    char *rest = "";
+    switch (option) {
+      case 'f': o.megahertz = strtod(optarg, &rest); break;
+      case 't': o.total = (nmr_IntOrNone){true, strtoll(optarg, &rest, 10)}; break;
+      case 's': o.solvent[o.solvent_count++] = optarg; break;
+      case 'o': o.output = optarg; break;
+      case 'j': o.joins_satellites = true; break;
+      case 'g': case 'r': case 'x': o.marks[o.mark_count++] = (MarkOption){option, optarg}; break;
+      default: quit(usage);
+    }
+    if (*rest) quit(usage);
+  }
+  if (!(o.megahertz > 0) || optind != argc) quit(usage);
+  return o;
+}
+
 static double ppm_at(const Spectrum *s, double index) {
   return s->first_ppm + index * s->ppm_per_point;
 }
@@ -45,14 +92,13 @@ static double index_of(const Spectrum *s, double ppm) {
   return (ppm - s->first_ppm) / s->ppm_per_point;
 }
 
-// Sets the spectrum's axis from the shift of each point. A shift may have been rounded, so it may be
-// off that axis by as much as the last digit that's reported.
+// Sets the spectrum's axis from the shift of each point.
 static void set_axis(Spectrum *s) {
-  const double *shifts = s->shifts;
-  s->first_ppm = shifts[0];
-  s->ppm_per_point = (shifts[s->size - 1] - shifts[0]) / (s->size - 1);
+  s->first_ppm = s->shifts[0];
+  s->ppm_per_point = (s->shifts[s->size - 1] - s->shifts[0]) / (s->size - 1);
   for (size_t i = 0; i < s->size; i++) {
-    if (!(fabs(shifts[i] - ppm_at(s, i)) <= 0.01)) quit("the shifts have to be evenly spaced");
+    double miss = fabs(s->shifts[i] - ppm_at(s, i));
+    if (!(miss <= max_ppm_off_axis)) quit("the shifts have to be evenly spaced");
   }
 }
 
@@ -96,33 +142,34 @@ static Span parse_span(const Spectrum *s, const char **text) {
   return (Span){fmin(a, b), fmax(a, b)};
 }
 
-// Returns the first point that's on or after one end of a span, and the first that's after it. An
-// index is seldom exactly whole, so a point is on the end if the file gives it that shift. Beyond the
-// file, there's only the axis to go by, which rounded shifts leave less exact.
-static Span points_on(const Spectrum *s, double end) {
-  Span on = {INFINITY, -INFINITY};
+// An index is seldom exactly whole, so a point is on the end if the file gives it that shift. Beyond
+// the file, there's only the axis to go by, which rounded shifts leave less exact.
+static Boundary boundary_at(const Spectrum *s, double end) {
+  Boundary found = {INFINITY, -INFINITY};
   for (size_t i = 0; i < s->size; i++) {
-    if (fabs(index_of(s, s->shifts[i]) - end) < 1e-6) on = (Span){fmin(on.low, i), i + 1};
+    bool is_on_end = fabs(index_of(s, s->shifts[i]) - end) < same_shift_points;
+    if (is_on_end) found = (Boundary){fmin(found.on_or_after, i), i + 1};
   }
-  if (on.low < on.high) return on;
+  if (found.on_or_after < found.after) return found;
 
   double nearest = round(end);
-  if ((nearest < 0 || nearest >= s->size) && fabs(end - nearest) < 0.01) end = nearest;
-  return (Span){ceil(end), floor(end) + 1};
+  bool is_beyond_file = nearest < 0 || nearest >= s->size;
+  if (is_beyond_file && fabs(end - nearest) < near_point_beyond_file) end = nearest;
+  return (Boundary){ceil(end), floor(end) + 1};
 }
 
 // Returns the spectrum's points that lie in the span, with both of its ends.
 static nmr_Region solvent_region(const Spectrum *s, Span span) {
-  return (nmr_Region){.start = fmin(fmax(points_on(s, span.low).low, 0), s->size),
-                      .end = fmin(fmax(points_on(s, span.high).high, 0), s->size)};
+  return (nmr_Region){.start = fmin(fmax(boundary_at(s, span.low).on_or_after, 0), s->size),
+                      .end = fmin(fmax(boundary_at(s, span.high).after, 0), s->size)};
 }
 
 // Returns the points of a mark. Its high end is left out, so that marks that meet share no point,
 // and so is its low end if a solvent region ends there.
 static nmr_Region mark_region(const Spectrum *s, Span span, const Span *solvent, size_t regions) {
-  double start = points_on(s, span.low).low, end = points_on(s, span.high).low;
+  double start = boundary_at(s, span.low).on_or_after, end = boundary_at(s, span.high).on_or_after;
   for (size_t i = 0; i < regions; i++) {
-    if (solvent[i].high == span.low && start < end) start = points_on(s, span.low).high;
+    if (solvent[i].high == span.low && start < end) start = boundary_at(s, span.low).after;
   }
 
   // A mark isn't cut to fit the spectrum, since the library refuses one that leaves it. But its ends
@@ -145,6 +192,26 @@ static nmr_Role parse_role(char letter, const char *text) {
   if (hydrogens.is_some != (letter == 'r')) quit(usage);
   if (letter == 'r') return (nmr_Role){.kind = nmr_Role_reference, .reference = hydrogens.value};
   return (nmr_Role){.kind = nmr_Role_group};
+}
+
+static Ranges parse_ranges(const Spectrum *s, const Options *o) {
+  // Each list has a spare item, so that none is of size zero.
+  Span solvent_spans[o->solvent_count + 1];
+  Ranges r = {resize(NULL, o->solvent_count + 1, sizeof *r.solvent),
+              resize(NULL, o->mark_count + 1, sizeof *r.marks)};
+  for (size_t i = 0; i < o->solvent_count; i++) {
+    const char *text = o->solvent[i];
+    solvent_spans[i] = parse_span(s, &text);
+    if (*text) quit(usage);
+    r.solvent[i] = solvent_region(s, solvent_spans[i]);
+  }
+
+  for (size_t i = 0; i < o->mark_count; i++) {
+    const char *text = o->marks[i].text;
+    r.marks[i].range = mark_region(s, parse_span(s, &text), solvent_spans, o->solvent_count);
+    r.marks[i].role = parse_role(o->marks[i].letter, text);
+  }
+  return r;
 }
 
 static const char *describe(nmr_Problem problem) {
@@ -180,6 +247,24 @@ static _Noreturn void refuse(nmr_BadMarkOrProblem why, const MarkOption *typed) 
   exit(1);
 }
 
+// Corrects the spectrum in place. The caller drops the result.
+static nmr_MarkedAnalysis analyze(Spectrum *s, const Options *o, Ranges ranges) {
+  nmr_RegionSlice solvent = {ranges.solvent, o->solvent_count};
+  nmr_MarkSlice marks = {ranges.marks, o->mark_count};
+  double hertz_per_point = fabs(s->ppm_per_point) * o->megahertz;
+  nmr_MarkedAnalysisOrBadMarkOrProblem result = nmr_analyze_marked(
+      (nmr_MutablePointSlice){s->points, s->size}, solvent, hertz_per_point, o->total, marks);
+  if (result.kind != nmr_MarkedAnalysisOrBadMarkOrProblem_ok) refuse(result.failed, o->marks);
+  if (!o->joins_satellites) return result.ok;
+
+  // This step only reads the corrected points, so the phase and what's saved don't depend on it.
+  nmr_IntegrationOrBadMarkOrProblem joined = nmr_integrate_joined(
+      (nmr_PointSlice){s->points, s->size}, solvent, hertz_per_point, o->total, marks);
+  if (joined.kind != nmr_IntegrationOrBadMarkOrProblem_ok) refuse(joined.failed, o->marks);
+  nmr_drop_Integration(&result.ok.integration);
+  return (nmr_MarkedAnalysis){.phase = result.ok.phase, .integration = joined.ok};
+}
+
 // Prints a group's count, its unrounded hydrogens and its amount, as far as they're known.
 static void print_hydrogens(const nmr_Integration *found, size_t i) {
   nmr_IntOrNone count = {0};
@@ -197,9 +282,15 @@ static void print_hydrogens(const nmr_Integration *found, size_t i) {
   }
 }
 
-// `expects_scale` says whether a total or a reference was given.
-static void explain_no_counts(nmr_ScaleOrNone scale, bool expects_scale) {
-  if (!expects_scale) {
+static bool has_total_or_reference(const Options *o) {
+  for (size_t i = 0; i < o->mark_count; i++) {
+    if (o->marks[i].letter == 'r') return true;
+  }
+  return o->total.is_some;
+}
+
+static void explain_no_counts(const Options *o, nmr_ScaleOrNone scale) {
+  if (!has_total_or_reference(o)) {
     puts("The areas aren't near whole numbers of hydrogens, or those add up to more than 60. "
          "If you know the total, give it with -t.");
   } else if (!scale.is_some) {
@@ -211,8 +302,7 @@ static void explain_no_counts(nmr_ScaleOrNone scale, bool expects_scale) {
   }
 }
 
-static void print_analysis(const Spectrum *s, const nmr_MarkedAnalysis *analysis,
-                           const MarkOption *typed, bool expects_scale) {
+static void print_analysis(const Spectrum *s, const Options *o, const nmr_MarkedAnalysis *analysis) {
   const nmr_Integration *found = &analysis->integration;
   printf("phase: %.0f degrees at the first point, and %.0f more across the spectrum\n",
          analysis->phase.zero_order, analysis->phase.first_order);
@@ -225,10 +315,11 @@ static void print_analysis(const Spectrum *s, const nmr_MarkedAnalysis *analysis
            ppm_at(s, group.range.end - 1), group.area);
     print_hydrogens(found, i);
     nmr_IntOrNone mark = found->groups.data[i].mark;
-    if (mark.is_some) printf("  -%c %s", typed[mark.value].letter, typed[mark.value].text);
+    if (mark.is_some) printf("  -%c %s", o->marks[mark.value].letter, o->marks[mark.value].text);
     puts(group.touches_solvent ? "  touches the solvent" : "");
   }
-  if (!found->hydrogens.is_some) explain_no_counts(found->scale, expects_scale);
+  if (!found->hydrogens.is_some) explain_no_counts(o, found->scale);
+  if (fflush(stdout) || ferror(stdout)) quit("can't write the report");
 }
 
 static void write_spectrum(const Spectrum *s, const char *path) {
@@ -241,65 +332,18 @@ static void write_spectrum(const Spectrum *s, const char *path) {
 }
 
 int main(int argc, char **argv) {
-  double megahertz = 0;
-  nmr_IntOrNone total = {0};
-  bool joins_satellites = false;
-  const char *output = NULL, *shifts[argc];
-  MarkOption typed[argc];
-  size_t regions = 0, marked = 0;
-  for (int option; (option = getopt(argc, argv, ":f:t:s:o:jg:r:x:")) != -1;) {
-    char *rest = "";
-    switch (option) {
-      case 'f': megahertz = strtod(optarg, &rest); break;
-      case 't': total = (nmr_IntOrNone){.is_some = true, .value = strtoll(optarg, &rest, 10)}; break;
-      case 's': shifts[regions++] = optarg; break;
-      case 'o': output = optarg; break;
-      case 'j': joins_satellites = true; break;
-      case 'g': case 'r': case 'x': typed[marked++] = (MarkOption){option, optarg}; break;
-      default: quit(usage);
-    }
-    if (*rest) quit(usage);
-  }
-  if (!(megahertz > 0) || optind != argc) quit(usage);
+  Options options = parse_options(argc, argv);
+  Spectrum spectrum = read_spectrum(stdin);
+  Ranges ranges = parse_ranges(&spectrum, &options);
+  nmr_MarkedAnalysis analysis = analyze(&spectrum, &options, ranges);
+  print_analysis(&spectrum, &options, &analysis);
+  if (options.output) write_spectrum(&spectrum, options.output);
 
-  Spectrum s = read_spectrum(stdin);
-  Span spans[argc];
-  nmr_Region solvent[argc];
-  for (size_t i = 0; i < regions; i++) {
-    spans[i] = parse_span(&s, &shifts[i]);
-    if (*shifts[i]) quit(usage);
-    solvent[i] = solvent_region(&s, spans[i]);
-  }
-
-  nmr_Mark marks[argc];
-  bool expects_scale = total.is_some;
-  for (size_t i = 0; i < marked; i++) {
-    const char *text = typed[i].text;
-    marks[i].range = mark_region(&s, parse_span(&s, &text), spans, regions);
-    marks[i].role = parse_role(typed[i].letter, text);
-    expects_scale |= marks[i].role.kind == nmr_Role_reference;
-  }
-
-  double hertz_per_point = fabs(s.ppm_per_point) * megahertz;
-  nmr_MarkedAnalysisOrBadMarkOrProblem result = nmr_analyze_marked(
-      (nmr_MutablePointSlice){s.points, s.size}, (nmr_RegionSlice){solvent, regions},
-      hertz_per_point, total, (nmr_MarkSlice){marks, marked});
-  if (result.kind != nmr_MarkedAnalysisOrBadMarkOrProblem_ok) refuse(result.failed, typed);
-
-  // This step only reads the corrected points, so the phase and what's saved don't depend on it.
-  if (joins_satellites) {
-    nmr_IntegrationOrBadMarkOrProblem joined = nmr_integrate_joined(
-        (nmr_PointSlice){s.points, s.size}, (nmr_RegionSlice){solvent, regions}, hertz_per_point,
-        total, (nmr_MarkSlice){marks, marked});
-    if (joined.kind != nmr_IntegrationOrBadMarkOrProblem_ok) refuse(joined.failed, typed);
-    nmr_drop_Integration(&result.ok.integration);
-    result.ok.integration = joined.ok;
-  }
-
-  print_analysis(&s, &result.ok, typed, expects_scale);
-  if (fflush(stdout) || ferror(stdout)) quit("can't write the report");
-  if (output) write_spectrum(&s, output);
-  nmr_drop_MarkedAnalysis(&result.ok);
-  free(s.points);
-  free(s.shifts);
+  nmr_drop_MarkedAnalysis(&analysis);
+  free(ranges.solvent);
+  free(ranges.marks);
+  free(spectrum.points);
+  free(spectrum.shifts);
+  free(options.solvent);
+  free(options.marks);
 }
