@@ -57,6 +57,7 @@ These are the ones that neither SPEC.md nor README.md gives.
   mark with no peak. If those points are all zero, it's midway along them.
 
 ### Counts
+- Without a reference, the groups that aren't asides get the counts that their areas alone would.
 - Counts that fit are offered even if a group is broad or touches the solvent. Zero is a whole number,
   so a satellite or a speck of impurity needn't block them.
 - A count is never nudged to meet the total. If the rounded counts miss it, none are offered.
@@ -76,6 +77,7 @@ These are the ones that neither SPEC.md nor README.md gives.
 - An automatic group that shares points with a mark loses them, and each piece that's left is a group
   only if it holds a picked peak's summit. A piece's center is that of all its peaks. A joined group
   is cut in the same way, so a mark on just the parent's lines leaves its satellites as groups again.
+- A reference sets the scale even if there's a total, which then only checks the sum of the counts.
 - An aside's amount is per mole of product, and not a share of the mixture, so it can pass 100 mol%.
 
 ### Satellites

@@ -49,7 +49,7 @@ report -x 15:-4.9999 -t 5
 counts -x
 says "^The area that would set the scale isn't above zero"
 
-# This is README.md's example.
+# This is README.md's example of marks.
 report $reference $asides
 prints <<'END'
 phase: 71 degrees at the first point, and -46 more across the spectrum
