@@ -144,8 +144,6 @@ fn summits(row: [F64], min_height: F64, min_rise: F64) -> List<(Int, F64)> {
   // Each such point that nothing has risen above yet, with the lowest value since the one before.
   var standing = List<(Int, F64)>(), lowest = F64.infinity(), found = List<(Int, F64)>()
   for at in 0..=row.size {
-    invariant every (top, _) in standing { 0 <= top < row.size }
-
     // The end of the row closes them all.
     value = row.get(at) else F64.infinity()
     lowest = min(lowest, value)

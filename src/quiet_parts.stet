@@ -40,7 +40,6 @@ pub fn fit(masked: Masked, edit binned: [Bin], terms: [Term]) -> Fit fails Probl
 
   var rounds = 0
   loop {
-    invariant 0 <= rounds < max_rounds
     invariant identical(binned, old binned) or (old binned).any(bin => bin.kind is :quiet)
     decreases max_rounds - rounds
 

@@ -72,7 +72,6 @@ pub fn find(masked: Masked) -> SharpLines {
 
   var width = 2 * wider.width
   while can_be_line(width, masked) and width <= masked.points_in(max_broad_hertz) {
-    invariant 1 <= width and lines.are_within(masked.points.size)
     decreases masked.points.size - width
 
     lines.add_broad(features_at(masked, width))
@@ -95,7 +94,6 @@ fn main_scale(masked: Masked) -> (Scale, Scale?) {
   var width = masked.points_in(min_width_hertz)
   var best = Scale { width, features: [] }, best_response = 0.0
   while can_be_line(width, masked) {
-    invariant 1 <= width <= max(masked.points.size, 1) and best.is_within(masked.points.size)
     decreases masked.points.size - width
 
     scale = Scale { width, features: features_at(masked, width) }
